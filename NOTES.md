@@ -1,0 +1,22 @@
+# Notes
+
+## Open questions about the spec
+- **Can one relative be both full and half?** Someone can be a full cousin through your mother and a
+  half cousin through your father. The spec doesn't say what to call them. They're listed once, as
+  "full and half", and both `[full]` and `[half]` keep them. The half line is still shown as half.
+- **What about a path that branches twice,** such as a sibling's spouse's sibling? The spec speaks of
+  one branching. Here a path is half if any branching is half, and full only if all are full.
+- **May a path pass through someone twice?** Here it may not. Otherwise a father whose parents are
+  cousins would make his own children each other's full third cousins, even if they're half
+  siblings. The price is that `sibling.sibling` can't go through the same parent both times.
+
+## Rules that must always hold
+1. A relative is called full only if our lines branch from children of the same two parents, and
+   half only if those children share just one. A parent who isn't known never counts as shared, or as
+   different.
+2. However many paths reach the same ancestor, a half relation never becomes a full one.
+3. No answer lists a relative twice.
+4. I never turn up as my own sibling, or as any other relative of mine.
+5. A tree that makes someone their own ancestor is rejected.
+6. An answer has everyone whom my term describes and nobody else, and every path that it shows is
+   really in the tree.
