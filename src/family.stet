@@ -1,0 +1,122 @@
+// Reads a tree file, which has a line for each person, and finds people by name.
+//
+//     Cora Reed: female, born 1950, child of Ada and Ben, married to Dan
+import unicode
+import ./source { LineMistake, Mistake }
+import ./tree { Id, Parents, Person, Sex, Tree }
+
+pub type Family { pub readonly tree: Tree, ids: Map<Text, Id> }
+
+const unknown_parent = "?"
+
+// Fails with a LineMistake.
+pub fn parse(text: Str) -> Family {
+  // Everyone is numbered first, so that a line can name someone whose own line comes later.
+  var ids = Map<Text, Id>(), lines = List<Int>()
+  source.each_statement(text, (line, statement) => {
+    name = parse_name(statement.cut(':').0)
+    key = key_of(name)
+    if ids.get(key) is some(id) {
+      fail Mistake { message: "{name} is already on line {lines[id]}" }
+    }
+
+    ids[key] = lines.size
+    lines.push(line)
+  })
+
+  var people = List<Person>(), marriages = List<(Id, Id)>()
+  source.each_statement(text, (_, statement) => {
+    entry = parse_entry(statement, people.size, ids)
+    for spouse in entry.spouses { marriages.push((people.size, spouse)) }
+    people.push(entry.person)
+  })
+
+  family_tree = Tree(people, marriages) catch cycle {
+    fail LineMistake { line: lines[cycle.line[0]], message: describe_cycle(people, cycle.line) }
+  }
+
+  Family { tree: family_tree, ids }
+}
+
+// Fails with a Mistake if nobody has that name.
+pub fn Family.find(self, name: Str) -> Id { find_in(@ids, name) }
+
+fn find_in(ids: Map<Text, Id>, written: Str) -> Id {
+  name = parse_name(written)
+  ids.get(key_of(name)) else fail Mistake { message: "nobody in the tree is named {name}" }
+}
+
+fn key_of(name: Str) -> Text { unicode.name_key(name) }
+
+// Returns the name with one space between its words.
+fn parse_name(written: Str) -> Text {
+  words = unicode.words(written)
+  name = words.join(" ")
+  if name.is_empty() or name == unknown_parent { fail Mistake { message: "expected a name" } }
+  if name.chars.any(c => c.is_unsafe_to_print()) {
+    fail Mistake { message: "a name can't have a control character in it" }
+  }
+
+  if name.has(',') or words.has("and") {
+    fail Mistake { message: "\"{name}\" isn't a name, since it has a comma or the word \"and\"" }
+  }
+
+  name
+}
+
+// Splits "Ada and Ben Reed" into its names.
+pub fn split_names(written: Str) -> List<Text> {
+  unicode.words(written).split_where(word => word == "and").map(words => words.join(" "))
+}
+
+data Entry { person: Person, spouses: List<Id> }
+
+fn parse_entry(statement: Str, id: Id, ids: Map<Text, Id>) -> Entry {
+  (written_name, facts) = statement.cut(':')
+  name = parse_name(written_name)
+  var sex: Sex? = none, born: Int? = none, parents: Parents? = none, spouses = List<Id>()
+  for written in (facts else "").split(',') {
+    fact = unicode.words(written).join(" ")
+    if fact.is_empty() { continue }
+
+    if Sex.from_name(fact) is some(given) {
+      if sex is not none { fail given_twice(name, "sex") }
+      sex = given
+    } else if fact.strip_prefix("born ") is some(year) {
+      if born is not none { fail given_twice(name, "birth year") }
+      born = year.to_int() else fail Mistake { message: "\"{year}\" isn't a year" }
+    } else if fact.strip_prefix("child of ") is some(names) {
+      if parents is not none { fail given_twice(name, "\"child of\"") }
+      parents = parse_parents(names, ids)
+    } else if fact.strip_prefix("married to ") is some(names) {
+      for spouse in split_names(names) { spouses.push(find_in(ids, spouse)) }
+    } else {
+      fail Mistake {
+        message: "expected female, male, born YEAR, child of NAMES or married to NAMES, not \"{fact}\"",
+      }
+    }
+  }
+
+  if spouses.has(id) { fail Mistake { message: "{name} can't be their own spouse" } }
+  Entry { person: Person { name, sex, born, parents: parents else [] }, spouses }
+}
+
+fn given_twice(name: Str, fact: Str) -> Mistake {
+  Mistake { message: "{name}'s {fact} is given twice" }
+}
+
+fn parse_parents(written: Str, ids: Map<Text, Id>) -> Parents {
+  names = split_names(written)
+  if names.size > 2 {
+    fail Mistake { message: "nobody can have more than two parents" }
+  }
+
+  known = names.filter(name => name != unknown_parent).map(name => find_in(ids, name))
+  Parents.of(known) else fail Mistake { message: "the two parents are the same person" }
+}
+
+fn describe_cycle(people: [Person], line: [Id]) -> Text {
+  first = people[line[0]].name
+  ancestors = line[1..].map(id => people[id].name) + [first]
+  "{first} is their own ancestor: {first} is a child of {ancestors.join(", who is a child of ")}"
+}

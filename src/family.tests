@@ -1,0 +1,73 @@
+fn mistake_in(text: Str) -> Text {
+  _ = parse(text) catch e { return "{e.line}: {e.message}" }
+  "no mistake"
+}
+
+test "a line gives a person's facts, and may name people who come later" {
+  family = parse("""
+    # The Reeds
+    Cora  Reed: born -40, child of Ada and Ben, female  # the eldest
+
+    Ada: married to Ben and Dan
+    Ben: male, married to Ada
+    Dan
+    """)
+
+  expect family.tree.people == [
+    Person { name: "Cora Reed", sex: :female, born: -40, parents: [1, 2] },
+    Person { name: "Ada" },
+    Person { name: "Ben", sex: :male },
+    Person { name: "Dan" },
+  ]
+  expect family.tree.neighbors(1, :spouse) == [2, 3] and family.tree.neighbors(3, :spouse) == [1]
+}
+
+test "an unknown parent is left out, or written as a question mark" {
+  people = parse("A\nB: child of A\nC: child of ? and A\nD: child of ? and ?").tree.people
+  expect people.map(person => person.parents) == [[], [0], [0], []]
+}
+
+test "a file from Windows is read like any other" {
+  expect parse("\u{feff}A\r\nB: child of A\r\n").tree.people
+    == parse("A\nB: child of A").tree.people
+}
+
+test "names are found whatever their case, spacing and way of writing accents" {
+  family = parse("Ada\nZoë of Arc")
+  expect family.find(" zoe\u{308}  of ARC") == 1
+  expect family.find("Zoe of Arc") fails Mistake {
+    message: "nobody in the tree is named Zoe of Arc",
+  }
+}
+
+test "a tree that makes someone their own ancestor is rejected, with the line that does it" {
+  expect mistake_in("A: child of A") == "1: A is their own ancestor: A is a child of A"
+  expect mistake_in("Z: child of A\n\nA: child of B\nB: child of Y and A\nY")
+    == "3: A is their own ancestor: A is a child of B, who is a child of A"
+}
+
+test "each mistake is reported with its line" {
+  expect mistake_in("Ada\nADA") == "2: ADA is already on line 1"
+  expect mistake_in("A: child of B") == "1: nobody in the tree is named B"
+  expect mistake_in("A\nB\nC\nD: child of A and B and C")
+    == "4: nobody can have more than two parents"
+  expect mistake_in("A\nB: child of A and a") == "2: the two parents are the same person"
+  expect mistake_in("A\nB: child of A and") == "2: expected a name"
+  expect mistake_in("A\nB\nC: child of A, child of B") == "3: C's \"child of\" is given twice"
+  expect mistake_in("A: male, female") == "1: A's sex is given twice"
+  expect mistake_in("A: born 1, born 2") == "1: A's birth year is given twice"
+  expect mistake_in("A: born 99999999999999999999") == "1: \"99999999999999999999\" isn't a year"
+  expect mistake_in("A: married to A") == "1: A can't be their own spouse"
+  expect mistake_in("A: tall")
+    == "1: expected female, male, born YEAR, child of NAMES or married to NAMES, not \"tall\""
+  expect mistake_in(each(": male", "?")) == "1: expected a name"
+  expect mistake_in("A and B")
+    == "1: \"A and B\" isn't a name, since it has a comma or the word \"and\""
+  expect mistake_in("A\u{1b}[2J") == "1: a name can't have a control character in it"
+}
+
+test "a damaged tree is read or rejected, without a panic" (position: u8, inserted: Text) {
+  text = "A: male, born 1\nB: child of A and ?, married to C # note\nC: child of A and B\n"
+  at = Int(position) % text.size
+  _ = mistake_in(text[..at] + inserted + text[at + 1..])
+}
