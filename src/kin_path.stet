@@ -1,0 +1,119 @@
+// A path through a tree, and whether the relation that it traces is full or half.
+import ./tree { Id, Parents, Step, Tree }
+
+// `uncertain` means that it depends on a parent who is unknown.
+pub type Degree = full | half | uncertain
+
+// `steps[i]` leads from `people[i]` to `people[i + 1]`.
+pub type KinPath { pub readonly people: List<Id>, pub readonly steps: List<Step> }
+  where people.size == steps.size + 1
+  // No path passes through anyone twice.
+  claim every i in 0..@people.size {
+    every j in 0..i { @people[j] != @people[i] }
+  }
+
+// Returns the path of no steps.
+pub fn KinPath.at(person: Id) -> KinPath {
+  claim result.people == [person]
+
+  KinPath { people: [person], steps: [] }
+}
+
+// Returns none if the step leads from someone to themselves.
+pub fn KinPath.of_step(from: Id, step: Step, to: Id) -> KinPath? {
+  claim (result is none) == (from == to)
+  claim if result is some(path) { path.people == [from, to] and path.steps == [step] }
+
+  if from == to { return none }
+  KinPath { people: [from, to], steps: [step] }
+}
+
+pub fn KinPath.start(self) -> Id { @people[0] }
+pub fn KinPath.end(self) -> Id { @people[@steps.size] }
+
+// Returns this path followed by `rest`, or none if that would pass through someone twice.
+pub fn KinPath.then(self, rest: KinPath) -> KinPath? {
+  require rest.start() == @end()
+  claim (result is none) == any person in rest.people[1..] { @people.has(person) }
+  claim if result is some(path) {
+    path.people == @people + rest.people[1..] and path.steps == @steps + rest.steps
+  }
+
+  if rest.people[1..].any(person => @people.has(person)) { return none }
+  KinPath { people: @people + rest.people[1..], steps: @steps + rest.steps }
+}
+
+// Whether the path goes up to `people[at]` and straight down again. Two lines branch there, from
+// the children `people[at - 1]` and `people[at + 1]`.
+pub fn KinPath.branches_at(self, at: Int) -> Bool {
+  0 < at < @steps.size and @steps[at - 1] == :parent and @steps[at] == :child
+}
+
+// Returns the degree of the two lines that branch at `people[at]`.
+pub fn KinPath.degree_at(self, at: Int, tree: Tree) -> Degree {
+  require @branches_at(at)
+
+  sibling_degree(tree.people[@people[at - 1]].parents, tree.people[@people[at + 1]].parents)
+}
+
+// Takes the parents of two people who share at least one. The degree comes from those parents
+// alone, and never from how many paths there are, so marriages between relatives can't change it.
+fn sibling_degree(first: Parents, second: Parents) -> Degree {
+  if first.size < 2 or second.size < 2 { return :uncertain }
+  if first.all(parent => second.has(parent)) { :full } else { :half }
+}
+
+// Returns none for a path that doesn't branch, such as the one to a grandmother or a husband.
+pub fn KinPath.degree(self, tree: Tree) -> Degree? {
+  claim (result is none) == every at in 0..@steps.size { not @branches_at(at) }
+  claim (result == :full) == @is_full(tree)
+  claim (result == :half) == @is_half(tree)
+
+  var degree: Degree? = none
+  for at in 0..@steps.size {
+    invariant (degree is none) == every done in 0..at { not @branches_at(done) }
+    invariant degree != :half
+    invariant every done in 0..at { not @branches_into_halves(done, tree) }
+    invariant (degree == :uncertain)
+      == any done in 0..at { @branches_at(done) and not @branches_from_couple(done, tree) }
+
+    if not @branches_at(at) { continue }
+    match @degree_at(at, tree) {
+      :half => return :half
+      :uncertain => degree = :uncertain
+      :full => if degree is none { degree = :full }
+    }
+  }
+
+  degree
+}
+
+// The path branches, and always from children of the same two parents.
+pub spec fn KinPath.is_full(self, tree: Tree) -> Bool {
+  (any at in 0..@steps.size { @branches_at(at) }) and every at in 0..@steps.size {
+    if @branches_at(at) { @branches_from_couple(at, tree) }
+  }
+}
+
+// The path branches somewhere from children who are known not to have the same two parents.
+pub spec fn KinPath.is_half(self, tree: Tree) -> Bool {
+  any at in 0..@steps.size { @branches_into_halves(at, tree) }
+}
+
+spec fn KinPath.branches_from_couple(self, at: Int, tree: Tree) -> Bool {
+  @branches_at(at)
+    and shared_count(parents_of(tree, @people[at - 1]), parents_of(tree, @people[at + 1])) == 2
+}
+
+spec fn KinPath.branches_into_halves(self, at: Int, tree: Tree) -> Bool {
+  if not @branches_at(at) { return false }
+  first = parents_of(tree, @people[at - 1])
+  second = parents_of(tree, @people[at + 1])
+  first.size == 2 and second.size == 2 and shared_count(first, second) < 2
+}
+
+spec fn parents_of(tree: Tree, id: Id) -> [Id] {
+  if id < tree.people.size { tree.people[id].parents } else { [] }
+}
+
+spec fn shared_count(first: [Id], second: [Id]) -> Int { first.count(parent => second.has(parent)) }
