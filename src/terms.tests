@@ -1,0 +1,54 @@
+fn Terms.bracketed(self, id: NodeId) -> Text {
+  match @expressions.nodes[id] {
+    :stay => "self"
+    :step(step) => step.name
+    :sequence(left, right) => "({@bracketed(left)}.{@bracketed(right)})"
+    :either(left, right) => "({@bracketed(left)} or {@bracketed(right)})"
+    :except(left, right) => "({@bracketed(left)} except {@bracketed(right)})"
+  }
+}
+
+// Returns the last definition with all its parentheses, or else the mistake.
+fn parsed(definitions: Str) -> Text {
+  var terms = Terms()
+  terms.load(definitions) catch e { return "{e.line}: {e.message}" }
+  terms.by_name.values().last().map(term => terms.bracketed(term.root)) else "no terms"
+}
+
+test "a dot binds tighter than or and except, which go from left to right" {
+  expect parsed("a = parent.child or spouse except self")
+    == "(((parent.child) or spouse) except self)"
+  expect parsed("a=parent except child or spouse . child")
+    == "((parent except child) or (spouse.child))"
+  expect parsed("a = parent.(child or spouse)") == "(parent.(child or spouse))"
+}
+
+test "earlier terms can be reused, in any script" {
+  expect parsed("# terms\nsib = parent.child\n\nsib-in-law = spouse.sib  # one kind")
+    == "(spouse.(parent.child))"
+  expect parsed("माता = parent\nme\u{300}re = माता\nx = mère.माता") == "(parent.parent)"
+}
+
+test "a term can't use itself or a later one" {
+  expect parsed("a = parent.a") == "1: \"a\" isn't a step or an earlier term"
+  expect parsed("a = b\nb = parent") == "1: \"b\" isn't a step or an earlier term"
+}
+
+test "each mistake is reported with its line" {
+  expect parsed("a = parent\n\na = child") == "3: \"a\" is already defined"
+  expect parsed("parent = child") == "1: \"parent\" is reserved, so it can't name a term"
+  expect parsed("= child") == "1: expected the name of a term, but found \"=\""
+  expect parsed("a child") == "1: expected \"=\", but found \"child\""
+  expect parsed("a = child.") == "1: expected a step or a term, but nothing follows"
+  expect parsed("a = (child") == "1: expected \")\", but nothing follows"
+  expect parsed("a = child child") == "1: expected \".\", \"or\" or \"except\", but found \"child\""
+  expect parsed("a = child - parent") == "1: an expression can't have \"-\" in it"
+  expect parsed("a = \u{1b}") == "1: an expression can't have U+001B in it"
+  expect parsed("a = {"(".repeat(100_000)}") == "1: the parentheses are nested too deeply"
+}
+
+test "a damaged definition is read or rejected, without a panic" (position: u8, inserted: Text) {
+  text = "a = parent.child\nb = (a or self).spouse except a # note\n"
+  at = Int(position) % text.size
+  _ = parsed(text[..at] + inserted + text[at + 1..])
+}

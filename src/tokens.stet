@@ -1,0 +1,63 @@
+// Splits an expression into words and punctuation.
+import scan
+import unicode
+import ./source { Mistake }
+
+// The tokens that haven't been read yet.
+pub type Tokens { remaining: Deque<Text> }
+
+const punctuation = ".,()[]="
+
+// Fails with a Mistake at a character that no token has.
+pub fn Tokens.new(text: Str) -> Tokens {
+  var remaining = Deque<Text>()
+  for word in unicode.words(text) {
+    var input = scan.new(word)
+    while input.peek() is some(first) {
+      if is_word_start(first) {
+        remaining.push_back(unicode.nfc(input.eat_chars_while(is_word_part)))
+      } else if punctuation.contains("{first}") {
+        _ = input.next()
+        remaining.push_back("{first}")
+      } else {
+        fail Mistake { message: "an expression can't have {describe_char(first)} in it" }
+      }
+    }
+  }
+
+  Tokens { remaining }
+}
+
+fn is_word_start(c: Char) -> Bool { unicode.is_letter(c) or unicode.is_digit(c) }
+
+// Many scripts write their vowels as marks, so a word needs those as well as letters.
+fn is_word_part(c: Char) -> Bool {
+  is_word_start(c)
+    or c is '-' | '_' | '\'' | '’'
+    or unicode.category(c) is :nonspacing_mark | :spacing_mark
+}
+
+fn describe_char(c: Char) -> Text {
+  if unicode.is_printable(c) { "\"{c}\"" } else { "U+{Int(c).hex(4).upper_ascii()}" }
+}
+
+// Reads the next token if it's `token`, and returns whether it was.
+pub fn Tokens.eat(edit self, token: Str) -> Bool {
+  if @remaining.first() != token { return false }
+  _ = @remaining.pop_front()
+  true
+}
+
+// Reads the next token if it's a word.
+pub fn Tokens.eat_word(edit self) -> Text? {
+  if punctuation.contains(try @remaining.first()) { return none }
+  @remaining.pop_front()
+}
+
+pub fn Tokens.is_empty(self) -> Bool { @remaining.is_empty() }
+
+// Returns the mistake of finding the next token in place of `wanted`.
+pub fn Tokens.expected(self, wanted: Str) -> Mistake {
+  found = if @remaining.first() is some(token) { "found \"{token}\"" } else { "nothing follows" }
+  Mistake { message: "expected {wanted}, but {found}" }
+}
