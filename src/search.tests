@@ -1,0 +1,64 @@
+import random
+import ./family
+import ./model { Pattern, World }
+import ./terms { Terms }
+
+const household = """
+  Gran
+  Mother: child of Gran, married to Father and Stepfather
+  Aunt: child of Gran
+  Father
+  Stepfather
+  Ann: child of Mother and Father
+  Bob: child of Mother and Father
+  Cousin: child of Aunt
+  """
+
+// Returns the names along each of Ann's paths for the last term.
+fn paths_from_ann(definitions: Str) -> List<Text> {
+  people = family.parse(household)
+  var terms = Terms()
+  terms.load(definitions)
+  term = terms.by_name.values().last() else panic("no terms")
+  var search = Search(people.tree, terms.expressions)
+  search.paths(term.root, people.find("Ann"))
+    .map(path => path.people[1..].map(id => people.tree.people[id].name).join(" "))
+}
+
+test "a sequence follows each step in turn, and never turns back" {
+  expect paths_from_ann("x = parent.child") == ["Mother Bob", "Father Bob"]
+  expect paths_from_ann("x = parent.parent.child.child") == ["Mother Gran Aunt Cousin"]
+}
+
+test "a path that fits two alternatives is found once" {
+  expect paths_from_ann("x = parent or parent.self or parent.parent")
+    == ["Mother", "Father", "Mother Gran"]
+}
+
+test "exclusion removes a person, whichever path reached them" {
+  expect paths_from_ann("x = parent.spouse except parent") == ["Mother Stepfather"]
+}
+
+test "terms can be built on each other thousands deep, and each used twice" {
+  var definitions = "t0 = parent\n"
+  for n in 1..=5000 { definitions += "t{n} = t{n - 1} or t{n - 1}\n" }
+  expect paths_from_ann(definitions) == ["Mother", "Father"]
+}
+
+test "finds just the paths that the model does" (seed: u32) {
+  var rng = random.new(seed)
+  world = World.draw(edit rng)
+  pattern = Pattern.draw(edit rng, 2)
+  people = family.parse(world.tree_file())
+  var terms = Terms()
+  root = terms.parse(pattern.written())
+
+  var search = Search(people.tree, terms.expressions)
+  for start in 0..model.population {
+    found = search.paths(root, start)
+      .map(path => "{path.people} {path.steps.map(step => step.name).join(" ")}")
+    expected =
+      world.matching_walks(pattern, start).map(walk => "{walk.people} {walk.moves.join(" ")}")
+    expect found.sorted() == expected.sorted()
+  }
+}
