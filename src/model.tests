@@ -3,7 +3,13 @@
 // most relatives are related in several ways.
 import random { Rng }
 
-pub data World { parents: List<List<Int>>, couples: List<(Int, Int)> }
+// A sex of "" and a year of 0 are unknown.
+pub data World {
+  parents: List<List<Int>> = [],
+  couples: List<(Int, Int)> = [],
+  sexes: List<Text> = [],
+  years: List<Int> = [],
+}
 
 // `moves[i]` is "parent", "child" or "spouse", and leads from `people[i]` to `people[i + 1]`.
 pub data Walk { people: List<Int>, moves: List<Text> }
@@ -14,16 +20,22 @@ pub type Pattern =
   | then(Pattern, Pattern)
   | either(Pattern, Pattern)
   | except(Pattern, Pattern)
+  | only(Pattern, Text)
 
 pub const population = 7
 
 const moves: List<Text> = ["parent", "child", "spouse"]
+const sexes: List<Text> = ["", "female", "male"]
+const traits: List<Text> = ["female", "male", "same-sex", "opposite-sex", "older", "younger"]
+const degrees: List<Text> = ["full", "half", "uncertain"]
 
 pub fn World.draw(edit rng: Rng) -> World {
-  var world = World { parents: [], couples: [] }
+  var world = World {}
   for person in 0..population {
     earlier = List.filled_by(person, i => Int(i))
     world.parents.push(rng.sample(earlier, min(person, if rng.chance(0.8) { 2 } else { 1 })))
+    world.sexes.push(sexes[rng.below(3)])
+    world.years.push(rng.below(4))
     if person > 0 and rng.chance(0.4) { world.couples.push((person, rng.below(person))) }
   }
 
@@ -40,6 +52,11 @@ pub fn Pattern.draw(edit rng: Rng, depth: Int) -> Pattern {
   }
 
   left = Pattern.draw(edit rng, depth - 1)
+  if rng.chance(0.35) {
+    is_about_degree = left.has_fork() and rng.chance(0.6)
+    return :only(left, if is_about_degree { degrees[rng.below(3)] } else { traits[rng.below(6)] })
+  }
+
   right = Pattern.draw(edit rng, rng.below(depth))
   match rng.below(4) {
     0 => :either(left, right)
@@ -48,11 +65,21 @@ pub fn Pattern.draw(edit rng: Rng, depth: Int) -> Pattern {
   }
 }
 
+fn Pattern.has_fork(self) -> Bool {
+  match self {
+    :stay | :move(_) => false
+    :then(:move("parent"), :move("child")) => true
+    :then(left, right) | :either(left, right) => left.has_fork() or right.has_fork()
+    :except(inner, _) | :only(inner, _) => inner.has_fork()
+  }
+}
+
 pub fn World.tree_file(self) -> Text {
   var text = ""
   for person, parents in @parents {
-    text += "P{person}:"
-    if parents.size > 0 { text += " child of {parents.map(up => "P{up}").join(" and ")}" }
+    text += "P{person}: {@sexes[person]}"
+    if @years[person] != 0 { text += ", born {@years[person]}" }
+    if parents.size > 0 { text += ", child of {parents.map(up => "P{up}").join(" and ")}" }
     for (first, second) in @couples {
       if first == person { text += ", married to P{second}" }
     }
@@ -70,6 +97,7 @@ pub fn Pattern.written(self) -> Text {
     :then(left, right) => "({left.written()}.{right.written()})"
     :either(left, right) => "({left.written()} or {right.written()})"
     :except(left, right) => "({left.written()} except {right.written()})"
+    :only(inner, word) => "{inner.written()}[{word}]"
   }
 }
 
@@ -104,7 +132,7 @@ fn Pattern.longest(self) -> Int {
     :move(_) => 1
     :then(left, right) => left.longest() + right.longest()
     :either(left, right) => max(left.longest(), right.longest())
-    :except(left, _) => left.longest()
+    :except(inner, _) | :only(inner, _) => inner.longest()
   }
 }
 
@@ -126,5 +154,36 @@ fn World.matches(self, pattern: Pattern, walk: Walk) -> Bool {
     :either(left, right) => @matches(left, walk) or @matches(right, walk)
     :except(left, right) => @matches(left, walk)
       and not @matching_walks(right, walk.people[0]).any(other => other.end() == walk.end())
+    :only(inner, word) => @matches(inner, walk) and @is_true_of(word, walk)
   }
+}
+
+fn World.is_true_of(self, word: Str, walk: Walk) -> Bool {
+  (first, last) = (walk.people[0], walk.end())
+  both_sexes = "{@sexes[first]} {@sexes[last]}"
+  match word {
+    "female" | "male" => @sexes[last] == word
+    "same-sex" => both_sexes == "male male" or both_sexes == "female female"
+    "opposite-sex" => both_sexes == "male female" or both_sexes == "female male"
+    "older" => 0 < @years[last] < @years[first]
+    "younger" => 0 < @years[first] < @years[last]
+    else => @degree_of(walk) == word
+  }
+}
+
+// Returns "full", "half", "uncertain" or "". Two children with both parents known have two parents
+// between them if they're full siblings, and three if they're half.
+pub fn World.degree_of(self, walk: Walk) -> Text {
+  var seen = Set<Text>()
+  for i in 1..walk.moves.size {
+    if walk.moves[i - 1] != "parent" or walk.moves[i] != "child" { continue }
+    listed = @parents[walk.people[i - 1]] + @parents[walk.people[i + 1]]
+    seen.add(if listed.size < 4 { "uncertain" } else if Set.of(listed).size == 2 { "full" } else { "half" })
+  }
+
+  for degree in ["half", "uncertain", "full"] {
+    if seen.has(degree) { return degree }
+  }
+
+  ""
 }

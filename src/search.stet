@@ -41,6 +41,7 @@ fn Search.needs(self, goal: Goal) -> List<Goal> {
   from = goal.from
   match @expressions.nodes[goal.node] {
     :stay | :step(_) => []
+    :filtered(inner, _) => [Goal { node: inner, from }]
     :either(left, right) | :except(left, right) => [
       Goal { node: left, from },
       Goal { node: right, from },
@@ -58,6 +59,8 @@ fn Search.solve(self, goal: Goal) -> Set<KinPath> {
   match @expressions.nodes[goal.node] {
     :stay => Set.of([KinPath.at(from)])
     :step(step) => @single_steps(from, step)
+    :filtered(inner, filter) =>
+      @found[Goal { node: inner, from }].filter(path => filter.passes(path, @tree))
     :sequence(left, right) => @continued(@found[Goal { node: left, from }], right)
     :either(left, right) =>
       @found[Goal { node: left, from }].union(@found[Goal { node: right, from }])

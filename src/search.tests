@@ -5,12 +5,12 @@ import ./terms { Terms }
 
 const household = """
   Gran
-  Mother: child of Gran, married to Father and Stepfather
-  Aunt: child of Gran
-  Father
+  Mother: female, child of Gran, married to Father and Stepfather
+  Aunt: female, child of Gran
+  Father: male
   Stepfather
-  Ann: child of Mother and Father
-  Bob: child of Mother and Father
+  Ann: female, born 1990, child of Mother and Father
+  Bob: male, born 1988, child of Mother and Father
   Cousin: child of Aunt
   """
 
@@ -39,6 +39,19 @@ test "exclusion removes a person, whichever path reached them" {
   expect paths_from_ann("x = parent.spouse except parent") == ["Mother Stepfather"]
 }
 
+test "a filter compares the ends of the part that it follows" {
+  expect paths_from_ann("x = parent[female].child[opposite-sex]") == ["Mother Bob"]
+  expect paths_from_ann("x = (parent[male].child)[older, full]") == ["Father Bob"]
+  expect paths_from_ann("x = (parent.child)[younger]").is_empty()
+  expect paths_from_ann("x = parent.(parent.child)[same-sex].child") == ["Mother Gran Aunt Cousin"]
+  expect paths_from_ann("x = self[male].parent").is_empty()
+}
+
+test "an unknown sex passes no filter about sex" {
+  expect paths_from_ann("x = parent.parent[{each("female", "male", "same-sex", "opposite-sex")}]")
+    .is_empty()
+}
+
 test "terms can be built on each other thousands deep, and each used twice" {
   var definitions = "t0 = parent\n"
   for n in 1..=5000 { definitions += "t{n} = t{n - 1} or t{n - 1}\n" }
@@ -48,7 +61,7 @@ test "terms can be built on each other thousands deep, and each used twice" {
 test "finds just the paths that the model does" (seed: u32) {
   var rng = random.new(seed)
   world = World.draw(edit rng)
-  pattern = Pattern.draw(edit rng, 2)
+  pattern = Pattern.draw(edit rng, rng.between(1, 3))
   people = family.parse(world.tree_file())
   var terms = Terms()
   root = terms.parse(pattern.written())

@@ -2,9 +2,11 @@
 //
 //     definition = NAME "=" expression
 //     expression = sequence { ("or" | "except") sequence }
-//     sequence   = part { "." part }
+//     sequence   = filtered { "." filtered }
+//     filtered   = part { "[" FILTER { "," FILTER } "]" }
 //     part       = "parent" | "child" | "spouse" | "self" | NAME | "(" expression ")"
 import ./expressions { Expressions, NodeId }
+import ./filters { Filter }
 import ./source { Mistake }
 import ./tokens { Tokens }
 import ./tree { Step }
@@ -77,13 +79,45 @@ fn Terms.parse_expression(edit self, edit input: Tokens) -> NodeId {
 }
 
 fn Terms.parse_sequence(edit self, edit input: Tokens) -> NodeId {
-  var left = @parse_part(edit input)
+  var left = @parse_filtered(edit input)
   while input.eat(".") {
-    right = @parse_part(edit input)
+    right = @parse_filtered(edit input)
     left = @expressions.add(:sequence(left, right))
   }
 
   left
+}
+
+fn Terms.parse_filtered(edit self, edit input: Tokens) -> NodeId {
+  var inner = @parse_part(edit input)
+  while input.eat("[") {
+    loop {
+      filter = parse_filter(edit input)
+
+      // Otherwise the easy slip parent.child[half] would quietly find nobody.
+      if filter.needs_branching and not @expressions.may_branch(inner) {
+        fail Mistake {
+          message: "[{filter.word}] has to follow something that goes up to a parent and down to "
+            + "a child, as in (parent.child)[{filter.word}]",
+        }
+      }
+
+      inner = @expressions.add(:filtered(inner, filter))
+      if not input.eat(",") { break }
+    }
+
+    if not input.eat("]") { fail input.expected("\"]\"") }
+  }
+
+  inner
+}
+
+fn parse_filter(edit input: Tokens) -> Filter {
+  for filter in Filter.all {
+    if input.eat(filter.word) { return filter }
+  }
+
+  fail input.expected("a filter ({Filter.all.map(filter => filter.word).join(", ")})")
 }
 
 fn Terms.parse_part(edit self, edit input: Tokens) -> NodeId {

@@ -5,6 +5,7 @@ fn Terms.bracketed(self, id: NodeId) -> Text {
     :sequence(left, right) => "({@bracketed(left)}.{@bracketed(right)})"
     :either(left, right) => "({@bracketed(left)} or {@bracketed(right)})"
     :except(left, right) => "({@bracketed(left)} except {@bracketed(right)})"
+    :filtered(inner, filter) => "{@bracketed(inner)}[{filter.word}]"
   }
 }
 
@@ -21,6 +22,19 @@ test "a dot binds tighter than or and except, which go from left to right" {
   expect parsed("a=parent except child or spouse . child")
     == "((parent except child) or (spouse.child))"
   expect parsed("a = parent.(child or spouse)") == "(parent.(child or spouse))"
+}
+
+test "filters belong to the part just before them" {
+  expect parsed("a = parent.child[male, same-sex][older]")
+    == "(parent.child[male][same-sex][older])"
+  expect parsed("a = (parent.child)[half]") == "(parent.child)[half]"
+  expect parsed("a = (parent.self.(spouse or self.child))[full]").ends_with("[full]")
+}
+
+test "asking whether something is half is a mistake if it never branches" {
+  expect parsed("a = {each("parent.child", "(child.parent)", "(parent.spouse.child)")}[half]")
+    == "1: [half] has to follow something that goes up to a parent and down to a child, "
+      + "as in (parent.child)[half]"
 }
 
 test "earlier terms can be reused, in any script" {
@@ -42,13 +56,17 @@ test "each mistake is reported with its line" {
   expect parsed("a = child.") == "1: expected a step or a term, but nothing follows"
   expect parsed("a = (child") == "1: expected \")\", but nothing follows"
   expect parsed("a = child child") == "1: expected \".\", \"or\" or \"except\", but found \"child\""
+  expect parsed("a = child[male") == "1: expected \"]\", but nothing follows"
+  expect parsed("a = child[tall]")
+    == "1: expected a filter (female, male, same-sex, opposite-sex, older, younger, full, half, "
+      + "uncertain), but found \"tall\""
   expect parsed("a = child - parent") == "1: an expression can't have \"-\" in it"
   expect parsed("a = \u{1b}") == "1: an expression can't have U+001B in it"
   expect parsed("a = {"(".repeat(100_000)}") == "1: the parentheses are nested too deeply"
 }
 
 test "a damaged definition is read or rejected, without a panic" (position: u8, inserted: Text) {
-  text = "a = parent.child\nb = (a or self).spouse except a # note\n"
+  text = "a = parent.child\nb = (a or self).spouse except a[half, male] # note\n"
   at = Int(position) % text.size
   _ = parsed(text[..at] + inserted + text[at + 1..])
 }

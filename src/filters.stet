@@ -1,0 +1,36 @@
+// The filters that go in square brackets. Each judges a path of the expression that it follows, so
+// those that compare two people compare that path's last person with its first.
+import ./kin_path { KinPath }
+import ./tree { Tree }
+
+pub table Filter | word: Str | needs_branching: Bool {
+  female       | "female"       | false
+  male         | "male"         | false
+  same_sex     | "same-sex"     | false
+  opposite_sex | "opposite-sex" | false
+  older        | "older"        | false
+  younger      | "younger"      | false
+  full         | "full"         | true
+  half         | "half"         | true
+  uncertain    | "uncertain"    | true
+}
+
+// A filter never passes on a sex or a birth year that's unknown.
+pub fn Filter.passes(self, path: KinPath, tree: Tree) -> Bool {
+  claim if self == :full { result == path.is_full(tree) }
+  claim if self == :half { result == path.is_half(tree) }
+
+  first = tree.people[path.start()]
+  last = tree.people[path.end()]
+  match self {
+    :female => last.sex == :female
+    :male => last.sex == :male
+    :same_sex => (first.sex, last.sex) is (some(a), some(b)) and a == b
+    :opposite_sex => (first.sex, last.sex) is (some(a), some(b)) and a != b
+    :older => (first.born, last.born) is (some(a), some(b)) and b < a
+    :younger => (first.born, last.born) is (some(a), some(b)) and b > a
+    :full => path.degree(tree) == :full
+    :half => path.degree(tree) == :half
+    :uncertain => path.degree(tree) == :uncertain
+  }
+}
