@@ -1,0 +1,52 @@
+// Words the answers.
+import ./kin_path { Degree, KinPath }
+import ./relatives { Relative }
+import ./tree { Sex, Step, Tree }
+
+// Lists the relatives that a question found, with the paths to each.
+pub fn list_relatives(question: Str, found: [Relative], tree: Tree) -> Text {
+  count = if found.is_empty() { "nobody" } else { found.size.with_noun("person", "people") }
+  var text = "{question}: {count}\n"
+  for relative in found { text += entry(tree.people[relative.person].name, relative, tree) }
+  text
+}
+
+fn entry(title: Str, relative: Relative, tree: Tree) -> Text {
+  degrees = relative.degrees(tree).map(degree => degree.name)
+  var text = if degrees.is_empty() { "  {title}\n" } else { "  {title} ({degrees.join(" and ")})\n" }
+  for path in relative.paths { text += "    {describe_path(path, tree)}\n" }
+  text
+}
+
+// As in "Ann > mother Cora > son Bob  [Ann and Bob are half siblings]".
+fn describe_path(path: KinPath, tree: Tree) -> Text {
+  people = path.people.map(id => tree.people[id])
+  var text = "{people[0].name}"
+  for i, step in path.steps { text += " > {role(step, people[i + 1].sex)} {people[i + 1].name}" }
+
+  for at in 1..path.steps.size {
+    if path.branches_at(at) {
+      text += "  [{people[at - 1].name} and {people[at + 1].name} {verdict(path.degree_at(at, tree))}]"
+    }
+  }
+
+  text
+}
+
+table role(step: Step, sex: Sex?) -> Str {
+  :parent | some(:female) => "mother"
+  :parent | some(:male)   => "father"
+  :parent | none          => "parent"
+  :child  | some(:female) => "daughter"
+  :child  | some(:male)   => "son"
+  :child  | none          => "child"
+  :spouse | some(:female) => "wife"
+  :spouse | some(:male)   => "husband"
+  :spouse | none          => "spouse"
+}
+
+table verdict(degree: Degree) -> Str {
+  :full      => "are full siblings"
+  :half      => "are half siblings"
+  :uncertain => "may be full or half siblings"
+}

@@ -1,0 +1,119 @@
+import random
+import ./model { Pattern, World }
+
+const basic_terms = """
+  sibling = parent.child
+  cousin = parent.sibling.child
+  second-cousin = parent.cousin.child
+  third-cousin = parent.second-cousin.child
+  """
+
+// Each of `families` is a line such as "Mother + Father: Ann Bob".
+fn session_with(families: Str) -> Session {
+  var facts = Map<Text, Text>()
+  for line in families.lines() {
+    (couple, children) = line.cut(':')
+    parents = couple.split('+').map(name => "{name.trim()}")
+    for name in parents { _ = facts.get_or_insert(name, "") }
+    for name in (children else "").words() { facts[name] = "child of {parents.join(" and ")}" }
+  }
+
+  var terms = Terms()
+  terms.load(basic_terms)
+  Session(family.parse(facts.map((name, fact) => "{name}: {fact}").join("\n")), terms)
+}
+
+// Returns an answer's entries, without their paths.
+fn Session.listed(edit self, question: Str) -> List<Text> {
+  answer = @answer(question)
+  answer.lines()[1..].filter(line => not line.starts_with("    ")).map(line => "{line.trim()}")
+}
+
+test "siblings are listed once each, with every path and why it's full or half" {
+  var session = session_with("M + F: Ann Bob\nM + G: Cy\nF: Di")
+  expect session.answer("sibling  of  ann # who?") == """
+    sibling of Ann: 3 people
+      Bob (full)
+        Ann > parent M > child Bob  [Ann and Bob are full siblings]
+        Ann > parent F > child Bob  [Ann and Bob are full siblings]
+      Cy (half)
+        Ann > parent M > child Cy  [Ann and Cy are half siblings]
+      Di (uncertain)
+        Ann > parent F > child Di  [Ann and Di may be full or half siblings]
+
+    """
+}
+
+test "nobody is their own sibling, even by a term that asks for it" {
+  var session = session_with("M + F: Ann")
+  expect session.answer("sibling of Ann") == "sibling of Ann: nobody\n"
+  expect session.listed("self or sibling or sibling.sibling of Ann").is_empty()
+}
+
+test "a child of siblings isn't their own cousin" {
+  var session = session_with("G + H: M F\nM + F: Ann Bob")
+  expect session.listed("cousin of Ann") == ["Bob (full)"]
+}
+
+test "two half paths through two ancestors don't make a full cousin" {
+  var session =
+    session_with("G + A: M\nG + B: Aunt\nH + C: F\nH + D: Uncle\nM + F: Ann\nAunt + Uncle: Bob")
+  expect session.listed("cousin of Ann") == ["Bob (half)"]
+  expect session.listed("cousin[full] of Ann").is_empty()
+}
+
+test "two paths to the same ancestor, after cousins marry, don't make a full second cousin" {
+  // Ann's parents, M and F, are cousins. Their parents and Z are half siblings through G.
+  var session =
+    session_with("G + A: X Y\nG + B: Z\nX + P: M\nY + Q: F\nZ + R: W\nM + F: Ann\nW + S: Bob")
+  expect session.listed("second-cousin of Ann") == ["Bob (half)"]
+  expect session.answer("second-cousin of Ann").count("parent G > child Z") == 2
+}
+
+test "half siblings whose shared parent is a child of cousins aren't full anything" {
+  var session =
+    session_with("G + H: X Y\nX + P: M\nY + Q: F\nM + F: Dad\nDad + A: Ann\nDad + B: Bob")
+  expect session.listed("sibling or cousin or second-cousin or third-cousin of Ann")
+    == ["Bob (half)"]
+}
+
+test "half siblings whose other parents are sisters are full cousins, but still half siblings" {
+  var session = session_with("G + H: A B\nDad + A: Ann\nDad + B: Bob")
+  expect session.listed("sibling of Ann") == ["Bob (half)"]
+  expect session.listed("cousin of Ann") == ["Bob (full)"]
+}
+
+test "a cousin may be full on one side and half on the other" {
+  var session = session_with("G + A: M Aunt\nH + C: F\nH + D: Uncle\nM + F: Ann\nAunt + Uncle: Bob")
+  expect session.listed("cousin of Ann") == ["Bob (full and half)"]
+  expect session.listed("cousin[half] of Ann") == ["Bob (half)"]
+}
+
+test "a term can be defined between questions, and a wrong definition defines nothing" {
+  var session = session_with("Joan of Arc + F: Ann\nF + M: Bob")
+  expect session.answer("kid = child.nonsense") fails Mistake { .. }
+  expect session.answer("kid=child") == "" and session.answer(" # nothing") == ""
+  expect session.listed("kid of Joan of Arc") == ["Ann"]
+  expect session.answer("kid of Zed") fails Mistake { message: "nobody in the tree is named Zed" }
+  expect session.answer("kid of") fails Mistake { message: "expected a name" }
+  expect session.answer("kid") fails Mistake { .. }
+}
+
+test "lists the same relatives as the model, with the same degrees" (seed: u32) {
+  var rng = random.new(seed)
+  world = World.draw(edit rng)
+  pattern = Pattern.draw(edit rng, 2)
+  var session = Session(family.parse(world.tree_file()), Terms())
+  for subject in 0..model.population {
+    walks = world.matching_walks(pattern, subject)
+    var expected = List<Text>()
+    for person in 0..model.population {
+      found = walks.filter(walk => walk.end() == person).map(walk => world.degree_of(walk))
+      if person == subject or found.is_empty() { continue }
+      label = ["full", "half", "uncertain"].filter(degree => found.has(degree)).join(" and ")
+      expected.push(if label.is_empty() { "P{person}" } else { "P{person} ({label})" })
+    }
+
+    expect session.listed("{pattern.written()} of P{subject}") == expected
+  }
+}
