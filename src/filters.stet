@@ -3,16 +3,16 @@
 import ./kin_path { KinPath }
 import ./tree { Tree }
 
-pub table Filter | word: Str | needs_branching: Bool {
-  female       | "female"       | false
-  male         | "male"         | false
-  same_sex     | "same-sex"     | false
-  opposite_sex | "opposite-sex" | false
-  older        | "older"        | false
-  younger      | "younger"      | false
-  full         | "full"         | true
-  half         | "half"         | true
-  uncertain    | "uncertain"    | true
+pub table Filter | word: Str      | needs_branching: Bool {
+  female         | "female"       | false
+  male           | "male"         | false
+  same_sex       | "same-sex"     | false
+  opposite_sex   | "opposite-sex" | false
+  older          | "older"        | false
+  younger        | "younger"      | false
+  full           | "full"         | true
+  half           | "half"         | true
+  uncertain      | "uncertain"    | true
 }
 
 // A filter never passes on a sex or a birth year that's unknown.

@@ -79,7 +79,10 @@ pub fn World.tree_file(self) -> Text {
   for person, parents in @parents {
     text += "P{person}: {@sexes[person]}"
     if @years[person] != 0 { text += ", born {@years[person]}" }
-    if parents.size > 0 { text += ", child of {parents.map(up => "P{up}").join(" and ")}" }
+    if parents.size > 0 {
+      text += ", child of {parents.map(up => "P{up}").join(" and ")}"
+    }
+
     for (first, second) in @couples {
       if first == person { text += ", married to P{second}" }
     }
@@ -149,8 +152,9 @@ fn World.matches(self, pattern: Pattern, walk: Walk) -> Bool {
   match pattern {
     :stay => length == 0
     :move(move) => length == 1 and walk.moves[0] == move
-    :then(left, right) => List.filled_by(length + 1, i => Int(i)).any(cut =>
-      @matches(left, walk.part(0, cut)) and @matches(right, walk.part(cut, length)))
+    :then(left, right) => List
+      .filled_by(length + 1, i => Int(i))
+      .any(cut => @matches(left, walk.part(0, cut)) and @matches(right, walk.part(cut, length)))
     :either(left, right) => @matches(left, walk) or @matches(right, walk)
     :except(left, right) => @matches(left, walk)
       and not @matching_walks(right, walk.people[0]).any(other => other.end() == walk.end())
@@ -178,7 +182,9 @@ pub fn World.degree_of(self, walk: Walk) -> Text {
   for i in 1..walk.moves.size {
     if walk.moves[i - 1] != "parent" or walk.moves[i] != "child" { continue }
     listed = @parents[walk.people[i - 1]] + @parents[walk.people[i + 1]]
-    seen.add(if listed.size < 4 { "uncertain" } else if Set.of(listed).size == 2 { "full" } else { "half" })
+    seen.add(
+      if listed.size < 4 { "uncertain" } else if Set.of(listed).size == 2 { "full" } else { "half" }
+    )
   }
 
   for degree in ["half", "uncertain", "full"] {

@@ -7,13 +7,21 @@ import ./tree { Sex, Step, Tree }
 pub fn list_relatives(question: Str, found: [Relative], tree: Tree) -> Text {
   count = if found.is_empty() { "nobody" } else { found.size.with_noun("person", "people") }
   var text = "{question}: {count}\n"
-  for relative in found { text += entry(tree.people[relative.person].name, relative, tree) }
+  for relative in found {
+    text += entry(tree.people[relative.person].name, relative, tree)
+  }
+
   text
 }
 
 fn entry(title: Str, relative: Relative, tree: Tree) -> Text {
   degrees = relative.degrees(tree).map(degree => degree.name)
-  var text = if degrees.is_empty() { "  {title}\n" } else { "  {title} ({degrees.join(" and ")})\n" }
+  var text = if degrees.is_empty() {
+    "  {title}\n"
+  } else {
+    "  {title} ({degrees.join(" and ")})\n"
+  }
+
   for path in relative.paths { text += "    {describe_path(path, tree)}\n" }
   text
 }
@@ -22,7 +30,9 @@ fn entry(title: Str, relative: Relative, tree: Tree) -> Text {
 fn describe_path(path: KinPath, tree: Tree) -> Text {
   people = path.people.map(id => tree.people[id])
   var text = "{people[0].name}"
-  for i, step in path.steps { text += " > {role(step, people[i + 1].sex)} {people[i + 1].name}" }
+  for i, step in path.steps {
+    text += " > {role(step, people[i + 1].sex)} {people[i + 1].name}"
+  }
 
   for at in 1..path.steps.size {
     if path.branches_at(at) {

@@ -14,6 +14,8 @@ pub fn each_statement(text: Str, handle: fn(Int, Str) fails Mistake) {
   for index, line in text.trim_prefix("\u{feff}").lines() {
     statement = without_comment(line)
     if statement.is_empty() { continue }
-    handle(index + 1, statement) catch e { fail LineMistake { line: index + 1, message: e.message } }
+    handle(index + 1, statement) catch e {
+      fail LineMistake { line: index + 1, message: e.message }
+    }
   }
 }
