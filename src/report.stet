@@ -1,7 +1,7 @@
 // Words the answers.
 import ./kin_path { Degree, KinPath }
 import ./relatives { Relative }
-import ./tree { Sex, Step, Tree }
+import ./tree { Id, Sex, Step, Tree }
 
 // Lists the relatives that a question found, with the paths to each.
 pub fn list_relatives(question: Str, found: [Relative], tree: Tree) -> Text {
@@ -11,6 +11,17 @@ pub fn list_relatives(question: Str, found: [Relative], tree: Tree) -> Text {
     text += entry(tree.people[relative.person].name, relative, tree)
   }
 
+  text
+}
+
+// A term, and the paths by which it reaches one relative.
+pub data Link { term: Text, relative: Relative }
+
+// Lists the terms that `subject` would use for `other`.
+pub fn list_links(subject: Id, other: Id, links: [Link], tree: Tree) -> Text {
+  count = if links.is_empty() { "no terms" } else { links.size.with_noun("term", "terms") }
+  var text = "what {tree.people[other].name} is to {tree.people[subject].name}: {count}\n"
+  for link in links { text += entry(link.term, link.relative, tree) }
   text
 }
 

@@ -2,10 +2,11 @@
 import unicode
 import ./family { Family }
 import ./relatives
-import ./report
+import ./report { Link }
 import ./search { Search }
 import ./source { Mistake }
 import ./terms { Terms }
+import ./tree { Id }
 
 pub type Session { family: Family, terms: Terms }
 
@@ -15,6 +16,8 @@ pub fn Session.new(take family: Family, take terms: Terms) -> Session { Session 
 pub fn Session.answer(edit self, line: Str) -> Text {
   words = unicode.words(source.without_comment(line))
   if words.is_empty() { return "" }
+
+  if words[0] == "between" { return @list_links(words[1..].join(" ")) }
 
   // No term is called "of", so the first one ends the expression, even in "son of Joan of Arc".
   if words.find("of") is some(at) {
@@ -32,8 +35,30 @@ pub fn Session.answer(edit self, line: Str) -> Text {
 fn Session.list_relatives(edit self, expression: Str, name: Str) -> Text {
   root = @terms.parse(expression)
   subject = @family.find(name)
-  tree = @family.tree
-  var search = Search(tree, @terms.expressions)
+  var search = Search(@family.tree, @terms.expressions)
   found = relatives.gather(search.paths(root, subject), subject)
-  report.list_relatives("{expression} of {tree.people[subject].name}", found, tree)
+  report.list_relatives("{expression} of {@family.tree.people[subject].name}", found, @family.tree)
+}
+
+// Most terms only go one way, so this answers for both people.
+fn Session.list_links(self, names: Str) -> Text {
+  [first_name, second_name] = family.split_names(names)
+    else fail Mistake { message: "expected two names, as in \"between Ann and Bob\"" }
+
+  first = @family.find(first_name)
+  second = @family.find(second_name)
+  if first == second { fail Mistake { message: "expected two different people" } }
+  report.list_links(first, second, @links(first, second), @family.tree)
+    + report.list_links(second, first, @links(second, first), @family.tree)
+}
+
+// Returns the terms that reach `other` from `subject`, in the order of their definitions.
+fn Session.links(self, subject: Id, other: Id) -> List<Link> {
+  var search = Search(@family.tree, @terms.expressions), links = List<Link>()
+  for name, term in @terms.by_name {
+    paths = search.paths(term.root, subject).filter(path => path.end() == other)
+    for relative in relatives.gather(paths, subject) { links.push(Link { term: name, relative }) }
+  }
+
+  links
 }

@@ -99,6 +99,55 @@ test "a term can be defined between questions, and a wrong definition defines no
   expect session.answer("kid") fails Mistake { .. }
 }
 
+test "the terms that link two people are given both ways, with their paths" {
+  var session = session_with("G + A: M\nG + B: Joan\nM + F: Ann")
+  _ = session.answer("aunt = parent.sibling")
+  _ = session.answer("elder = parent or aunt")
+  expect session.answer("between ann and Joan") == """
+    what Joan is to Ann: 2 terms
+      aunt (half)
+        Ann > parent M > parent G > child Joan  [M and Joan are half siblings]
+      elder (half)
+        Ann > parent M > parent G > child Joan  [M and Joan are half siblings]
+    what Ann is to Joan: no terms
+
+    """
+}
+
+test "asking what links people takes two different ones" {
+  var session = session_with("Joan of Arc + F: Ann")
+  expect session.answer("between Joan of Arc and Ann").starts_with("what Ann is to Joan of Arc")
+  expect session.answer(each("between", "between Ann", "between Ann and F and F")) fails Mistake {
+    message: "expected two names, as in \"between Ann and Bob\"",
+  }
+
+  expect session.answer("between Ann and ANN") fails Mistake {
+    message: "expected two different people",
+  }
+}
+
+test "two people are linked by just the terms that the model says" (seed: u32) {
+  var rng = random.new(seed)
+  world = World.draw(edit rng)
+  patterns = List.filled_by(4, _ => Pattern.draw(edit rng, 1))
+  var session = Session(family.parse(world.tree_file()), Terms())
+  for i, pattern in patterns { _ = session.answer("t{i} = {pattern.written()}") }
+
+  subject = rng.below(model.population)
+  walks = patterns.map(pattern => world.matching_walks(pattern, subject))
+  for other in 0..model.population {
+    if other == subject { continue }
+    var expected = List<Text>()
+    for i, matching in walks {
+      count = matching.count(walk => walk.end() == other)
+      if count > 0 { expected.push("t{i} {count}") }
+    }
+
+    expect session.links(subject, other).map(link => "{link.term} {link.relative.paths.size}")
+      == expected
+  }
+}
+
 test "lists the same relatives as the model, with the same degrees" (seed: u32) {
   var rng = random.new(seed)
   world = World.draw(edit rng)
