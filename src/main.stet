@@ -4,8 +4,12 @@
 // that can't be read.
 import cli
 import io
+import screen_io
+import system
+import terminal
+import extra/prompt
 import ./family
-import ./session { Session }
+import ./session { Session, is_quit }
 import ./source { LineMistake }
 import ./terms { Terms }
 
@@ -32,6 +36,8 @@ fn main() -> u8 {
         1
       }
       io.Error(reason) => io.report(2, "kin: {reason}")
+      system.FsError(reason) => io.report(2, "kin: can't use the terminal: {reason}")
+      screen_io.Interrupted(_) => 130  // The signal itself ends the program once main returns.
     }
   }
 
@@ -41,11 +47,16 @@ fn main() -> u8 {
 // Returns whether every question was answered. A wrong one doesn't stop those after it.
 fn run(options: Options) -> Bool {
   var session = load(options)
-  if options.questions.is_empty() { return answer_input(edit session) }
+  if options.questions.is_empty() {
+    if not Terminal.is_terminal(:input) { return answer_input(edit session) }
+    converse(edit session) catch terminal.NoTerminal {} { return answer_input(edit session) }
+    return true
+  }
 
   var is_answered = true
   for index, question in options.questions {
-    if not answer(edit session, question, "question {index + 1}") { is_answered = false }
+    if is_quit(question) { break }
+    if not answer(edit session, question, "kin: question {index + 1}: ") { is_answered = false }
   }
 
   is_answered
@@ -71,16 +82,33 @@ fn answer_input(edit session: Session) -> Bool {
   while input.read_line() is some(bytes) {
     line_number += 1
     line = bytes.utf8() else fail io.Error { path: input.name, reason: :not_utf8 }
-    if not answer(edit session, line, "line {line_number}") { is_answered = false }
+    if is_quit(line) { break }
+    if not answer(edit session, line, "kin: line {line_number}: ") { is_answered = false }
   }
 
   is_answered
 }
 
-// Prints the answer, or else the mistake and its `place`, and returns whether it was answered.
-fn answer(edit session: Session, question: Str, place: Str) -> Bool {
+// Asks for questions at a prompt that has line editing and a history.
+fn converse(edit session: Session) {
+  io.print_error("Type a question such as \"parent of NAME\", or \"help\".")
+  var editor = prompt.Input.new("> ", [])
+  loop {
+    match terminal.prompt(screen => with screen_io.ScreenIo = screen { editor.read() }) {
+      :text(typed) => for line in typed.lines() {  // A paste can have several.
+        if is_quit(line) { return }
+        _ = answer(edit session, line, "")
+      }
+      :interrupted => {}
+      :eof => return
+    }
+  }
+}
+
+// Prints the answer, or else the mistake after `prefix`, and returns whether it was answered.
+fn answer(edit session: Session, question: Str, prefix: Str) -> Bool {
   text = session.answer(question) catch mistake {
-    io.print_error("kin: {place}: {mistake.message}")
+    io.print_error("{prefix}{mistake.message}")
     return false
   }
 

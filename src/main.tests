@@ -1,5 +1,5 @@
 // These tests run the real main on a simulated machine.
-import server/scenarios { CommandResult, run_command, start_command }
+import server/scenarios { CommandResult, becomes_true, run_command, start_command }
 
 fn with_tool(scene: fn()) {
   scenarios.run(
@@ -68,6 +68,40 @@ test "input that can't be read, or a wrong command line, exits with 2" with scen
     expect run_command("latin").exit_code == 2
     expect run_command("tree", input: [0xe9]).exit_code == 2
     expect run_command("").exit_code == 2
+  })
+}
+
+test "nothing is answered after quit" with scenarios {
+  with_tool(() => {
+    expect run_command("tree base", input: "quit\nmother of Cy\n") == CommandResult {}
+    expect run_command("tree base -q quit -q 'mother of Cy'") == CommandResult {}
+  })
+}
+
+test "at a terminal, it prompts, survives a mistake and recalls an earlier line" with scenarios {
+  with_tool(() => {
+    process = start_command("tree", has_terminal: true)
+    for (keys, shown) in [
+      ("", "> "),
+      ("mother of Cy\r", "\"mother\" isn't a step or an earlier term"),
+      ("mother = parent[female]\r", "[female]"),
+      ("\u{1b}[A\u{1b}[A\r", "Cy > mother Ada"),
+    ] {
+      process.type_text(keys)
+      expect becomes_true(1s, () => process.terminal_output().contains(shown))
+    }
+
+    process.type_text(each("quit\r", "\u{4}"))
+    expect process.wait_for_exit(1s) == 0
+  })
+}
+
+test "a terminal that can't edit lines still gets answers" with scenarios {
+  with_tool(() => {
+    process = start_command("TERM=dumb tree base", has_terminal: true)
+    process.type_text("mother of Cy\rquit\r")
+    expect process.wait_for_exit(1s) == 0
+    expect process.terminal_output().contains("Cy > mother Ada")
   })
 }
 

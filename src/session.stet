@@ -12,10 +12,39 @@ pub type Session { family: Family, terms: Terms }
 
 pub fn Session.new(take family: Family, take terms: Terms) -> Session { Session { family, terms } }
 
+const help = """
+  Questions
+    cousin of Ann            lists Ann's cousins, for any term or expression
+    between Ann and Bob      lists the terms that link two people
+    aunt = parent.sister     defines a term
+    people, terms, help, quit
+  Expressions
+    parent, child, spouse    one step
+    self                     no step
+    A.B                      A's B
+    A or B                   either
+    A except B               the people whom A reaches and B doesn't
+    A[female, half]          the paths of A that pass these filters
+  Filters
+    female, male             the person whom A reaches
+    same-sex, opposite-sex   that person, compared with the one whom A starts from
+    older, younger           the same, by birth year
+    full, half, uncertain    the siblings from whom the two lines branch
+
+  """
+
+pub fn is_quit(line: Str) -> Bool { source.without_comment(line) == "quit" }
+
 // Returns the text to print, which may be empty. Fails with a Mistake.
 pub fn Session.answer(edit self, line: Str) -> Text {
   words = unicode.words(source.without_comment(line))
-  if words.is_empty() { return "" }
+  match words {
+    [] => return ""
+    ["help"] => return help
+    ["people"] => return @family.tree.people.map(person => "{person.name}\n").join("")
+    ["terms"] => return @terms.by_name.map((_, term) => "{term.text}\n").join("")
+    else => {}
+  }
 
   if words[0] == "between" { return @list_links(words[1..].join(" ")) }
 
@@ -29,7 +58,9 @@ pub fn Session.answer(edit self, line: Str) -> Text {
     return ""
   }
 
-  fail Mistake { message: "expected a question such as \"cousin of Ann\", or a definition" }
+  fail Mistake {
+    message: "expected a question such as \"cousin of Ann\", a definition or \"help\"",
+  }
 }
 
 fn Session.list_relatives(edit self, expression: Str, name: Str) -> Text {

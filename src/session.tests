@@ -1,4 +1,5 @@
 import random
+import ./filters { Filter }
 import ./model { Pattern, World }
 
 const basic_terms = """
@@ -146,6 +147,14 @@ test "two people are linked by just the terms that the model says" (seed: u32) {
     expect session.links(subject, other).map(link => "{link.term} {link.relative.paths.size}")
       == expected
   }
+}
+
+test "people, terms and help say what can be asked" {
+  var session = session_with("M + F: Ann")
+  _ = session.answer("wife = spouse[female]  # or husband")
+  expect session.answer("people") == "M\nF\nAnn\n"
+  expect session.answer("terms") == "{basic_terms}\nwife = spouse[female]\n"
+  expect session.answer("help").contains(each(Filter.all).word)
 }
 
 test "lists the same relatives as the model, with the same degrees" (seed: u32) {
