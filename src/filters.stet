@@ -17,8 +17,7 @@ pub table Filter | word: Str      | needs_branching: Bool {
 
 // A filter never passes on a sex or a birth year that's unknown.
 pub fn Filter.passes(self, path: KinPath, tree: Tree) -> Bool {
-  claim if self == :full { result == path.is_full(tree) }
-  claim if self == :half { result == path.is_half(tree) }
+  claim result == @accepts(path, tree)
 
   first = tree.people[path.start()]
   last = tree.people[path.end()]
@@ -32,5 +31,25 @@ pub fn Filter.passes(self, path: KinPath, tree: Tree) -> Bool {
     :full => path.degree(tree) == :full
     :half => path.degree(tree) == :half
     :uncertain => path.degree(tree) == :uncertain
+  }
+}
+
+pub spec fn Filter.accepts(self, path: KinPath, tree: Tree) -> Bool {
+  if path.start() >= tree.people.size or path.end() >= tree.people.size { return false }
+  first = tree.people[path.start()]
+  last = tree.people[path.end()]
+  are_sexes_known = first.sex is not none and last.sex is not none
+  match self {
+    :female => last.sex is some(:female)
+    :male => last.sex is some(:male)
+    :same_sex => are_sexes_known and first.sex == last.sex
+    :opposite_sex => are_sexes_known and first.sex != last.sex
+    :older => first.born is some(year) and last.born is some(earlier) and earlier < year
+    :younger => first.born is some(year) and last.born is some(later) and later > year
+    :full => path.is_full(tree)
+    :half => path.is_half(tree)
+    :uncertain => (any at in 0..path.steps.size { path.branches_at(at) })
+      and not path.is_full(tree)
+      and not path.is_half(tree)
   }
 }

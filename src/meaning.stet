@@ -1,0 +1,39 @@
+// What an expression means. The search is proved to agree with this.
+import ./expressions { Expressions, NodeId }
+import ./kin_path { KinPath }
+import ./tree { Id, Step, Tree }
+
+// Whether `path` is one of those that the expression `id` describes.
+pub spec fn describes(expressions: Expressions, id: NodeId, path: KinPath, tree: Tree) -> Bool {
+  decreases id
+
+  if id >= expressions.nodes.size { return false }
+  match expressions.nodes[id] {
+    :stay => path.steps.size == 0
+    :step(step) => is_one_step(path, step, tree)
+    :filtered(inner, filter) =>
+      describes(expressions, inner, path, tree) and filter.accepts(path, tree)
+    :either(left, right) =>
+      describes(expressions, left, path, tree) or describes(expressions, right, path, tree)
+    :sequence(left, right) => any first: KinPath {
+      describes(expressions, left, first, tree) and any rest: KinPath {
+        describes(expressions, right, rest, tree) and is_joined(path, first, rest)
+      }
+    }
+    :except(left, right) => describes(expressions, left, path, tree) and not any other: KinPath {
+      describes(expressions, right, other, tree)
+        and other.start() == path.start()
+        and other.end() == path.end()
+    }
+  }
+}
+
+pub spec fn is_one_step(path: KinPath, step: Step, tree: Tree) -> Bool {
+  path.steps.size == 1 and path.steps[0] == step and tree.is_link(path.start(), step, path.end())
+}
+
+pub spec fn is_joined(path: KinPath, first: KinPath, rest: KinPath) -> Bool {
+  rest.start() == first.end()
+    and path.people == first.people + rest.people[1..]
+    and path.steps == first.steps + rest.steps
+}
