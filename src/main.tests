@@ -71,6 +71,29 @@ test "input that can't be read, or a wrong command line, exits with 2" with scen
   })
 }
 
+const examples: [(Str, [u8])] = embed "../examples/"
+
+// Returns an answer about the example family, without its heading and paths.
+fn listed(terms_file: Str, question: Str) -> Text {
+  ran = run_command("reed.tree {terms_file} -q '{question}'")
+  expect ran.exit_code == 0
+  ran.stdout.lines()[1..]
+    .filter(line => not line.starts_with("    "))
+    .map(line => line.trim())
+    .join(", ")
+}
+
+test "the example cultures group the same family differently" with scenarios {
+  scenarios.run(main, autostart: false, files: examples, () => {
+    expect listed("english.kin", "cousin of Ann") == "Kate (full), Leo (full), Max (half)"
+    expect listed("english.kin", "second-cousin of Tess") == "Una (half)"
+    expect listed("english.kin", "step-parent of Hugh") == "Gwen"
+    expect listed("iroquois.kin", "cousin of Ann") == "Leo (full), Max (half)"
+    expect listed("iroquois.kin", "mother of Ann") == "Cora, Edith (full)"
+    expect listed("iroquois.kin", "younger-sister of Ann") == "Kate (full)"
+  })
+}
+
 test "nothing is answered after quit" with scenarios {
   with_tool(() => {
     expect run_command("tree base", input: "quit\nmother of Cy\n") == CommandResult {}
