@@ -1,0 +1,43 @@
+#!/bin/sh
+# Runs the built program, $PROGRAM, on input that is very large or very deep.
+set -eu
+
+# 10 generations of 20,000 people. Each couple has a son and a daughter, and each marries a neighbor.
+awk 'BEGIN {
+  for (g = 0; g < 10; g++) for (i = 0; i < 20000; i++) {
+    printf "P%d-%d: %s", g, i, i % 2 ? "female" : "male"
+    couple = i - i % 2
+    if (g) printf ", child of P%d-%d and P%d-%d", g - 1, couple + 1, g - 1, (couple + 2) % 20000
+    print ""
+  }
+}' > wide
+"$PROGRAM" wide -q 'cousin = parent.parent.child.child' -q 'cousin of P9-100' > out
+printf 'cousin of P9-100: 4 people\n' > expected
+printf '  P9-%s (full)\n' 98 99 102 103 >> expected
+grep -v '^    ' out | diff expected -
+
+# A cycle through 200,000 generations.
+awk 'BEGIN { for (i = 0; i < 200000; i++) printf "P%d: child of P%d\n", i, (i + 1) % 200000 }' > loop
+code=0
+"$PROGRAM" loop < /dev/null 2> err || code=$?
+[ "$code" = 1 ]
+grep -q '^kin: loop:1: P0 is their own ancestor' err
+
+# Siblings marry in every generation, so 65,536 paths lead to the same two ancestors.
+awk 'BEGIN {
+  print "A0\nB0"
+  for (g = 1; g <= 16; g++) {
+    printf "A%d: child of A%d and B%d\nB%d: child of A%d and B%d\n", g, g - 1, g - 1, g, g - 1, g - 1
+  }
+}' > inbred
+"$PROGRAM" inbred -q 'a = parent.parent.parent.parent' -q 'a.a.a.a of A16' > out
+[ "$(grep -v '^    ' out | tr -d '\n')" = 'a.a.a.a of A16: 2 people  A0  B0' ]
+[ "$(grep -c '^    ' out)" = 65536 ]
+
+# 100,000 terms, each of which uses the one before it twice.
+awk 'BEGIN {
+  print "t0 = parent"
+  for (i = 1; i <= 100000; i++) printf "t%d = t%d or t%d\n", i, i - 1, i - 1
+}' > deep
+"$PROGRAM" inbred deep -q 't100000 of A1' > out
+grep -q '^t100000 of A1: 2 people$' out
