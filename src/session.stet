@@ -49,13 +49,14 @@ pub fn Session.answer(edit self, line: Str) -> Text {
   if words[0] == "between" { return @list_links(words[1..].join(" ")) }
 
   // No term is called "of", so the first one ends the expression, even in "son of Joan of Arc".
-  if words.find("of") is some(at) {
-    return @list_relatives(words[..at].join(" "), words[at + 1..].join(" "))
-  }
-
-  if words.any(word => word.has('=')) {
+  at = words.find("of") else words.size
+  if words[..at].any(word => word.has('=')) {
     @terms.define(words.join(" "))
     return ""
+  }
+
+  if at < words.size {
+    return @list_relatives(words[..at].join(" "), words[at + 1..].join(" "))
   }
 
   fail Mistake {

@@ -93,6 +93,10 @@ test "a cousin may be full on one side and half on the other" {
 test "a term can be defined between questions, and a wrong definition defines nothing" {
   var session = session_with("Joan of Arc + F: Ann\nF + M: Bob")
   expect session.answer("kid = child.nonsense") fails Mistake { .. }
+  expect session.answer("kid = child of F") fails Mistake {
+    message: "expected \".\", \"or\" or \"except\", but found \"of\"",
+  }
+
   expect session.answer("kid=child") == "" and session.answer(" # nothing") == ""
   expect session.listed("kid of Joan of Arc") == ["Ann"]
   expect session.answer("kid of Zed") fails Mistake { message: "nobody in the tree is named Zed" }
