@@ -20,3 +20,22 @@
 5. A tree that makes someone their own ancestor is rejected.
 6. An answer has everyone whom my term describes and nobody else, and every path that it shows is
    really in the tree.
+
+## Other rules
+- A person's name may have several words, but not a comma, a colon, a `#`, a control character or the
+  word "and". Names match whatever their case and spacing, and no two people may share one.
+- Everyone who is named as a parent or a spouse needs their own line. Leaving a parent out is the same
+  as writing `?`.
+- A person has at most two parents, of any sex. Birth years aren't checked against the parents'.
+- A marriage only has to be written on one of the two lines. Having a child together doesn't make one.
+  Anyone may have several spouses, but can't be their own.
+- A term's name is letters and digits in any script, with `-`, `_` and apostrophes after the first.
+  Case matters. A term can't be defined twice, or be called `parent`, `child`, `spouse`, `self`, `or`,
+  `except`, `of`, `between`, `people`, `terms`, `help` or `quit`.
+- Both sides of an `except` start from the person whom the path has reached by then.
+- `[full]`, `[half]` or `[uncertain]` after something that can never branch is a mistake.
+- Two people who were born in the same year are neither older nor younger than each other.
+- Parentheses can be nested up to 999 deep.
+- Relatives are listed in the order of the tree file, and linking terms in the order of their
+  definitions. `between` needs two different people.
+- The first mistake in a file stops the program. A wrong question doesn't stop those after it.
