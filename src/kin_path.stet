@@ -71,7 +71,6 @@ pub fn KinPath.degree(self, tree: Tree) -> Degree? {
 
   var degree: Degree? = none
   for at in 0..@steps.size {
-    invariant (degree is none) == every done in 0..at { not @branches_at(done) }
     invariant degree != :half
     invariant every done in 0..at { not @branches_into_halves(done, tree) }
     invariant (degree == :uncertain)

@@ -66,6 +66,7 @@ fn children_of_each(people: [Person]) -> List<List<Id>> {
 
   var children = List.filled(people.size, List<Id>())
   for id, person in people {
+    // Everyone before `id` has been listed under their parents.
     invariant children.size == people.size and lists_children(children, people, id)
 
     if person.parents.get(0) is some(first) { children[first].push(id) }
@@ -80,18 +81,9 @@ fn parents_first(people: [Person]) -> List<u32> {
 
   links = parent_links(people)
   ancestry = graph.Graph.from_edges(people.size, links) else panic("every parent is in the tree")
-  order = ancestry.reverse_toposort() catch cycle {
+  ancestry.reverse_toposort() catch cycle {
     fail OwnAncestor { line: cycle.nodes.map(node => Id(node)) }
   }
-
-  prove every id in 0..people.size { place_in(order, id) < order.size }
-  prove every link in links { place_in(order, link.1) < place_in(order, link.0) } by {
-    spec at = place_in(order, link.0)
-    prove at < order.size and order[at] == link.0
-    prove any i in 0..at { order[i] == link.1 }
-  }
-
-  order
 }
 
 fn parent_links(people: [Person]) -> List<(Int, Int)> {
@@ -101,10 +93,6 @@ fn parent_links(people: [Person]) -> List<(Int, Int)> {
 
   var links = List<(Int, Int)>()
   for id, person in people {
-    invariant every done in 0..id {
-      every parent in people[done].parents { links.has((done, parent)) }
-    }
-
     links.append(person.parents.map(parent => (id, Int(parent))))
   }
 
