@@ -19,11 +19,13 @@ pub type Tree {
   pub readonly people: List<Person>,
   children: List<List<Id>>,
   spouses: List<List<Id>>,
+  marriages: ProofOnly<List<(Id, Id)>>,
   parents_first: ProofOnly<List<u32>>,
 }
   claim @children.size == @people.size and @spouses.size == @people.size
   claim has_parents_first(@people, @parents_first)
   claim lists_children(@children, @people, @people.size)
+  claim lists_spouses(@spouses, @marriages)
 
 // `children` has every child among the first `count` people, and nobody else.
 spec fn lists_children(children: [List<Id>], people: [Person], count: Int) -> Bool {
@@ -33,6 +35,18 @@ spec fn lists_children(children: [List<Id>], people: [Person], count: Int) -> Bo
         == (child < count and child < people.size and people[child].parents.has(parent))
     }
   }
+}
+
+// `spouses` has each marriage under both of its people, and nothing else.
+spec fn lists_spouses(spouses: [List<Id>], marriages: [(Id, Id)]) -> Bool {
+  every person, listed in spouses {
+    every other: Id { listed.has(other) == are_married(marriages, person, other) }
+  }
+}
+
+// A marriage may be given either way around.
+pub spec fn are_married(marriages: [(Id, Id)], first: Id, second: Id) -> Bool {
+  marriages.has((first, second)) or marriages.has((second, first))
 }
 
 // Everyone comes after their parents in `order`, which is only possible without a cycle.
@@ -50,15 +64,38 @@ spec fn place_in(order: [u32], id: Int) -> Int {
 pub fn Tree.new(take people: List<Person>, marriages: [(Id, Id)]) -> Tree {
   claim if succeeds { result.people == old people }
 
+  // The spouse steps are just the marriages that were given, both ways.
+  claim if succeeds {
+    every from: Id, to: Id {
+      result.is_link(from, :spouse, to) == are_married(marriages, from, to)
+    }
+  }
+
   order = parents_first(people)
   children = children_of_each(people)
-  var spouses = List.filled(people.size, List<Id>())
-  for (first, second) in marriages {
+  spouses = spouses_of_each(people.size, marriages)
+  Tree {
+    people,
+    children,
+    spouses,
+    marriages: proof_only(copy marriages),
+    parents_first: proof_only(order),
+  }
+}
+
+fn spouses_of_each(count: Size, marriages: [(Id, Id)]) -> List<List<Id>> {
+  claim result.size == count and lists_spouses(result, marriages)
+  claim every (first, second) in marriages { first < count and second < count }
+
+  var spouses = List.filled(count, List<Id>())
+  for at, (first, second) in marriages {
+    invariant spouses.size == count and lists_spouses(spouses, marriages[..at])
+
     spouses[first].push_unique(second)
     spouses[second].push_unique(first)
   }
 
-  Tree { people, children, spouses, parents_first: proof_only(order) }
+  spouses
 }
 
 fn children_of_each(people: [Person]) -> List<List<Id>> {
@@ -103,7 +140,7 @@ pub spec fn Tree.is_link(self, from: Id, step: Step, to: Id) -> Bool {
   from < @people.size and match step {
     :parent => @people[from].parents.has(to)
     :child => to < @people.size and @people[to].parents.has(from)
-    :spouse => from < @spouses.size and @spouses[from].has(to)
+    :spouse => are_married(@marriages, from, to)
   }
 }
 
