@@ -48,8 +48,6 @@ pub spec fn Filter.accepts(self, path: KinPath, tree: Tree) -> Bool {
     :younger => first.born is some(year) and last.born is some(later) and later > year
     :full => path.is_full(tree)
     :half => path.is_half(tree)
-    :uncertain => (any at in 0..path.steps.size { path.branches_at(at) })
-      and not path.is_full(tree)
-      and not path.is_half(tree)
+    :uncertain => path.is_uncertain(tree)
   }
 }

@@ -52,6 +52,8 @@ pub fn KinPath.branches_at(self, at: Int) -> Bool {
 // Returns the degree of the two lines that branch at `people[at]`.
 pub fn KinPath.degree_at(self, at: Int, tree: Tree) -> Degree {
   require @branches_at(at)
+  claim (result == :full) == @branches_from_couple(at, tree)
+  claim (result == :half) == @branches_into_halves(at, tree)
 
   sibling_degree(tree.people[@people[at - 1]].parents, tree.people[@people[at + 1]].parents)
 }
@@ -65,9 +67,10 @@ fn sibling_degree(first: Parents, second: Parents) -> Degree {
 
 // Returns none for a path that doesn't branch, such as the one to a grandmother or a husband.
 pub fn KinPath.degree(self, tree: Tree) -> Degree? {
-  claim (result is none) == every at in 0..@steps.size { not @branches_at(at) }
+  claim (result is none) == not @branches()
   claim (result == :full) == @is_full(tree)
   claim (result == :half) == @is_half(tree)
+  claim (result == :uncertain) == @is_uncertain(tree)
 
   var degree: Degree? = none
   for at in 0..@steps.size {
@@ -87,9 +90,13 @@ pub fn KinPath.degree(self, tree: Tree) -> Degree? {
   degree
 }
 
+pub spec fn KinPath.branches(self) -> Bool {
+  any at in 0..@steps.size { @branches_at(at) }
+}
+
 // The path branches, and always from children of the same two parents.
 pub spec fn KinPath.is_full(self, tree: Tree) -> Bool {
-  (any at in 0..@steps.size { @branches_at(at) }) and every at in 0..@steps.size {
+  @branches() and every at in 0..@steps.size {
     if @branches_at(at) { @branches_from_couple(at, tree) }
   }
 }
@@ -97,6 +104,14 @@ pub spec fn KinPath.is_full(self, tree: Tree) -> Bool {
 // The path branches somewhere from children who are known not to have the same two parents.
 pub spec fn KinPath.is_half(self, tree: Tree) -> Bool {
   any at in 0..@steps.size { @branches_into_halves(at, tree) }
+}
+
+// The path branches somewhere from a child with an unknown parent, and isn't known to be half.
+pub spec fn KinPath.is_uncertain(self, tree: Tree) -> Bool {
+  not @is_half(tree) and any at in 0..@steps.size {
+    @branches_at(at)
+      and (parents_of(tree, @people[at - 1]).size < 2 or parents_of(tree, @people[at + 1]).size < 2)
+  }
 }
 
 spec fn KinPath.branches_from_couple(self, at: Int, tree: Tree) -> Bool {

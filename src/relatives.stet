@@ -38,6 +38,8 @@ spec fn are_paths_to(person: Id, listed: [KinPath], paths: [KinPath]) -> Bool {
 pub fn Relative.degrees(self, tree: Tree) -> List<Degree> {
   claim result.has(:full) == any path in @paths { path.is_full(tree) }
   claim result.has(:half) == any path in @paths { path.is_half(tree) }
+  claim result.has(:uncertain) == any path in @paths { path.is_uncertain(tree) }
+  claim result.all_distinct(degree => degree)
 
   Degree.all.filter(degree => @paths.any(path => path.degree(tree) == degree))
 }
