@@ -43,6 +43,11 @@ pub fn KinPath.then(self, rest: KinPath) -> KinPath? {
   KinPath { people: @people + rest.people[1..], steps: @steps + rest.steps }
 }
 
+// Each step is one that the tree really has.
+pub spec fn KinPath.is_in(self, tree: Tree) -> Bool {
+  every i in 0..@steps.size { tree.is_link(@people[i], @steps[i], @people[i + 1]) }
+}
+
 // Whether the path goes up to `people[at]` and straight down again. Two lines branch there, from
 // the children `people[at - 1]` and `people[at + 1]`.
 pub fn KinPath.branches_at(self, at: Int) -> Bool {
@@ -131,3 +136,15 @@ spec fn parents_of(tree: Tree, id: Id) -> [Id] {
 }
 
 spec fn shared_count(first: [Id], second: [Id]) -> Int { first.count(parent => second.has(parent)) }
+
+// Where a path of the tree branches, two different children share the parent that it goes through.
+// If the branching is half, that's the only parent whom they share.
+pub proof fn half_siblings_share_just_one_parent(path: KinPath, at: Int, tree: Tree) {
+  require path.is_in(tree), path.branches_into_halves(at, tree)
+  claim path.people[at - 1] != path.people[at + 1]
+  claim every parent: Id {
+    (parents_of(tree, path.people[at - 1]).has(parent)
+        and parents_of(tree, path.people[at + 1]).has(parent))
+      == (parent == path.people[at])
+  }
+}

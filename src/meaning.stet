@@ -37,3 +37,36 @@ pub spec fn is_joined(path: KinPath, first: KinPath, rest: KinPath) -> Bool {
     and path.people == first.people + rest.people[1..]
     and path.steps == first.steps + rest.steps
 }
+
+// No expression describes a path that isn't really in the tree.
+pub proof fn described_paths_are_real(
+  expressions: Expressions,
+  id: NodeId,
+  path: KinPath,
+  tree: Tree,
+) {
+  require describes(expressions, id, path, tree)
+  claim path.is_in(tree)
+  decreases id
+
+  match expressions.nodes[id] {
+    :stay | :step(_) => {}
+    :filtered(inner, _) | :except(inner, _) =>
+      described_paths_are_real(expressions, inner, path, tree)
+    :either(left, right) => if describes(expressions, left, path, tree) {
+      described_paths_are_real(expressions, left, path, tree)
+    } else {
+      described_paths_are_real(expressions, right, path, tree)
+    }
+    :sequence(left, right) => prove every first: KinPath, rest: KinPath {
+      if describes(expressions, left, first, tree)
+          and describes(expressions, right, rest, tree)
+          and is_joined(path, first, rest) {
+        path.is_in(tree)
+      }
+    } by {
+      described_paths_are_real(expressions, left, first, tree)
+      described_paths_are_real(expressions, right, rest, tree)
+    }
+  }
+}
