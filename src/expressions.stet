@@ -1,6 +1,8 @@
 // Parsed expressions. They share one list of nodes, so reusing a term only takes its node's id.
 import ./filters { Filter }
-import ./tree { Step }
+import ./kin_path { KinPath }
+import ./meaning { describes, is_joined }
+import ./tree { Step, Tree }
 
 pub type NodeId = Size
 
@@ -15,6 +17,8 @@ pub type Node =
 pub type Expressions { pub readonly nodes: List<Node>, shapes: List<Shape> }
   // No expression is part of itself.
   claim every id, node in @nodes { node.has_parts_before(id) }
+  claim @shapes.size == @nodes.size
+  claim every id, node in @nodes { @shapes[id] == shape_of(node, @shapes) }
 
 pub fn Node.has_parts_before(self, id: NodeId) -> Bool {
   match self {
@@ -28,14 +32,33 @@ pub fn Expressions.new() -> Expressions { Expressions { nodes: [], shapes: [] } 
 
 pub fn Expressions.add(edit self, node: Node) -> NodeId {
   require node.has_parts_before(@nodes.size)
+  claim @nodes == old @nodes + [node] and result == (old @nodes).size
 
-  @shapes.push(@shape_of(node))
+  @shapes.push(shape_of(node, @shapes))
   @nodes.push(node)
   @nodes.size - 1
 }
 
 // Returns false if no path of the expression, in any tree, goes up to a parent and straight down.
-pub fn Expressions.may_branch(self, id: NodeId) -> Bool { @shapes[id].may_branch }
+fn Expressions.may_branch(self, id: NodeId) -> Bool {
+  claim every path: KinPath, tree: Tree {
+    if describes(self, id, path, tree) and path.branches() { result }
+  } by {
+    shape_allows_its_paths(self, id, path, tree)
+  }
+
+  @shapes[id].may_branch
+}
+
+// Returns false if it's a mistake to put the filter after the expression.
+pub fn Expressions.can_filter(self, id: NodeId, filter: Filter) -> Bool {
+  // Nothing is refused that could find a path, in any tree.
+  claim every path: KinPath, tree: Tree {
+    if describes(self, id, path, tree) and filter.accepts(path, tree) { result }
+  }
+
+  not filter.needs_branching or @may_branch(id)
+}
 
 // What an expression's paths may look like.
 data Shape {
@@ -45,13 +68,23 @@ data Shape {
   may_branch: Bool = false,
 }
 
-fn Expressions.shape_of(self, node: Node) -> Shape {
+spec fn Shape.allows(self, path: KinPath) -> Bool {
+  (if path.steps.size == 0 { @may_stay })
+    and (if path.steps.first() == :child { @may_start_down })
+    and (if path.steps.last() == :parent { @may_end_up })
+    and (if path.branches() { @may_branch })
+}
+
+fn shape_of(node: Node, shapes: [Shape]) -> Shape {
+  require node.has_parts_before(shapes.size)
+  claim never panics
+
   match node {
     :stay => Shape { may_stay: true }
     :step(step) => Shape { may_start_down: step == :child, may_end_up: step == :parent }
-    :sequence(left, right) => @shapes[left].then(@shapes[right])
-    :either(left, right) => @shapes[left].either(@shapes[right])
-    :except(inner, _) | :filtered(inner, _) => @shapes[inner]
+    :sequence(left, right) => shapes[left].then(shapes[right])
+    :either(left, right) => shapes[left].either(shapes[right])
+    :except(inner, _) | :filtered(inner, _) => shapes[inner]
   }
 }
 
@@ -70,5 +103,51 @@ fn Shape.either(self, other: Shape) -> Shape {
     may_start_down: @may_start_down or other.may_start_down,
     may_end_up: @may_end_up or other.may_end_up,
     may_branch: @may_branch or other.may_branch,
+  }
+}
+
+proof fn shape_allows_its_paths(expressions: Expressions, id: NodeId, path: KinPath, tree: Tree) {
+  require describes(expressions, id, path, tree)
+  claim expressions.shapes[id].allows(path)
+  decreases id
+
+  match expressions.nodes[id] {
+    :stay | :step(_) => {}
+    :filtered(inner, _) | :except(inner, _) =>
+      shape_allows_its_paths(expressions, inner, path, tree)
+    :either(left, right) => if describes(expressions, left, path, tree) {
+      shape_allows_its_paths(expressions, left, path, tree)
+    } else {
+      shape_allows_its_paths(expressions, right, path, tree)
+    }
+    :sequence(left, right) => prove every first: KinPath, rest: KinPath {
+      if describes(expressions, left, first, tree)
+          and describes(expressions, right, rest, tree)
+          and is_joined(path, first, rest) {
+        expressions.shapes[id].allows(path)
+      }
+    } by {
+      shape_allows_its_paths(expressions, left, first, tree)
+      shape_allows_its_paths(expressions, right, rest, tree)
+      joined_shape_allows(expressions.shapes[left], expressions.shapes[right], path, first, rest)
+    }
+  }
+}
+
+proof fn joined_shape_allows(
+  left: Shape,
+  right: Shape,
+  path: KinPath,
+  first: KinPath,
+  rest: KinPath,
+) {
+  require left.allows(first), right.allows(rest), is_joined(path, first, rest)
+  claim left.then(right).allows(path)
+
+  // A branching is in the first part, in the second, or where they meet.
+  prove every at in 0..path.steps.size {
+    if path.branches_at(at) {
+      first.branches_at(at) or rest.branches_at(at - first.steps.size) or at == first.steps.size
+    }
   }
 }

@@ -95,7 +95,7 @@ fn Terms.parse_filtered(edit self, edit input: Tokens) -> NodeId {
       filter = parse_filter(edit input)
 
       // Otherwise the easy slip parent.child[half] would quietly find nobody.
-      if filter.needs_branching and not @expressions.may_branch(inner) {
+      if not @expressions.can_filter(inner, filter) {
         fail Mistake {
           message: "[{filter.word}] has to follow something that goes up to a parent and down to "
             + "a child, as in (parent.child)[{filter.word}]",
