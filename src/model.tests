@@ -26,8 +26,8 @@ pub const population = 7
 
 const moves: List<Text> = ["parent", "child", "spouse"]
 const sexes: List<Text> = ["", "female", "male"]
-const traits: List<Text> = ["female", "male", "same-sex", "opposite-sex", "older", "younger"]
-const degrees: List<Text> = ["full", "half", "uncertain"]
+pub const traits: List<Text> = ["female", "male", "same-sex", "opposite-sex", "older", "younger"]
+pub const degrees: List<Text> = ["full", "half", "uncertain"]
 
 pub fn World.draw(edit rng: Rng) -> World {
   var world = World {}
@@ -46,7 +46,8 @@ pub fn Pattern.draw(edit rng: Rng, depth: Int) -> Pattern {
   if depth == 0 {
     return match rng.below(8) {
       0 => :stay
-      1..=4 => :then(:move("parent"), :move("child"))
+      1..=3 => :then(:move("parent"), :move("child"))
+      4 => :then(Pattern.draw_around(edit rng, "parent"), Pattern.draw_around(edit rng, "child"))
       else => :move(moves[rng.below(3)])
     }
   }
@@ -65,13 +66,34 @@ pub fn Pattern.draw(edit rng: Rng, depth: Int) -> Pattern {
   }
 }
 
-fn Pattern.has_fork(self) -> Bool {
-  match self {
-    :stay | :move(_) => false
-    :then(:move("parent"), :move("child")) => true
-    :then(left, right) | :either(left, right) => left.has_fork() or right.has_fork()
-    :except(inner, _) | :only(inner, _) => inner.has_fork()
+// Returns a roundabout way to make the move, so that not every fork is a plain parent.child.
+fn Pattern.draw_around(edit rng: Rng, move: Str) -> Pattern {
+  plain: Pattern = :move(move)
+  other: Pattern = if rng.chance(0.5) { :stay } else { :move(moves[rng.below(3)]) }
+  match rng.below(6) {
+    0 => :only(plain, traits[rng.below(6)])
+    1 => :either(other, plain)
+    2 => :except(plain, other)
+    3 => :then(plain, other)
+    4 => :then(other, plain)
+    else => plain
   }
+}
+
+// Returns each list of moves that the pattern spells, if its filters and exclusions let all
+// through.
+fn Pattern.routes(self) -> List<List<Text>> {
+  match self {
+    :stay => [[]]
+    :move(move) => [[move]]
+    :then(left, right) => left.routes().flat_map(first => right.routes().map(rest => first + rest))
+    :either(left, right) => left.routes() + right.routes()
+    :except(inner, _) | :only(inner, _) => inner.routes()
+  }
+}
+
+pub fn Pattern.has_fork(self) -> Bool {
+  @routes().any(route => route.join(" ").contains("parent child"))
 }
 
 pub fn World.tree_file(self) -> Text {

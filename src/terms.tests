@@ -1,3 +1,5 @@
+import ./model { Pattern }
+
 fn Terms.bracketed(self, id: NodeId) -> Text {
   match @expressions.nodes[id] {
     :stay => "self"
@@ -35,6 +37,46 @@ test "asking whether something is half is a mistake if it never branches" {
   expect parsed("a = {each("parent.child", "(child.parent)", "(parent.spouse.child)")}[half]")
     == "1: [half] has to follow something that goes up to a parent and down to a child, "
       + "as in (parent.child)[half]"
+}
+
+// Returns each way of combining one or two simple patterns.
+fn small_patterns() -> List<Pattern> {
+  simple: List<Pattern> = [
+    :stay,
+    :move("parent"),
+    :move("child"),
+    :move("spouse"),
+    :then(:move("parent"), :move("child")),
+    :then(:move("child"), :move("parent")),
+  ]
+
+  var patterns = copy simple
+  for left in simple {
+    patterns.push(:only(left, "female"))
+    for right in simple {
+      patterns.append([:then(left, right), :either(left, right), :except(left, right)])
+    }
+  }
+
+  patterns
+}
+
+test "a degree may follow just the patterns that the model says can fork, and other filters any" {
+  before: Pattern = each(Pattern.stay, :move("parent"))
+  after: Pattern = each(Pattern.stay, :move("child"))
+  for middle in small_patterns() {
+    pattern: Pattern = :then(:then(before, middle), after)
+    for word in model.degrees + model.traits {
+      written = "{pattern.written()}[{word}]"
+      expect parsed("a = {written}")
+        == if model.traits.has(word) or pattern.has_fork() {
+          written
+        } else {
+          "1: [{word}] has to follow something that goes up to a parent and down to a child, "
+            + "as in (parent.child)[{word}]"
+        }
+    }
+  }
 }
 
 test "earlier terms can be reused, in any script" {
