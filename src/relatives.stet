@@ -9,6 +9,9 @@ pub fn gather(paths: [KinPath], subject: Id) -> List<Relative> {
   // Nobody is listed twice, and nobody is their own relative.
   claim result.all_distinct(relative => relative.person)
   claim every relative in result { relative.person != subject }
+  claim every i in 0..result.size {
+    every j in 0..i { result[j].person < result[i].person }
+  }
 
   // Everyone else whom a path leads to is listed, with just the paths that lead to them.
   claim every path in paths {

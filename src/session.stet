@@ -1,5 +1,6 @@
 // Answers the lines that a user types, about one tree.
 import unicode
+import ./answers { are_relatives }
 import ./family { Family }
 import ./relatives
 import ./report { Link }
@@ -65,10 +66,20 @@ pub fn Session.answer(edit self, line: Str) -> Text {
 }
 
 fn Session.list_relatives(edit self, expression: Str, name: Str) -> Text {
+  // What's returned is the wording of the right answer, for this expression and this name.
+  claim if succeeds {
+    last Terms.parse(_, written) returned node
+      and written == expression
+      and @family.find(name) returns person
+      and last report.list_relatives(_, listed, shown) returned text
+      and identical(shown, @family.tree)
+      and result == text
+      and are_relatives(listed, person, node, @terms.expressions, @family.tree)
+  }
+
   root = @terms.parse(expression)
   subject = @family.find(name)
-  var search = Search(@family.tree, @terms.expressions)
-  found = relatives.gather(search.paths(root, subject), subject)
+  found = answers.relatives_of(subject, root, @terms.expressions, @family.tree)
   report.list_relatives("{expression} of {@family.tree.people[subject].name}", found, @family.tree)
 }
 
