@@ -4,6 +4,7 @@ import ./kin_path { KinPath }
 import ./meaning { describes }
 import ./relatives { Relative }
 import ./search { Search }
+import ./terms { Terms }
 import ./tree { Id, Tree }
 
 // Answers "TERM of NAME".
@@ -49,6 +50,62 @@ pub spec fn are_relatives(
     and every relative in found {
       has_just_its_paths(relative, subject, root, expressions, tree)
     }
+}
+
+// A term, and the paths by which it reaches one relative.
+pub data Link { term: Text, relative: Relative }
+
+// Answers one way of "between A and B", with the terms that `subject` would use for `other`.
+pub fn links(subject: Id, other: Id, terms: Terms, tree: Tree) -> List<Link> {
+  require subject != other
+  claim are_links(result, subject, other, terms, tree)
+
+  var search = Search(tree, terms.expressions), found = List<Link>()
+  defined = terms.by_name.entry_list()
+  for at, entry in defined {
+    invariant identical(search.tree, tree) and identical(search.expressions, terms.expressions)
+    invariant found.map(link => link.term)
+      == defined[..at]
+        .filter(done => reaches(subject, other, done.value.root, terms.expressions, tree))
+        .map(done => done.key)
+    invariant every link in found { is_link(link, subject, other, terms, tree) }
+
+    if find_relative(edit search, entry.value.root, subject, other) is some(relative) {
+      found.push(Link { term: entry.key, relative })
+    }
+  }
+
+  found
+}
+
+// Returns none if the expression doesn't reach `other`.
+fn find_relative(edit search: Search, root: NodeId, subject: Id, other: Id) -> Relative? {
+  claim identical(search.tree, old search.tree)
+    and identical(search.expressions, old search.expressions)
+  claim (result is not none) == reaches(subject, other, root, search.expressions, search.tree)
+  claim if result is some(relative) {
+    relative.person == other
+      and has_just_its_paths(relative, subject, root, search.expressions, search.tree)
+  }
+
+  paths = search.paths(root, subject).filter(path => path.end() == other)
+  if paths.is_empty() { none } else { Relative { person: other, paths } }
+}
+
+// `found` has every term that reaches `other` from `subject`, and no more. Each is there once, in
+// the order of their definitions, with just its paths between the two.
+pub spec fn are_links(found: [Link], subject: Id, other: Id, terms: Terms, tree: Tree) -> Bool {
+  found.map(link => link.term)
+      == terms.by_name.entry_list()
+        .filter(entry => reaches(subject, other, entry.value.root, terms.expressions, tree))
+        .map(entry => entry.key)
+    and every link in found { is_link(link, subject, other, terms, tree) }
+}
+
+spec fn is_link(link: Link, subject: Id, other: Id, terms: Terms, tree: Tree) -> Bool {
+  link.relative.person == other
+    and terms.by_name.get(link.term) is some(term)
+    and has_just_its_paths(link.relative, subject, term.root, terms.expressions, tree)
 }
 
 spec fn reaches(from: Id, to: Id, root: NodeId, expressions: Expressions, tree: Tree) -> Bool {

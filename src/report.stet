@@ -1,4 +1,5 @@
 // Words the answers.
+import ./answers { Link }
 import ./kin_path { Degree, KinPath }
 import ./relatives { Relative }
 import ./tree { Id, Sex, Step, Tree }
@@ -13,9 +14,6 @@ pub fn list_relatives(question: Str, found: [Relative], tree: Tree) -> Text {
 
   text
 }
-
-// A term, and the paths by which it reaches one relative.
-pub data Link { term: Text, relative: Relative }
 
 // Lists the terms that `subject` would use for `other`.
 pub fn list_links(subject: Id, other: Id, links: [Link], tree: Tree) -> Text {

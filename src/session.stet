@@ -1,10 +1,8 @@
 // Answers the lines that a user types, about one tree.
 import unicode
-import ./answers { are_relatives }
+import ./answers { are_links, are_relatives }
 import ./family { Family }
-import ./relatives
-import ./report { Link }
-import ./search { Search }
+import ./report
 import ./source { Mistake }
 import ./terms { Terms }
 import ./tree { Id }
@@ -85,23 +83,31 @@ fn Session.list_relatives(edit self, expression: Str, name: Str) -> Text {
 
 // Most terms only go one way, so this answers for both people.
 fn Session.list_links(self, names: Str) -> Text {
+  claim if succeeds {
+    family.split_names(names) is [one, another]
+      and @family.find(one) returns a
+      and @family.find(another) returns b
+      and a != b
+      and result == @links_from(a, b) + @links_from(b, a)
+  }
+
   [first_name, second_name] = family.split_names(names)
     else fail Mistake { message: "expected two names, as in \"between Ann and Bob\"" }
 
   first = @family.find(first_name)
   second = @family.find(second_name)
   if first == second { fail Mistake { message: "expected two different people" } }
-  report.list_links(first, second, @links(first, second), @family.tree)
-    + report.list_links(second, first, @links(second, first), @family.tree)
+  @links_from(first, second) + @links_from(second, first)
 }
 
-// Returns the terms that reach `other` from `subject`, in the order of their definitions.
-fn Session.links(self, subject: Id, other: Id) -> List<Link> {
-  var search = Search(@family.tree, @terms.expressions), links = List<Link>()
-  for name, term in @terms.by_name {
-    paths = search.paths(term.root, subject).filter(path => path.end() == other)
-    for relative in relatives.gather(paths, subject) { links.push(Link { term: name, relative }) }
-  }
+fn Session.links_from(self, subject: Id, other: Id) -> Text {
+  claim last report.list_links(from, to, listed, shown) returned text
+    and from == subject
+    and to == other
+    and identical(shown, @family.tree)
+    and result == text
+    and are_links(listed, subject, other, @terms, @family.tree)
 
-  links
+  links = answers.links(subject, other, @terms, @family.tree)
+  report.list_links(subject, other, links, @family.tree)
 }

@@ -148,8 +148,8 @@ test "two people are linked by just the terms that the model says" (seed: u32) {
       if count > 0 { expected.push("t{i} {count}") }
     }
 
-    expect session.links(subject, other).map(link => "{link.term} {link.relative.paths.size}")
-      == expected
+    links = answers.links(subject, other, session.terms, session.family.tree)
+    expect links.map(link => "{link.term} {link.relative.paths.size}") == expected
   }
 }
 
