@@ -197,21 +197,100 @@ fn World.is_true_of(self, word: Str, walk: Walk) -> Bool {
   }
 }
 
-// Returns "full", "half", "uncertain" or "". Two children with both parents known have two parents
-// between them if they're full siblings, and three if they're half.
-pub fn World.degree_of(self, walk: Walk) -> Text {
-  var seen = Set<Text>()
-  for i in 1..walk.moves.size {
-    if walk.moves[i - 1] != "parent" or walk.moves[i] != "child" { continue }
-    listed = @parents[walk.people[i - 1]] + @parents[walk.people[i + 1]]
-    seen.add(
-      if listed.size < 4 { "uncertain" } else if Set.of(listed).size == 2 { "full" } else { "half" }
-    )
-  }
-
+// Returns "full", "half", "uncertain" or "".
+fn World.degree_of(self, walk: Walk) -> Text {
+  seen = walk.forks().map(((first, second)) => @degree_of_siblings(first, second))
   for degree in ["half", "uncertain", "full"] {
     if seen.has(degree) { return degree }
   }
 
   ""
+}
+
+// Returns the two children at each place where the walk goes up to a parent and straight down.
+fn Walk.forks(self) -> List<(Int, Int)> {
+  var forks = List<(Int, Int)>()
+  for i in 1..@moves.size {
+    if @moves[i - 1] == "parent" and @moves[i] == "child" {
+      forks.push((@people[i - 1], @people[i + 1]))
+    }
+  }
+
+  forks
+}
+
+// Two children with both parents known have two parents between them if they're full siblings, and
+// three if they're half.
+fn World.degree_of_siblings(self, first: Int, second: Int) -> Text {
+  listed = @parents[first] + @parents[second]
+  if listed.size < 4 { "uncertain" } else if Set.of(listed).size == 2 { "full" } else { "half" }
+}
+
+// Returns what "PATTERN of NAME" prints, with each relative's paths sorted.
+pub fn World.relatives_answer(self, pattern: Pattern, subject: Int) -> Text {
+  walks = @matching_walks(pattern, subject)
+  var entries = List<Text>()
+  for person in 0..@parents.size {
+    reaching = walks.filter(walk => walk.end() == person)
+    if person != subject and reaching.size > 0 { entries.push(@entry("P{person}", reaching)) }
+  }
+
+  count = match entries.size {
+    0 => "nobody"
+    1 => "1 person"
+    else => "{entries.size} people"
+  }
+
+  "{pattern.written()} of P{subject}: {count}\n{entries.join("")}"
+}
+
+// Returns the first half of what "between" prints, if the patterns are named t0, t1 and so on.
+pub fn World.links_answer(self, patterns: [Pattern], subject: Int, other: Int) -> Text {
+  var entries = List<Text>()
+  for i, pattern in patterns {
+    reaching = @matching_walks(pattern, subject).filter(walk => walk.end() == other)
+    if reaching.size > 0 { entries.push(@entry("t{i}", reaching)) }
+  }
+
+  count = match entries.size {
+    0 => "no terms"
+    1 => "1 term"
+    else => "{entries.size} terms"
+  }
+
+  "what P{other} is to P{subject}: {count}\n{entries.join("")}"
+}
+
+fn World.entry(self, title: Str, walks: [Walk]) -> Text {
+  label = degrees.filter(degree => walks.any(walk => @degree_of(walk) == degree)).join(" and ")
+  heading = if label.is_empty() { "  {title}\n" } else { "  {title} ({label})\n" }
+  heading + walks.map(walk => "    {@shown(walk)}\n").sorted().join("")
+}
+
+fn World.shown(self, walk: Walk) -> Text {
+  var text = "P{walk.people[0]}"
+  for i, move in walk.moves {
+    person = walk.people[i + 1]
+    text += " > {role(move, @sexes[person])} P{person}"
+  }
+
+  for (first, second) in walk.forks() {
+    degree = @degree_of_siblings(first, second)
+    verdict = if degree == "uncertain" { "may be full or half" } else { "are {degree}" }
+    text += "  [P{first} and P{second} {verdict} siblings]"
+  }
+
+  text
+}
+
+fn role(move: Str, sex: Str) -> Str {
+  match "{sex} {move}" {
+    "female parent" => "mother"
+    "female child" => "daughter"
+    "female spouse" => "wife"
+    "male parent" => "father"
+    "male child" => "son"
+    "male spouse" => "husband"
+    else => move
+  }
 }

@@ -131,28 +131,6 @@ test "asking what links people takes two different ones" {
   }
 }
 
-test "two people are linked by just the terms that the model says" (seed: u32) {
-  var rng = random.new(seed)
-  world = World.draw(edit rng)
-  patterns = List.filled_by(4, _ => Pattern.draw(edit rng, 1))
-  var session = Session(family.parse(world.tree_file()), Terms())
-  for i, pattern in patterns { _ = session.answer("t{i} = {pattern.written()}") }
-
-  subject = rng.below(model.population)
-  walks = patterns.map(pattern => world.matching_walks(pattern, subject))
-  for other in 0..model.population {
-    if other == subject { continue }
-    var expected = List<Text>()
-    for i, matching in walks {
-      count = matching.count(walk => walk.end() == other)
-      if count > 0 { expected.push("t{i} {count}") }
-    }
-
-    links = answers.links(subject, other, session.terms, session.family.tree)
-    expect links.map(link => "{link.term} {link.relative.paths.size}") == expected
-  }
-}
-
 test "people, terms and help say what can be asked" {
   var session = session_with("M + F: Ann")
   _ = session.answer("wife = spouse[female]  # or husband")
@@ -161,21 +139,44 @@ test "people, terms and help say what can be asked" {
   expect session.answer("help").contains(each(Filter.all).word)
 }
 
-test "lists the same relatives as the model, with the same degrees" (seed: u32) {
+// Returns the whole answer with each entry's paths sorted, since their order isn't promised.
+fn Session.sorted_answer(edit self, question: Str) -> Text {
+  answer = @answer(question)
+  var text = "", paths = List<Text>()
+  for line in answer.split('\n') {
+    if line.starts_with("    ") {
+      paths.push("\n{line}")
+    } else {
+      text += "{paths.sorted().join("")}\n{line}"
+      paths.clear()
+    }
+  }
+
+  (text + paths.join(""))[1..]
+}
+
+test "prints the same relatives, degrees, paths and notes as the model" (seed: u32) {
   var rng = random.new(seed)
   world = World.draw(edit rng)
   pattern = Pattern.draw(edit rng, 2)
   var session = Session(family.parse(world.tree_file()), Terms())
   for subject in 0..model.population {
-    walks = world.matching_walks(pattern, subject)
-    var expected = List<Text>()
-    for person in 0..model.population {
-      found = walks.filter(walk => walk.end() == person).map(walk => world.degree_of(walk))
-      if person == subject or found.is_empty() { continue }
-      label = ["full", "half", "uncertain"].filter(degree => found.has(degree)).join(" and ")
-      expected.push(if label.is_empty() { "P{person}" } else { "P{person} ({label})" })
-    }
+    expect session.sorted_answer("{pattern.written()} of P{subject}")
+      == world.relatives_answer(pattern, subject)
+  }
+}
 
-    expect session.listed("{pattern.written()} of P{subject}") == expected
+test "prints the same linking terms, paths and notes as the model, both ways" (seed: u32) {
+  var rng = random.new(seed)
+  world = World.draw(edit rng)
+  patterns = List.filled_by(4, _ => Pattern.draw(edit rng, 1))
+  var session = Session(family.parse(world.tree_file()), Terms())
+  for i, pattern in patterns { _ = session.answer("t{i} = {pattern.written()}") }
+
+  subject = rng.below(model.population)
+  for other in 0..model.population {
+    if other == subject { continue }
+    expect session.sorted_answer("between P{subject} and P{other}")
+      == world.links_answer(patterns, subject, other) + world.links_answer(patterns, other, subject)
   }
 }
