@@ -1,6 +1,6 @@
 // A slow, plain version of the language, which shares no code with the program. It lists every walk
-// through a small tree, and asks of each whether a pattern matches it. Its trees are so inbred that
-// most relatives are related in several ways.
+// through a tree that a pattern's moves could take, and asks of each whether the pattern matches
+// it. Its trees are so inbred that most relatives are related in several ways.
 import random { Rng }
 
 // A sex of "" and a year of 0 are unknown.
@@ -40,6 +40,52 @@ pub fn World.draw(edit rng: Rng) -> World {
   }
 
   world
+}
+
+const generations = 5
+const generation_size = 8
+
+// Draws a tree that's deep enough for third cousins. Each generation pairs off at random, so
+// cousins marry, and some have children with several partners. A parent's line may come after their
+// child's.
+pub fn World.draw_generations(edit rng: Rng) -> World {
+  size = generations * generation_size
+  var world = World { parents: List.filled(size, List<Int>()) }
+  world.sexes = List.filled_by(size, _ => sexes[rng.below(3)])
+  world.years = List.filled_by(size, _ => rng.below(4))
+  var people = List.filled_by(size, i => Int(i))
+  rng.shuffle(edit people)
+
+  for start in generation_size..size by generation_size {
+    couples = List.filled_by(5, _ => rng.sample(people[start - generation_size..start], 2))
+    for couple in couples { world.couples.push((couple[0], couple[1])) }
+    for child in people[start..start + generation_size] {
+      world.parents[child] = rng.sample(couples[rng.below(5)], if rng.chance(0.9) { 2 } else { 1 })
+    }
+  }
+
+  world
+}
+
+// Returns someone in the last generation.
+pub fn World.draw_youngest(self, edit rng: Rng) -> Int {
+  youngest = List
+    .filled_by(@parents.size, i => Int(i))
+    .filter(person => @ancestors(person, generations - 1).size > 0)
+  youngest[rng.below(youngest.size)]
+}
+
+// Goes `up` generations to an ancestor and `down` again, so a second cousin is (3, 3).
+pub fn Pattern.collateral(up: Int, down: Int) -> Pattern {
+  if up > 1 {
+    return :then(:move("parent"), Pattern.collateral(up - 1, down))
+  }
+
+  if down > 1 {
+    return :then(Pattern.collateral(up, down - 1), :move("child"))
+  }
+
+  :then(:move("parent"), :move("child"))
 }
 
 pub fn Pattern.draw(edit rng: Rng, depth: Int) -> Pattern {
@@ -129,14 +175,16 @@ pub fn Pattern.written(self) -> Text {
 // Returns the walks from `start` that match the pattern, and meet nobody twice.
 pub fn World.matching_walks(self, pattern: Pattern, start: Int) -> List<Walk> {
   var walks: List<Walk> = [Walk { people: [start], moves: [] }], done = 0
+  routes = pattern.routes()
   while done < walks.size {
     walk = copy walks[done]
     done += 1
-    if walk.moves.size == pattern.longest() { continue }
-    for next in 0..population {
-      for move in moves {
+    for move in moves {
+      route = walk.moves + [move]
+      if not routes.any(whole => whole.first_items(route.size) == route) { continue }
+      for next in 0..@parents.size {
         if not walk.people.has(next) and @can_move(walk.end(), move, next) {
-          walks.push(Walk { people: walk.people + [next], moves: walk.moves + [move] })
+          walks.push(Walk { people: walk.people + [next], moves: route })
         }
       }
     }
@@ -151,13 +199,12 @@ fn Walk.part(self, from: Int, to: Int) -> Walk {
   Walk { people: copy @people[from..to + 1], moves: copy @moves[from..to] }
 }
 
-fn Pattern.longest(self) -> Int {
-  match self {
-    :stay => 0
-    :move(_) => 1
-    :then(left, right) => left.longest() + right.longest()
-    :either(left, right) => max(left.longest(), right.longest())
-    :except(inner, _) | :only(inner, _) => inner.longest()
+// Returns the ancestors who are `up` generations above the person, by any line.
+pub fn World.ancestors(self, person: Int, up: Int) -> List<Int> {
+  if up == 0 {
+    [person]
+  } else {
+    @ancestors(person, up - 1).flat_map(child => @parents[child])
   }
 }
 
@@ -261,8 +308,13 @@ pub fn World.links_answer(self, patterns: [Pattern], subject: Int, other: Int) -
   "what P{other} is to P{subject}: {count}\n{entries.join("")}"
 }
 
+// Returns what to call a relative whom these walks reach, such as "full and half".
+pub fn World.label(self, walks: [Walk]) -> Text {
+  degrees.filter(degree => walks.any(walk => @degree_of(walk) == degree)).join(" and ")
+}
+
 fn World.entry(self, title: Str, walks: [Walk]) -> Text {
-  label = degrees.filter(degree => walks.any(walk => @degree_of(walk) == degree)).join(" and ")
+  label = @label(walks)
   heading = if label.is_empty() { "  {title}\n" } else { "  {title} ({label})\n" }
   heading + walks.map(walk => "    {@shown(walk)}\n").sorted().join("")
 }

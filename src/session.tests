@@ -180,3 +180,68 @@ test "prints the same linking terms, paths and notes as the model, both ways" (s
       == world.links_answer(patterns, subject, other) + world.links_answer(patterns, other, subject)
   }
 }
+
+test "distant cousins are the model's, in a tree where cousins marry" (seed: u32) {
+  var rng = random.new(seed)
+  world = World.draw_generations(edit rng)
+  cousin = Pattern.collateral(rng.between(2, 4), rng.between(2, 4))
+  var session = Session(family.parse(world.tree_file()), Terms())
+  subject = world.draw_youngest(edit rng)
+  for pattern in [cousin, :only(cousin, model.degrees[rng.below(3)])] {
+    expect session.sorted_answer("{pattern.written()} of P{subject}")
+      == world.relatives_answer(pattern, subject)
+  }
+
+  other = world.draw_youngest(edit rng)
+  if other == subject { return }
+  cousins = List.filled_by(4, i => Pattern.collateral(i + 1, i + 1))
+  for i, pattern in cousins { _ = session.answer("t{i} = {pattern.written()}") }
+  expect session.sorted_answer("between P{subject} and P{other}")
+    == world.links_answer(cousins, subject, other) + world.links_answer(cousins, other, subject)
+}
+
+// This is the spec's own rule, and doesn't look at paths at all.
+test "a cousin is only full or half if two of our ancestors are that kind of sibling" (seed: u32) {
+  var rng = random.new(seed)
+  world = World.draw_generations(edit rng)
+  var session = Session(family.parse(world.tree_file()), Terms())
+  subject = world.draw_youngest(edit rng)
+  for up in 0..4 {
+    for entry in session.listed("{Pattern.collateral(up + 1, up + 1).written()} of P{subject}") {
+      other = entry.cut(' ').0[1..].to_int() else panic("everyone is called P and a number")
+      var shared_counts = Set<Int>()
+      for mine in world.ancestors(subject, up) {
+        for theirs in world.ancestors(other, up) {
+          (first, second) = (world.parents[mine], world.parents[theirs])
+          if mine != theirs and first.size == 2 and second.size == 2 {
+            shared_counts.add(first.count(parent => second.has(parent)))
+          }
+        }
+      }
+
+      if entry.contains("full") { expect shared_counts.has(2) }
+      if entry.contains("half") { expect shared_counts.has(1) }
+    }
+  }
+}
+
+// Otherwise the two tests above could pass without meeting the case that they're for.
+test "the model's deep trees have second cousins of every kind, and half ones by several paths" {
+  var labels = Set<Text>(), half_by_one_ancestor_twice = 0
+  for seed in 0..50 {
+    var rng = random.new(u32(seed))
+    world = World.draw_generations(edit rng)
+    subject = world.draw_youngest(edit rng)
+    walks = world.matching_walks(Pattern.collateral(3, 3), subject)
+    for _, reaching in walks.group_by(walk => walk.end()) {
+      label = world.label(reaching)
+      labels.add(label)
+      if label == "half" and Set.of(reaching.map(walk => walk.people[3])).size < reaching.size {
+        half_by_one_ancestor_twice += 1
+      }
+    }
+  }
+
+  expect labels.has_all(Set.of(["full", "half", "uncertain", "full and half"]))
+  expect half_by_one_ancestor_twice >= 10
+}
