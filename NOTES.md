@@ -8,7 +8,11 @@
   one branching. Here a path is half if any branching is half, and full only if all are full.
 - **May a path pass through someone twice?** Here it may not. Otherwise a father whose parents are
   cousins would make his own children each other's full third cousins, even if they're half
-  siblings. The price is that `sibling.sibling` can't go through the same parent both times.
+  siblings. The price is paid by every sequence that turns back on itself: `A.B` leaves out any B
+  who is already on the path to A, or who can only be reached through someone who is. With the
+  example family and English terms, `sibling.mother of Ivy` is nobody, `cousin.sibling of Max` leaves
+  out Ivy, and `grandparent.grandchild of Ann` leaves out Bob and Ivy. `except` doesn't remove such
+  people either, so `mother except sibling.mother of Ivy` is Cora.
 
 ## Rules that must always hold
 1. A relative is called full only if our lines branch from children of the same two parents, and
@@ -19,7 +23,7 @@
 4. I never turn up as my own sibling, or as any other relative of mine.
 5. A tree that makes someone their own ancestor is rejected.
 6. An answer has everyone whom my term describes and nobody else, and every path that it shows is
-   really in the tree.
+   really in the tree. A term only describes paths that pass through nobody twice.
 
 ## Other rules
 - A person's name may have several words, but not a comma, a colon, a `#`, a control character or the
@@ -33,7 +37,8 @@
   Case matters. A term can't be defined twice, or be called `parent`, `child`, `spouse`, `self`, `or`,
   `except`, `of`, `between`, `people`, `terms`, `help` or `quit`.
 - Both sides of an `except` start from the person whom the path has reached by then.
-- `[full]`, `[half]` or `[uncertain]` after something that can never branch is a mistake.
+- `[full]`, `[half]` or `[uncertain]` after something that can never branch is a mistake. Only its
+  steps are looked at, so `(sibling except sibling)[half]` is accepted, and finds nobody.
 - Two people who were born in the same year are neither older nor younger than each other.
 - Parentheses can be nested up to 999 deep.
 - Relatives are listed in the order of the tree file, and linking terms in the order of their

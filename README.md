@@ -59,7 +59,7 @@ Each definition has one line, and may use the terms before it. A dot reads as "'
 |-|-|
 | `parent`, `child`, `spouse` | one step |
 | `self` | no step, so `self[male].sibling` is a man's sibling |
-| `A.B` | A's B |
+| `A.B` | A's B, by a path that passes through nobody twice (see below) |
 | `A or B` | either |
 | `A except B` | the people whom A reaches and B doesn't, by any path |
 | `A[female]`, `A[male]` | the person reached has that sex |
@@ -69,12 +69,26 @@ Each definition has one line, and may use the terms before it. A dot reads as "'
 Filters bind tightest, then dots, and then `or` and `except`, from left to right. So an older sibling
 is `(parent.child)[older]`. A filter never passes on a sex or a birth year that's unknown.
 
+### A dot never turns back
+A path never passes through anyone twice, so `A.B` can find fewer people than "A's B" means in
+English. It leaves out any B who is already on the path to A, or who can only be reached through
+someone who is. To include them, add the shorter way with `or`, which also brings in everyone else
+whom that reaches. In the example family, each of these would have to pass through Cora again:
+
+| Question | Leaves out | To include them, ask for |
+|-|-|-|
+| `sibling.mother of Ivy` | Cora, and so finds nobody | `mother or sibling.mother` |
+| `cousin.sibling of Max` | Ivy | `cousin or cousin.sibling` |
+| `grandparent.grandchild of Ann` | Bob and Ivy | `sibling or grandparent.grandchild` |
+
+The same goes for the right side of `except`, so `mother except sibling.mother of Ivy` is still Cora.
+
 ## Full and half
-A path never passes through anyone twice. Where it goes up to a parent and straight down again, two
-lines branch from two of that parent's children. The relation is **full** if those children have the
-same two parents, and **half** if they share only one. If either has an unknown parent, it's
-**uncertain**. To settle that, give the unknown parent a line under a made-up name. A path that
-doesn't branch, such as the one to a grandmother, is none of these.
+Where a path goes up to a parent and straight down again, two lines branch from two of that parent's
+children. The relation is **full** if those children have the same two parents, and **half** if they
+share only one. If either has an unknown parent, it's **uncertain**. To settle that, give the unknown
+parent a line under a made-up name. A path that doesn't branch, such as the one to a grandmother, is
+none of these.
 
 Every path is shown, so time and memory grow with their number. A million paths take about 6 seconds
 and 900 MB, and a tree of a million people loads in about 4 seconds.

@@ -27,6 +27,16 @@ test "an unknown parent is left out, or written as a question mark" {
   expect people.map(person => person.parents) == [[], [0], [0], []]
 }
 
+test "a marriage can be written on either line or both, and a child doesn't make one" {
+  tree = parse("A: married to B, married to C\nB\nC: married to A\nD: child of B and C").tree
+  expect [0, 1, 2, 3].map(id => copy tree.neighbors(id, :spouse)) == [[1, 2], [0], [0], []]
+}
+
+test "parents can have any sex, and be born after their child" {
+  expect parse("A: male, born 2000\nB: male\nC: born 1900, child of A and B").tree.people[2]
+    == Person { name: "C", born: 1900, parents: [0, 1] }
+}
+
 test "a file from Windows is read like any other" {
   expect parse("\u{feff}A\r\nB: child of A\r\n").tree.people
     == parse("A\nB: child of A").tree.people
@@ -63,6 +73,7 @@ test "each mistake is reported with its line" {
   expect mistake_in(each(": male", "?")) == "1: expected a name"
   expect mistake_in("A and B")
     == "1: \"A and B\" isn't a name, since it has a comma or the word \"and\""
+  expect mistake_in("A, B") == "1: \"A, B\" isn't a name, since it has a comma or the word \"and\""
   expect mistake_in("A\u{1b}[2J") == "1: a name can't have a control character in it"
 }
 

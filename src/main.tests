@@ -94,6 +94,24 @@ test "the example cultures group the same family differently" with scenarios {
   })
 }
 
+test "A.B leaves out whom it could only reach by passing through someone twice" with scenarios {
+  scenarios.run(main, autostart: false, files: examples, () => {
+    // Each of these would have to pass through Cora again.
+    expect listed("english.kin", "sibling.mother of Ivy") == ""
+    expect listed("english.kin", "cousin.sibling of Max") == "Ann (half), Bob (half)"
+    expect listed("english.kin", "grandparent.grandchild of Ann")
+      == "Kate (full), Leo (full), Max (half)"
+    expect listed("english.kin", "mother except sibling.mother of Ivy") == "Cora"
+
+    // Naming the shorter way brings them back, with everyone else whom that reaches.
+    expect listed("english.kin", "mother or sibling.mother of Ivy") == "Cora"
+    expect listed("english.kin", "cousin or cousin.sibling of Max")
+      == "Ivy (half), Ann (half), Bob (half), Kate (half), Leo (half)"
+    expect listed("english.kin", "sibling or grandparent.grandchild of Ann")
+      == "Ivy (uncertain), Bob (full), Kate (full), Leo (full), Max (half)"
+  })
+}
+
 test "nothing is answered after quit" with scenarios {
   with_tool(() => {
     expect run_command("tree base", input: "quit\nmother of Cy\n") == CommandResult {}

@@ -20,7 +20,7 @@ const help = """
   Expressions
     parent, child, spouse    one step
     self                     no step
-    A.B                      A's B
+    A.B                      A's B, by a path that passes through nobody twice
     A or B                   either
     A except B               the people whom A reaches and B doesn't
     A[female, half]          the paths of A that pass these filters

@@ -104,6 +104,17 @@ test "a term can be defined between questions, and a wrong definition defines no
   expect session.answer("kid") fails Mistake { .. }
 }
 
+test "a term keeps its meaning through later questions, definitions and mistakes" {
+  var session = session_with("G + H: M Aunt\nM + F: Ann\nAunt + Uncle: Bob")
+  _ = session.answer(
+    each("cousin = parent", "x = cousin.(", "cousin[half] of Ann", "x = cousin.child")
+  ) catch _ {
+    ""
+  }
+
+  expect session.listed("cousin of Ann") == ["Bob (full)"]
+}
+
 test "the terms that link two people are given both ways, with their paths" {
   var session = session_with("G + A: M\nG + B: Joan\nM + F: Ann")
   _ = session.answer("aunt = parent.sibling")
@@ -225,7 +236,27 @@ test "a cousin is only full or half if two of our ancestors are that kind of sib
   }
 }
 
-// Otherwise the two tests above could pass without meeting the case that they're for.
+// Never passing through anyone twice may leave someone out of one term, but not out of them all.
+test "everyone who shares an ancestor with me is a sibling or a cousin" (seed: u32) {
+  var rng = random.new(seed)
+  world = World.draw_generations(edit rng)
+  var terms = Terms()
+  terms.load(basic_terms)
+  var session = Session(family.parse(world.tree_file()), terms)
+  subject = world.draw_youngest(edit rng)
+  var expected = List<Text>()
+  for other in 0..world.parents.size {
+    is_related = [1, 2, 3, 4].any(
+      up => Set.of(world.ancestors(subject, up)).has_any(Set.of(world.ancestors(other, up)))
+    )
+    if is_related and other != subject { expected.push("P{other}") }
+  }
+
+  entries = session.listed("sibling or cousin or second-cousin or third-cousin of P{subject}")
+  expect entries.map(entry => "{entry.cut(' ').0}") == expected
+}
+
+// Otherwise the tests above could pass without meeting the cases that they're for.
 test "the model's deep trees have second cousins of every kind, and half ones by several paths" {
   var labels = Set<Text>(), half_by_one_ancestor_twice = 0
   for seed in 0..50 {

@@ -90,6 +90,44 @@ test "a term can't use itself or a later one" {
   expect parsed("a = b\nb = parent") == "1: \"b\" isn't a step or an earlier term"
 }
 
+test "no word of the language can name a term, but case matters" {
+  word = each(
+    "parent",
+    "child",
+    "spouse",
+    "self",
+    "or",
+    "except",
+    "of",
+    "between",
+    "people",
+    "terms",
+    "help",
+    "quit",
+  )
+  expect parsed("{word} = child") == "1: \"{word}\" is reserved, so it can't name a term"
+  expect parsed("{word.upper_ascii()} = child") == "child"
+}
+
+test "a name has letters and digits, and a few marks after the first" {
+  expect parsed("{each("2nd", "a-b", "a_b", "a'b", "a’b")} = child") == "child"
+  first = each("-", "_", "'")
+  expect parsed("{first}a = child") == "1: an expression can't have \"{first}\" in it"
+}
+
+test "parentheses can be nested 999 deep, and no more" {
+  expect parsed("a = {"(".repeat(999)}child{")".repeat(999)}") == "child"
+  expect parsed("a = {"(".repeat(1000)}child{")".repeat(1000)}")
+    == "1: the parentheses are nested too deeply"
+}
+
+test "a term that never branches can't be half, and one that might is judged by its steps alone" {
+  expect parsed("up = parent\ndown = child\na = (up.down)[half]") == "(parent.child)[half]"
+  expect parsed("up = parent\na = up[half]").starts_with("2: [half] has to follow")
+  expect parsed("s = parent.child\na = (s except s)[half]")
+    == "((parent.child) except (parent.child))[half]"
+}
+
 test "each mistake is reported with its line" {
   expect parsed("a = parent\n\na = child") == "3: \"a\" is already defined"
   expect parsed("parent = child") == "1: \"parent\" is reserved, so it can't name a term"
