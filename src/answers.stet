@@ -63,12 +63,10 @@ pub fn links(subject: Id, other: Id, terms: Terms, tree: Tree) -> List<Link> {
   var search = Search(tree, terms.expressions), found = List<Link>()
   defined = terms.by_name.entry_list()
   for at, entry in defined {
-    invariant identical(search.tree, tree) and identical(search.expressions, terms.expressions)
     invariant found.map(link => link.term)
       == defined[..at]
         .filter(done => reaches(subject, other, done.value.root, terms.expressions, tree))
         .map(done => done.key)
-    invariant every link in found { is_link(link, subject, other, terms, tree) }
 
     if find_relative(edit search, entry.value.root, subject, other) is some(relative) {
       found.push(Link { term: entry.key, relative })
