@@ -94,24 +94,40 @@ Every path is shown, so time and memory grow with their number. A million paths 
 and 900 MB, and a tree of a million people loads in about 4 seconds.
 
 ## What's proved, and what's only tested
-Proved, for every tree and expression, once they've been parsed:
+Proved, for every tree and expression once they've been parsed, and every question that finishes:
 - No tree in which someone is their own ancestor is ever accepted.
-- When a search finishes, it has found exactly the paths that the expression describes
-  (src/meaning.stet), each once, and none passes through anyone twice.
+- The parent and child steps are just the parents that were given, and the spouse steps are just the
+  marriages that were given, both ways.
+- A search finds exactly the paths that the expression describes (src/meaning.stet), each once. Every
+  one is really in the tree, and none passes through anyone twice.
+- `TERM of NAME` lists just the people whom those paths reach, apart from the person who was asked
+  about. Each is listed once, in the order of the tree file, with just the paths that reach them.
+- `between` lists, each way, just the terms that reach one person from the other. Each is listed
+  once, with just its paths between the two.
 - A path is full just when it branches, and always from children of the same two known parents. It's
-  half just when it branches somewhere from children whose parents are all known and aren't the same
-  two.
-- A relative counts as full only if one of their paths is full by itself, so no number of half paths
-  adds up to full.
-- Gathering paths into an answer lists each relative once, with all their paths, and never lists the
-  person who was asked about.
+  half just when it branches somewhere from children whose parents are all known, and who share only
+  one. It's uncertain just when it isn't half, and branches somewhere from a child with an unknown
+  parent. The degree for each bracketed note is decided in the same way, for that branching alone.
+- A relative counts as full, half or uncertain just when one of their paths does by itself, so no
+  number of half paths adds up to full.
+- The check on where `[full]`, `[half]` and `[uncertain]` may go never refuses one that could find a
+  path, in any tree.
+
+The proofs about an answer (src/answers.stet) start from the parsed expression and the people whom
+the names were matched to, and stop at the list that's handed over to be put into words.
 
 Only tested:
-- Reading trees, definitions and questions, including who is married to whom, and that a tree with
-  no cycle is accepted.
-- That searches finish without a panic. Indexes are checked at run time.
-- Passing each question to the search, choosing the terms that link two people, the wording of the
-  answers, and the prompt.
+- Reading trees, definitions and questions, matching names, and telling which kind of question a
+  line is.
+- That a tree with no cycle is accepted, and that a degree after steps that never branch is refused.
+- That a path counts as branching just where it goes up and straight down. The claims and the code
+  share that one-line definition.
+- That terms are listed in the order of their definitions, and keep their meaning through a session.
+- The printed text, including its paths, labels and bracketed notes, and the prompt.
+- That questions finish, and without a panic. Indexes are checked at run time.
 
-The tests compare paths, relatives and linking terms with a slow, separate model on random inbred
-trees, and run the built program on very large and very deep input.
+The tests compare whole printed answers with those of a slow, separate model. They use random
+expressions on inbred trees of seven people, and cousins up to third cousins on trees of five
+generations in which cousins marry. There they also check, without looking at paths, that a cousin
+is only full or half if two ancestors are that kind of sibling. Scripts run the built program on very
+large and very deep input.
