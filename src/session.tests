@@ -276,3 +276,28 @@ test "the model's deep trees have second cousins of every kind, and half ones by
   expect labels.has_all(Set.of(["full", "half", "uncertain", "full and half"]))
   expect half_by_one_ancestor_twice >= 10
 }
+
+// Returns the lines of a tree in which siblings have children together for 40 generations, from
+// NAME0a and NAME0b down to NAME40a and NAME40b. A trillion paths lead from either end to the
+// other.
+fn inbred_line(name: Str, first_parents: Str) -> Text {
+  var text = "", parents = "{first_parents}"
+  for n in 0..=40 {
+    text += "{name}{n}a: child of {parents}\n{name}{n}b: child of {parents}\n"
+    parents = "{name}{n}a and {name}{n}b"
+  }
+
+  text
+}
+
+test "a term for ancestors doesn't hold up a question about a parent" {
+  var session = Session(family.parse(inbred_line("G", "?")), Terms())
+  _ = session.answer("up1 = parent")
+  for n in 2..=40 { _ = session.answer("up{n} = parent or parent.up{n - 1}") }
+
+  answer = session.answer("between G40a and G39a")
+  expect answer.starts_with(
+    "what G39a is to G40a: 40 terms\n  up1\n    G40a > parent G39a\n  up2\n"
+  )
+  expect answer.ends_with("what G40a is to G39a: no terms\n")
+}
