@@ -301,3 +301,47 @@ test "a term for ancestors doesn't hold up a question about a parent" {
   )
   expect answer.ends_with("what G40a is to G39a: no terms\n")
 }
+
+// Defines t0 to t40, each of which goes one `step` further than the last, in a drawn way.
+fn Session.define_deep_terms(edit self, step: Str, edit rng: random.Rng) {
+  _ = @answer("t0 = {step}")
+  for n in 0..40 {
+    ways = [
+      "{step} or {step}.t{n}",
+      "t{n} or t{n}.{step}",
+      "(self or {step}).t{n}",
+      "t{n}.(self or {step}) except spouse",
+    ]
+
+    _ = @answer("t{n + 1} = {ways[rng.below(ways.size)]}")
+  }
+}
+
+// The added people have no sex and no spouse, so none of these answers has a path to one of them.
+test "countless paths to people who aren't in an answer neither change it nor stall it" (
+  seed: u32,
+) {
+  var rng = random.new(seed)
+  small = World.draw(edit rng).tree_file()
+  large = small.replace("P0: ", "P0: child of Old40a and Old40b, ")
+    + inbred_line("Old", "?")
+    + inbred_line("Young", "P6")
+
+  var sessions = [small, large].map(text => Session(family.parse(text), Terms()))
+  step = each("parent", "child")
+  for edit session in sessions {
+    var same_rng = random.new(seed)
+    session.define_deep_terms(step, edit same_rng)
+  }
+
+  people = rng.sample(List.filled_by(model.population, i => "P{i}"), 2)
+  near = Pattern.draw(edit rng, 1).written()
+  for question in [
+    "between {people[0]} and {people[1]}",
+    "t40[female] of {people[0]}",
+    "t40.spouse of {people[0]}",
+    "{near}[female] except t40 of {people[0]}",
+  ] {
+    expect sessions[1].sorted_answer(question) == sessions[0].sorted_answer(question)
+  }
+}
