@@ -16,18 +16,32 @@ pub fn relatives_of(
 ) -> List<Relative> {
   claim are_relatives(result, subject, root, expressions, tree)
 
-  var search = Search(tree, expressions)
-  paths = search.paths(root, subject)
-  found = relatives.gather(paths, subject)
-  prove every relative in found {
-    has_just_its_paths(relative, subject, root, expressions, tree)
+  var search = Search(tree, expressions), found = List<Relative>()
+  candidates = search.candidates(root, subject)
+  for at, person in candidates {
+    invariant search.is_over(expressions, tree)
+    invariant every relative in found {
+      candidates[..at].has(relative.person)
+        and relative.person != subject
+        and reaches(subject, relative.person, root, expressions, tree)
+        and has_just_its_paths(relative, subject, root, expressions, tree)
+    }
+
+    invariant every done in candidates[..at] {
+      if done != subject and reaches(subject, done, root, expressions, tree) {
+        any relative in found { relative.person == done }
+      }
+    }
+
+    invariant every i in 0..found.size {
+      every j in 0..i { found[j].person < found[i].person }
+    }
+
+    if person != subject and find_relative(edit search, root, subject, person) is some(relative) {
+      found.push(relative)
+    }
   }
 
-  prove every relative in found {
-    paths.has(relative.paths[0]) and relative.paths[0].end() == relative.person
-  }
-
-  prove every relative in found { reaches(subject, relative.person, root, expressions, tree) }
   found
 }
 
@@ -78,15 +92,15 @@ pub fn links(subject: Id, other: Id, terms: Terms, tree: Tree) -> List<Link> {
 
 // Returns none if the expression doesn't reach `other`.
 fn find_relative(edit search: Search, root: NodeId, subject: Id, other: Id) -> Relative? {
-  claim identical(search.tree, old search.tree)
-    and identical(search.expressions, old search.expressions)
-  claim (result is not none) == reaches(subject, other, root, search.expressions, search.tree)
+  claim search.is_over(old search.routes.expressions, old search.routes.tree)
+  claim (result is not none)
+    == reaches(subject, other, root, search.routes.expressions, search.routes.tree)
   claim if result is some(relative) {
     relative.person == other
-      and has_just_its_paths(relative, subject, root, search.expressions, search.tree)
+      and has_just_its_paths(relative, subject, root, search.routes.expressions, search.routes.tree)
   }
 
-  paths = search.paths(root, subject).filter(path => path.end() == other)
+  paths = search.paths(root, subject, other)
   if paths.is_empty() { none } else { Relative { person: other, paths } }
 }
 

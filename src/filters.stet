@@ -1,7 +1,7 @@
 // The filters that go in square brackets. Each judges a path of the expression that it follows, so
 // those that compare two people compare that path's last person with its first.
 import ./kin_path { KinPath }
-import ./tree { Tree }
+import ./tree { Id, Tree }
 
 pub table Filter | word: Str      | needs_branching: Bool {
   female         | "female"       | false
@@ -15,12 +15,22 @@ pub table Filter | word: Str      | needs_branching: Bool {
   uncertain      | "uncertain"    | true
 }
 
-// A filter never passes on a sex or a birth year that's unknown.
 pub fn Filter.passes(self, path: KinPath, tree: Tree) -> Bool {
   claim result == @accepts(path, tree)
 
-  first = tree.people[path.start()]
-  last = tree.people[path.end()]
+  @allows_ends(path.start(), path.end(), tree) and match self {
+    :full => path.degree(tree) == :full
+    :half => path.degree(tree) == :half
+    :uncertain => path.degree(tree) == :uncertain
+    else => true
+  }
+}
+
+// Returns false if no path between these two people can pass. A filter never passes on a sex or a
+// birth year that's unknown.
+pub fn Filter.allows_ends(self, from: Id, to: Id, tree: Tree) -> Bool {
+  first = tree.people[from]
+  last = tree.people[to]
   match self {
     :female => last.sex == :female
     :male => last.sex == :male
@@ -28,9 +38,7 @@ pub fn Filter.passes(self, path: KinPath, tree: Tree) -> Bool {
     :opposite_sex => (first.sex, last.sex) is (some(a), some(b)) and a != b
     :older => (first.born, last.born) is (some(a), some(b)) and b < a
     :younger => (first.born, last.born) is (some(a), some(b)) and b > a
-    :full => path.degree(tree) == :full
-    :half => path.degree(tree) == :half
-    :uncertain => path.degree(tree) == :uncertain
+    :full | :half | :uncertain => true
   }
 }
 

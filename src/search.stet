@@ -1,41 +1,66 @@
-// Finds all the paths that an expression describes.
+// Finds all the paths between two people that an expression describes.
 import ./expressions { Expressions, NodeId }
 import ./filters { Filter }
 import ./kin_path { KinPath }
 import ./meaning { describes, is_joined, is_one_step }
+import ./routes { Routes }
 import ./tree { Id, Step, Tree }
 
-// An expression, and the person whom its paths start from.
-data Goal { node: NodeId, from: Id }
+// An expression, and the people whom its paths start from and end at.
+data Goal { node: NodeId, from: Id, to: Id }
 
 // Remembers what it has found, so that a term costs no more for being reused many times.
-pub type Search {
-  pub readonly tree: read Tree,
-  pub readonly expressions: read Expressions,
-  found: Map<Goal, Set<KinPath>>,
-}
-  claim every goal, paths in @found { solves(paths, goal, @expressions, @tree) }
+pub type Search { pub readonly routes: Routes, found: Map<Goal, Set<KinPath>> }
+  claim every goal, paths in @found { solves(paths, goal, @routes.expressions, @routes.tree) }
 
 spec fn solves(paths: Set<KinPath>, goal: Goal, expressions: Expressions, tree: Tree) -> Bool {
-  every path: KinPath {
-    paths.has(path) == (path.start() == goal.from and describes(expressions, goal.node, path, tree))
-  }
+  every path: KinPath { paths.has(path) == goal.is_met_by(path, expressions, tree) }
+}
+
+spec fn Goal.is_met_by(self, path: KinPath, expressions: Expressions, tree: Tree) -> Bool {
+  path.start() == @from and path.end() == @to and describes(expressions, @node, path, tree)
 }
 
 pub fn Search.new(tree: Tree, expressions: Expressions) -> Search {
-  Search { tree, expressions, found: Map() }
+  Search { routes: Routes(tree, expressions), found: Map() }
 }
 
-// Returns each path from `from` that the expression describes, once.
-pub fn Search.paths(edit self, node: NodeId, from: Id) -> List<KinPath> {
-  claim identical(@tree, old @tree) and identical(@expressions, old @expressions)
-  claim result.all_distinct(path => path)
-  claim every path: KinPath {
-    result.has(path) == (path.start() == from and describes(@expressions, node, path, @tree))
+pub spec fn Search.is_over(self, expressions: Expressions, tree: Tree) -> Bool {
+  identical(@routes.expressions, expressions) and identical(@routes.tree, tree)
+}
+
+// Returns everyone whom the expression reaches, and perhaps others, in the order of the tree file.
+pub fn Search.candidates(edit self, node: NodeId, from: Id) -> List<Id> {
+  claim @is_over(old @routes.expressions, old @routes.tree)
+  claim every i in 0..result.size {
+    every j in 0..i { result[j] < result[i] }
   }
 
+  claim every path: KinPath {
+    if path.start() == from and describes(@routes.expressions, node, path, @routes.tree) {
+      result.has(path.end())
+    }
+  }
+
+  @routes.explore(node, from)
+  @routes.ends(node, from).keys().sorted()
+}
+
+// Returns each path from `from` to `to` that the expression describes, once.
+pub fn Search.paths(edit self, node: NodeId, from: Id, to: Id) -> List<KinPath> {
+  claim @is_over(old @routes.expressions, old @routes.tree)
+  claim result.all_distinct(path => path)
+  claim every path: KinPath {
+    result.has(path)
+      == (path.start() == from
+        and path.end() == to
+        and describes(@routes.expressions, node, path, @routes.tree))
+  }
+
+  @routes.explore(node, from)
+
   // This is a stack and not a recursion, since terms can be built on each other to any depth.
-  var pending: List<Goal> = [Goal { node, from }]
+  var pending: List<Goal> = [Goal { node, from, to }]
   while pending.pop() is some(goal) {
     if @found.has(goal) { continue }
     missing = @needs(goal).filter(needed => not @found.has(needed))
@@ -47,73 +72,116 @@ pub fn Search.paths(edit self, node: NodeId, from: Id) -> List<KinPath> {
     }
   }
 
-  @found[Goal { node, from }].keys()
+  @found[Goal { node, from, to }].keys()
 }
 
-// Returns the goals that `solve` reads. Those for the second part of a sequence are only known once
-// its first part has been found.
+fn Search.has_route(self, goal: Goal) -> Bool { @routes.ends(goal.node, goal.from).has(goal.to) }
+
+// Returns the goals that `solve` reads.
 fn Search.needs(self, goal: Goal) -> List<Goal> {
-  from = goal.from
-  match @expressions.nodes[goal.node] {
+  if not @has_route(goal) { return [] }
+  match @routes.expressions.nodes[goal.node] {
     :stay | :step(_) => []
-    :filtered(inner, _) => [Goal { node: inner, from }]
-    :either(left, right) | :except(left, right) => [
-      Goal { node: left, from },
-      Goal { node: right, from },
-    ]
-    :sequence(left, right) => {
-      first = Goal { node: left, from }
-      beginnings = @found.get(first) else return [first]
-      beginnings.map(path => Goal { node: right, from: path.end() })
-    }
+    :filtered(inner, _) => [Goal { ..goal, node: inner }]
+    :either(left, right) => [Goal { ..goal, node: left }, Goal { ..goal, node: right }]
+    :except(left, right) => [@next_of(Goal { ..goal, node: left }, Goal { ..goal, node: right })]
+    :sequence(left, right) => @routes.middles(goal.node, goal.from, goal.to).map(middle => {
+      @next_of(Goal { ..goal, node: left, to: middle }, Goal { ..goal, node: right, from: middle })
+    })
   }
+}
+
+// The second goal is only needed once the first is known to have a path.
+fn Search.next_of(self, first: Goal, second: Goal) -> Goal {
+  if @found.get(first) is some(paths) and not paths.is_empty() { second } else { first }
 }
 
 fn Search.solve(self, goal: Goal) -> Set<KinPath> {
-  claim solves(result, goal, @expressions, @tree)
+  claim solves(result, goal, @routes.expressions, @routes.tree)
 
-  from = goal.from
-  match @expressions.nodes[goal.node] {
-    :stay => Set.of([KinPath.at(from)])
-    :step(step) => @single_steps(from, step)
-    :filtered(inner, filter) => @passing(@found[Goal { node: inner, from }], filter)
-    :sequence(left, right) => @continued(@found[Goal { node: left, from }], right)
+  if not @has_route(goal) { return Set() }
+  match @routes.expressions.nodes[goal.node] {
+    :stay => if goal.from == goal.to { Set.of([KinPath.at(goal.from)]) } else { Set() }
+    :step(step) => @single_step(goal.from, step, goal.to)
+    :filtered(inner, filter) => @passing(@found[Goal { ..goal, node: inner }], filter)
+    :sequence(left, right) => @in_sequence(goal, left, right)
     :either(left, right) =>
-      @found[Goal { node: left, from }].union(@found[Goal { node: right, from }])
-    :except(left, right) =>
-      without_people(@found[Goal { node: left, from }], @found[Goal { node: right, from }])
-  }
-}
+      @found[Goal { ..goal, node: left }].union(@found[Goal { ..goal, node: right }])
 
-fn Search.single_steps(self, from: Id, step: Step) -> Set<KinPath> {
-  claim every path: KinPath {
-    result.has(path) == (path.start() == from and is_one_step(path, step, @tree))
-  }
-
-  Set.of(@tree.neighbors(from, step).filter_map(to => KinPath.of_step(from, step, to)))
-}
-
-// Continues each of `beginnings` along each path of `node`.
-fn Search.continued(self, beginnings: Set<KinPath>, node: NodeId) -> Set<KinPath> {
-  claim every path: KinPath {
-    result.has(path) == any first in beginnings {
-      any rest: KinPath {
-        describes(@expressions, node, rest, @tree) and is_joined(path, first, rest)
+    // Exclusion removes a person, so another path can't bring back someone who's excluded.
+    :except(left, right) => {
+      paths = @found[Goal { ..goal, node: left }]
+      if paths.is_empty() or @found[Goal { ..goal, node: right }].is_empty() {
+        paths
+      } else {
+        Set()
       }
     }
   }
+}
 
+fn Search.single_step(self, from: Id, step: Step, to: Id) -> Set<KinPath> {
+  claim every path: KinPath {
+    result.has(path)
+      == (path.start() == from and path.end() == to and is_one_step(path, step, @routes.tree))
+  }
+
+  if @routes.tree.has_link(from, step, to) and KinPath.of_step(from, step, to) is some(path) {
+    Set.of([path])
+  } else {
+    Set()
+  }
+}
+
+// Joins the paths of `left` to those of `right`, at each person where they may meet.
+fn Search.in_sequence(self, goal: Goal, left: NodeId, right: NodeId) -> Set<KinPath> {
+  require @routes.expressions.nodes[goal.node] == :sequence(left, right)
+  claim solves(result, goal, @routes.expressions, @routes.tree)
+
+  middles = @routes.middles(goal.node, goal.from, goal.to)
   var paths = Set<KinPath>()
-  for beginning in beginnings {
+  for at, middle in middles {
     invariant every path: KinPath {
-      paths.has(path) == any first in beginnings {
+      paths.has(path) == any done in middles[..at] {
+        @is_joined_at(path, Goal { ..goal, node: left, to: done }, right, goal.to)
+      }
+    }
+
+    paths.add_all(@continued(Goal { ..goal, node: left, to: middle }, right, goal.to))
+  }
+
+  paths
+}
+
+// `path` is one of the paths of `beginning`, followed by one of `node` that ends at `to`.
+spec fn Search.is_joined_at(self, path: KinPath, beginning: Goal, node: NodeId, to: Id) -> Bool {
+  any first: KinPath {
+    beginning.is_met_by(first, @routes.expressions, @routes.tree) and any rest: KinPath {
+      rest.end() == to
+        and describes(@routes.expressions, node, rest, @routes.tree)
+        and is_joined(path, first, rest)
+    }
+  }
+}
+
+// Continues each path of `beginning` along each path of `node` that ends at `to`.
+fn Search.continued(self, beginning: Goal, node: NodeId, to: Id) -> Set<KinPath> {
+  claim every path: KinPath { result.has(path) == @is_joined_at(path, beginning, node, to) }
+
+  firsts = @found[beginning]
+  var paths = Set<KinPath>()
+  for next in firsts {
+    invariant every path: KinPath {
+      paths.has(path) == any first in firsts {
         not _rest.has(first) and any rest: KinPath {
-          describes(@expressions, node, rest, @tree) and is_joined(path, first, rest)
+          rest.end() == to
+            and describes(@routes.expressions, node, rest, @routes.tree)
+            and is_joined(path, first, rest)
         }
       }
     }
 
-    paths.extend(joined(beginning, @found[Goal { node, from: beginning.end() }]))
+    paths.extend(joined(next, @found[Goal { node, from: beginning.to, to }]))
   }
 
   paths
@@ -138,28 +206,18 @@ fn joined(first: KinPath, rests: Set<KinPath>) -> List<KinPath> {
 
 fn Search.passing(self, paths: Set<KinPath>, filter: Filter) -> Set<KinPath> {
   claim every path: KinPath {
-    result.has(path) == (paths.has(path) and filter.accepts(path, @tree))
+    result.has(path) == (paths.has(path) and filter.accepts(path, @routes.tree))
   }
 
   var passed = Set<KinPath>()
   for next in paths {
     invariant every path: KinPath {
-      passed.has(path) == (paths.has(path) and not _rest.has(path) and filter.accepts(path, @tree))
+      passed.has(path)
+        == (paths.has(path) and not _rest.has(path) and filter.accepts(path, @routes.tree))
     }
 
-    if filter.passes(next, @tree) { passed.add(next) }
+    if filter.passes(next, @routes.tree) { passed.add(next) }
   }
 
   passed
-}
-
-// Exclusion removes people and not paths, so another path can't bring back someone who's excluded.
-fn without_people(paths: Set<KinPath>, excluded: Set<KinPath>) -> Set<KinPath> {
-  claim every path: KinPath {
-    result.has(path)
-      == (paths.has(path) and not any other in excluded { other.end() == path.end() })
-  }
-
-  people = Set.of(excluded.map(path => path.end()))
-  paths.filter(path => not people.has(path.end()))
 }

@@ -14,6 +14,12 @@ const household = """
   Cousin: child of Aunt
   """
 
+fn Search.paths_to_anyone(edit self, node: NodeId, from: Id) -> List<KinPath> {
+  var paths = List<KinPath>()
+  for to in 0..@routes.tree.people.size { paths.append(@paths(node, from, to)) }
+  paths
+}
+
 // Returns the names along each of Ann's paths for the last term.
 fn paths_from_ann(definitions: Str) -> List<Text> {
   people = family.parse(household)
@@ -21,7 +27,7 @@ fn paths_from_ann(definitions: Str) -> List<Text> {
   terms.load(definitions)
   term = terms.by_name.values().last() else panic("no terms")
   var search = Search(people.tree, terms.expressions)
-  search.paths(term.root, people.find("Ann"))
+  search.paths_to_anyone(term.root, people.find("Ann"))
     .map(path => path.people[1..].map(id => people.tree.people[id].name).join(" "))
 }
 
@@ -32,7 +38,7 @@ test "a sequence follows each step in turn, and never turns back" {
 
 test "a path that fits two alternatives is found once" {
   expect paths_from_ann("x = parent or parent.self or parent.parent")
-    == ["Mother", "Father", "Mother Gran"]
+    == ["Mother Gran", "Mother", "Father"]
 }
 
 test "exclusion removes a person, whichever path reached them" {
@@ -68,7 +74,7 @@ test "finds just the paths that the model does" (seed: u32) {
 
   var search = Search(people.tree, terms.expressions)
   for start in 0..model.population {
-    found = search.paths(root, start)
+    found = search.paths_to_anyone(root, start)
       .map(path => "{path.people} {path.steps.map(step => step.name).join(" ")}")
     expected =
       world.matching_walks(pattern, start).map(walk => "{walk.people} {walk.moves.join(" ")}")

@@ -155,6 +155,14 @@ pub fn Tree.neighbors(self, from: Id, step: Step) -> [Id] {
   }
 }
 
+pub fn Tree.has_link(self, from: Id, step: Step, to: Id) -> Bool {
+  require from < @people.size
+  claim result == @is_link(from, step, to)
+
+  // Someone may have any number of children, but has only two parents to look through.
+  if step == :child { @neighbors(to, :parent).has(from) } else { @neighbors(from, step).has(to) }
+}
+
 // However far a line of parents is followed, it never comes back to the person it began with.
 pub proof fn nobody_is_their_own_ancestor(tree: Tree, line: [Id]) {
   require line.size >= 2, every id in line { id < tree.people.size }

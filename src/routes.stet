@@ -1,0 +1,176 @@
+// Works out whom an expression may reach, and by way of whom, without building any paths. When
+// relatives marry, paths far outnumber people, so the search looks here before it builds any.
+//
+// This never misses anyone, but may include people whom no path turns out to reach. It doesn't know
+// about `except`, degrees, or that a path can't pass through someone twice.
+import ./expressions { Expressions, NodeId }
+import ./kin_path { KinPath }
+import ./meaning { describes }
+import ./tree { Id, Tree }
+
+// An expression, and the person whom its paths start from.
+data Origin { node: NodeId, from: Id }
+
+// For a sequence, `via` lists the people at whom its two parts may meet, on the way to each end.
+data Reach { ends: Set<Id>, via: Map<Id, List<Id>> = Map() }
+
+pub type Routes {
+  pub readonly tree: read Tree,
+  pub readonly expressions: read Expressions,
+  found: Map<Origin, Reach>,
+}
+  claim every origin, reach in @found { covers(reach, origin, @expressions, @tree) }
+
+spec fn covers(reach: Reach, origin: Origin, expressions: Expressions, tree: Tree) -> Bool {
+  (every path: KinPath {
+    if path.start() == origin.from and describes(expressions, origin.node, path, tree) {
+      reach.ends.has(path.end())
+    }
+  })
+    and every first: KinPath, rest: KinPath {
+      if first.start() == origin.from and are_parts(first, rest, origin.node, expressions, tree) {
+        reach.goes_via(first.end(), rest.end())
+      }
+    }
+}
+
+spec fn Reach.goes_via(self, middle: Id, end: Id) -> Bool {
+  @ends.has(end) and is_listed(@via, end, middle)
+}
+
+spec fn is_listed(via: Map<Id, List<Id>>, end: Id, middle: Id) -> Bool {
+  via.get(end) is some(middles) and middles.has(middle)
+}
+
+// `node` is a sequence, and its two parts describe `first` and `rest`, which meet.
+pub spec fn are_parts(
+  first: KinPath,
+  rest: KinPath,
+  node: NodeId,
+  expressions: Expressions,
+  tree: Tree,
+) -> Bool {
+  expressions.nodes.get(node) is some(:sequence(left, right))
+    and describes(expressions, left, first, tree)
+    and describes(expressions, right, rest, tree)
+    and rest.start() == first.end()
+}
+
+pub fn Routes.new(tree: Tree, expressions: Expressions) -> Routes {
+  Routes { tree, expressions, found: Map() }
+}
+
+// Works out the routes of an expression and of its parts, which the methods below then look up.
+pub fn Routes.explore(edit self, node: NodeId, from: Id) {
+  claim identical(@tree, old @tree) and identical(@expressions, old @expressions)
+
+  // This is a stack and not a recursion, since terms can be built on each other to any depth.
+  var pending: List<Origin> = [Origin { node, from }]
+  while pending.pop() is some(origin) {
+    if @found.has(origin) { continue }
+    missing = @needs(origin).filter(needed => not @found.has(needed))
+    if missing.is_empty() {
+      @found[origin] = @solve(origin)
+    } else {
+      pending.push(origin)
+      pending.append(missing)
+    }
+  }
+}
+
+// Returns everyone at whom a path of the expression may end.
+pub fn Routes.ends(self, node: NodeId, from: Id) -> read Set<Id> {
+  claim every path: KinPath {
+    if path.start() == from and describes(@expressions, node, path, @tree) {
+      result.has(path.end())
+    }
+  }
+
+  @found[Origin { node, from }].ends
+}
+
+// Returns everyone at whom the two parts of a sequence may meet, on the way to one of its ends.
+pub fn Routes.middles(self, node: NodeId, from: Id, to: Id) -> [Id] {
+  claim every first: KinPath, rest: KinPath {
+    if first.start() == from
+        and rest.end() == to
+        and are_parts(first, rest, node, @expressions, @tree) {
+      result.has(first.end())
+    }
+  }
+
+  @found[Origin { node, from }].via[to]
+}
+
+// Returns the origins that `solve` reads. Those for the second part of a sequence are only known
+// once its first part has been explored.
+fn Routes.needs(self, origin: Origin) -> List<Origin> {
+  from = origin.from
+  match @expressions.nodes[origin.node] {
+    :stay | :step(_) => []
+    :filtered(inner, _) => [Origin { node: inner, from }]
+    :either(left, right) | :except(left, right) => [
+      Origin { node: left, from },
+      Origin { node: right, from },
+    ]
+    :sequence(left, right) => {
+      first = Origin { node: left, from }
+      reach = @found.get(first) else return [first]
+      reach.ends.map(middle => Origin { node: right, from: middle })
+    }
+  }
+}
+
+fn Routes.solve(self, origin: Origin) -> Reach {
+  claim covers(result, origin, @expressions, @tree)
+
+  from = origin.from
+  match @expressions.nodes[origin.node] {
+    :stay => Reach { ends: Set.of([from]) }
+    :step(step) => Reach { ends: Set.of(@tree.neighbors(from, step)) }
+    :filtered(inner, filter) => Reach {
+      ends: @ends(inner, from).filter(to => filter.allows_ends(from, to, @tree)),
+    }
+    :sequence(left, right) => @continued(@ends(left, from).keys(), right)
+    :either(left, right) => Reach { ends: @ends(left, from).union(@ends(right, from)) }
+    :except(left, _) => Reach { ends: @ends(left, from) }
+  }
+}
+
+// Goes on from each of `middles` to everyone whom `node` may reach.
+fn Routes.continued(self, middles: [Id], node: NodeId) -> Reach {
+  claim every rest: KinPath {
+    if middles.has(rest.start()) and describes(@expressions, node, rest, @tree) {
+      result.goes_via(rest.start(), rest.end())
+    }
+  }
+
+  var via = Map<Id, List<Id>>()
+  for at, middle in middles {
+    invariant every rest: KinPath {
+      if middles[..at].has(rest.start()) and describes(@expressions, node, rest, @tree) {
+        is_listed(via, rest.end(), rest.start())
+      }
+    }
+
+    list_under_each(edit via, @ends(node, middle), middle)
+  }
+
+  Reach { ends: Set.of(via.keys()), via }
+}
+
+fn list_under_each(edit via: Map<Id, List<Id>>, ends: Set<Id>, middle: Id) {
+  claim every end in ends { is_listed(via, end, middle) }
+  claim every end: Id, other: Id {
+    if is_listed(old via, end, other) { is_listed(via, end, other) }
+  }
+
+  for next in ends {
+    invariant every end in ends { _rest.has(end) or is_listed(via, end, middle) }
+    invariant every end: Id, other: Id {
+      if is_listed(old via, end, other) { is_listed(via, end, other) }
+    }
+
+    via.get_or_insert(next, []).push(middle)
+  }
+}
