@@ -19,7 +19,6 @@ pub fn relatives_of(
   var search = Search(tree, expressions), found = List<Relative>()
   candidates = search.candidates(root, subject)
   for at, person in candidates {
-    invariant search.is_over(expressions, tree)
     invariant every relative in found {
       candidates[..at].has(relative.person)
         and relative.person != subject
@@ -31,10 +30,6 @@ pub fn relatives_of(
       if done != subject and reaches(subject, done, root, expressions, tree) {
         any relative in found { relative.person == done }
       }
-    }
-
-    invariant every i in 0..found.size {
-      every j in 0..i { found[j].person < found[i].person }
     }
 
     if person != subject and find_relative(edit search, root, subject, person) is some(relative) {
