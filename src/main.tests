@@ -42,6 +42,16 @@ test "a file of terms can build on an earlier one, but not a later one" with sce
   })
 }
 
+test "a comment ends at a carriage return, and at a line break in --ask" with scenarios {
+  with_tool(() => {
+    scenarios.write_file("mac", "# English\rmother = parent[female]\r")
+    expect run_command("tree mac -q 'between Cy and Ada'").stdout
+      .starts_with("what Ada is to Cy: 1 term\n")
+    expect run_command("tree base -q '# Who?\nmother of Cy'")
+      == CommandResult { stdout: mother_of_cy }
+  })
+}
+
 test "a tree with a cycle is rejected before anything is answered" with scenarios {
   with_tool(() => {
     expect run_command("loop -q 'parent of A'") == CommandResult {
