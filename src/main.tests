@@ -52,6 +52,35 @@ test "a comment ends at a carriage return, and at a line break in --ask" with sc
   })
 }
 
+table Ending | text: Str {
+  lf         | "\n"
+  cr         | "\r"
+  cr_lf      | "\r\n"
+}
+
+fn with_endings(lines: [Str], endings: [Ending]) -> Text {
+  var text = ""
+  for i, line in lines { text += "{line}{endings[i].text}" }
+  text
+}
+
+test "every line of every input is read, however it ends" (endings: [Ending; 4]) with scenarios {
+  with_tool(() => {
+    people = ["# A family", "Ada: female # a mother", " ", "Cy: child of Ada"]
+    terms = ["# English", "up = parent # either", " ", "mother = up[female]"]
+    questions = with_endings(["# Who?", "x = mother # hers", "x of Zed", "mother of Cy"], endings)
+    scenarios.write_file("people", with_endings(people, endings))
+    scenarios.write_file("terms", with_endings(terms, endings))
+
+    mistake = "nobody in the tree is named Zed\n"
+    expect run_command("people terms", input: questions)
+      == CommandResult { exit_code: 1, stdout: mother_of_cy, stderr: "kin: line 3: {mistake}" }
+    expect run_command("people terms -q '{questions}'")
+      == CommandResult { exit_code: 1, stdout: mother_of_cy, stderr: "kin: question 1: {mistake}" }
+    expect run_command("people terms terms").stderr == "kin: terms:2: \"up\" is already defined\n"
+  })
+}
+
 test "a tree with a cycle is rejected before anything is answered" with scenarios {
   with_tool(() => {
     expect run_command("loop -q 'parent of A'") == CommandResult {
