@@ -43,4 +43,6 @@
 - Parentheses can be nested up to 999 deep.
 - Relatives are listed in the order of the tree file, and linking terms in the order of their
   definitions. `between` needs two different people.
+- A line ends with LF, CR LF or CR, and so does a comment. A `-q` with several lines is read a line at
+  a time, like standard input.
 - The first mistake in a file stops the program. A wrong question doesn't stop those after it.

@@ -54,9 +54,11 @@ fn run(options: Options) -> Bool {
   }
 
   var is_answered = true
-  for index, question in options.questions {
-    if is_quit(question) { break }
-    if not answer(edit session, question, "kin: question {index + 1}: ") { is_answered = false }
+  for index, asked in options.questions {
+    for line in source.lines(asked) {
+      if is_quit(line) { return is_answered }
+      if not answer(edit session, line, "kin: question {index + 1}: ") { is_answered = false }
+    }
   }
 
   is_answered
@@ -80,10 +82,12 @@ fn load(options: Options) -> Session {
 fn answer_input(edit session: Session) -> Bool {
   var input = io.stdin(), line_number = 0, is_answered = true
   while input.read_line() is some(bytes) {
-    line_number += 1
-    line = bytes.utf8() else fail io.Error { path: input.name, reason: :not_utf8 }
-    if is_quit(line) { break }
-    if not answer(edit session, line, "kin: line {line_number}: ") { is_answered = false }
+    text = bytes.utf8() else fail io.Error { path: input.name, reason: :not_utf8 }
+    for line in source.lines(text) {  // `read_line` doesn't stop at a CR.
+      line_number += 1
+      if is_quit(line) { return is_answered }
+      if not answer(edit session, line, "kin: line {line_number}: ") { is_answered = false }
+    }
   }
 
   is_answered
@@ -95,7 +99,7 @@ fn converse(edit session: Session) {
   var editor = prompt.Input.new("> ", [])
   loop {
     match terminal.prompt(screen => with screen_io.ScreenIo = screen { editor.read() }) {
-      :text(typed) => for line in typed.lines() {  // A paste can have several.
+      :text(typed) => for line in source.lines(typed) {  // A paste can have several.
         if is_quit(line) { return }
         _ = answer(edit session, line, "")
       }

@@ -7,6 +7,11 @@ pub data Mistake { message: Text }
 // A mistake in a file. Lines are counted from 1.
 pub data LineMistake { line: Int, message: Text }
 
+// Splits at each LF, CR LF or CR. Text that ends with one of those has an empty last line.
+pub fn lines(text: Str) -> List<Str> {
+  text.split('\n').list().flat_map(line => line.trim_suffix("\r").split('\r').list())
+}
+
 pub fn without_comment(line: Str) -> Str {
   require not line.has('\n') and not line.has('\r')  // Or the comment would hide the next line.
 
@@ -15,7 +20,7 @@ pub fn without_comment(line: Str) -> Str {
 
 // Calls `handle` with the number and the text of each line that has more than a comment.
 pub fn each_statement(text: Str, handle: fn(Int, Str) fails Mistake) {
-  for index, line in text.trim_prefix("\u{feff}").lines() {
+  for index, line in lines(text.trim_prefix("\u{feff}")) {
     statement = without_comment(line)
     if statement.is_empty() { continue }
     handle(index + 1, statement) catch e {
