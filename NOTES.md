@@ -4,6 +4,9 @@
 - **Can one relative be both full and half?** Someone can be a full cousin through your mother and a
   half cousin through your father. The spec doesn't say what to call them. They're listed once, as
   "full and half", and both `[full]` and `[half]` keep them. The half line is still shown as half.
+  This reaches half siblings too. If Ann's parents are cousins and Bob is her father's son by someone
+  else, he's her half `sibling` and her full `second-cousin`. A term that covers both calls him "full
+  and half", and with `[full]` just "full". The alternative is to let the closest line decide.
 - **What about a path that branches twice,** such as a sibling's spouse's sibling? The spec speaks of
   one branching. Here a path is half if any branching is half, and full only if all are full.
 - **May a path pass through someone twice?** Here it may not. Otherwise a father whose parents are
@@ -13,6 +16,16 @@
   example family and English terms, `sibling.mother of Ivy` is nobody, `cousin.sibling of Max` leaves
   out Ivy, and `grandparent.grandchild of Ann` leaves out Bob and Ivy. `except` doesn't remove such
   people either, so `mother except sibling.mother of Ivy` is Cora.
+- **How deep may a term go in an inbred tree?** Paths that `except` or a degree filter looks at are all
+  built, though they aren't shown. In a village of 30 people a generation, "a spouse who isn't a blood
+  relative within N generations" takes 1 second for 12, and 18 seconds and 7 GB for 14. There's no
+  limit, so a deeper one runs out of memory. The alternative is to refuse a question past some size.
+- **Should a line with no colon be checked for facts?** `Ivy child of Cora` and `Bob male` are each
+  read as one person's name, with no warning. Refusing them would also refuse a made-up name such as
+  `First child of Cora`.
+- **What should invisible characters do?** A term's name can't have a zero-width joiner or non-joiner,
+  which some Persian and Sinhala words are spelled with. In a person's name they count like letters, as
+  does a byte order mark in the middle of a file, so two names can look the same and not match.
 
 ## Rules that must always hold
 1. A relative is called full only if our lines branch from children of the same two parents, and
@@ -27,7 +40,8 @@
 
 ## Other rules
 - A person's name may have several words, but not a comma, a colon, a `#`, a control character or the
-  word "and". Names match whatever their case and spacing, and no two people may share one.
+  word "and" in lower case, even in a question. Otherwise names match whatever their case and spacing,
+  and no two people may share one.
 - Everyone who is named as a parent or a spouse needs their own line. Leaving a parent out is the same
   as writing `?`.
 - A person has at most two parents, of any sex. Birth years aren't checked against the parents'.
@@ -42,7 +56,7 @@
 - Two people who were born in the same year are neither older nor younger than each other.
 - Parentheses can be nested up to 999 deep.
 - Relatives are listed in the order of the tree file, and linking terms in the order of their
-  definitions. `between` needs two different people.
+  definitions. One relative's paths are in no set order. `between` needs two different people.
 - A line ends with LF, CR LF or CR, and so does a comment. A `-q` with several lines is read a line at
   a time, like standard input.
 - The first mistake in a file stops the program. A wrong question doesn't stop those after it.

@@ -33,8 +33,8 @@ them from a pipe. Try examples/iroquois.kin to see the same family grouped anoth
 | `great-aunt = grandparent.sister` | define a term for this session |
 | `people`, `terms`, `help`, `quit` | list the people, the terms or the grammar, or leave |
 
-It exits with 1 for a mistake in a file, or in a question that wasn't typed at the prompt, and with
-2 for a wrong command line or input that it can't read.
+It exits with 1 for a mistake in a file, or in a question that wasn't typed at the prompt, with
+2 for a wrong command line or input that it can't read, and with 101 if it can't write its output.
 
 ## Trees
 Each person has one line, in any order. Every fact is optional, and `#` starts a comment.
@@ -90,16 +90,22 @@ share only one. If either has an unknown parent, it's **uncertain**. To settle t
 parent a line under a made-up name. A path that doesn't branch, such as the one to a grandmother, is
 none of these.
 
-Every path is shown, so time and memory grow with their number. A million paths take about 6 seconds
-and 900 MB, and a tree of a million people loads in about 4 seconds.
+## Speed
+Every path to a relative is shown, so time and memory grow with their number. A million paths take
+about 4 seconds and 900 MB, and a tree of a million people loads in about 4 seconds.
+
+Paths to other people aren't built, so `between` only pays for those between its two people. But a
+path does count if `except` or a degree filter has to look at it, or if it's only dropped for passing
+through someone twice. So a term that spans a dozen inbred generations can be slow even where the
+answer is short.
 
 ## What's proved, and what's only tested
 Proved, for every tree and expression once they've been parsed, and every question that finishes:
 - No tree in which someone is their own ancestor is ever accepted.
 - The parent and child steps are just the parents that were given, and the spouse steps are just the
   marriages that were given, both ways.
-- A search finds exactly the paths that the expression describes (src/meaning.stet), each once. Every
-  one is really in the tree, and none passes through anyone twice.
+- Between any two people, a search finds exactly the paths that the expression describes
+  (src/meaning.stet), each once. Every one is really in the tree, and none passes through anyone twice.
 - `TERM of NAME` lists just the people whom those paths reach, apart from the person who was asked
   about. Each is listed once, in the order of the tree file, with just the paths that reach them.
 - `between` lists, each way, just the terms that reach one person from the other. Each is listed
@@ -109,7 +115,7 @@ Proved, for every tree and expression once they've been parsed, and every questi
   one. It's uncertain just when it isn't half, and branches somewhere from a child with an unknown
   parent. The degree for each bracketed note is decided in the same way, for that branching alone.
 - A relative counts as full, half or uncertain just when one of their paths does by itself, so no
-  number of half paths adds up to full.
+  number of half paths adds up to full. Someone with both a full and a half path counts as both.
 - The check on where `[full]`, `[half]` and `[uncertain]` may go never refuses one that could find a
   path, in any tree.
 
@@ -125,6 +131,7 @@ Only tested:
 - That terms are listed in the order of their definitions, and keep their meaning through a session.
 - The printed text, including its paths, labels and bracketed notes, and the prompt.
 - That questions finish, and without a panic. Indexes are checked at run time.
+- That paths to people outside an answer don't slow it down.
 
 The tests compare whole printed answers with those of a slow, separate model. They use random
 expressions on inbred trees of seven people, and cousins up to third cousins on trees of five
