@@ -90,6 +90,106 @@ test "a cousin may be full on one side and half on the other" {
   expect session.listed("cousin[half] of Ann") == ["Bob (half)"]
 }
 
+// Cora and Edith are full sisters, and `people` are the tree's other lines.
+fn session_with_sisters(people: Str, definitions: Str) -> Session {
+  sisters = """
+    Gus: male
+    Gwen: female
+    Cora: female, child of Gus and Gwen
+    Edith: female, child of Gus and Gwen
+    """
+
+  var terms = Terms()
+  terms.load(definitions)
+  Session(family.parse("{sisters}\n{people}"), terms)
+}
+
+test "a half brother is half, though the same term reaches him as a full cousin" {
+  var session = session_with_sisters(
+    """
+      Dan: male
+      Ann: female, child of Cora and Dan
+      Bob: male, child of Edith and Dan
+      Tim: male, child of Bob
+      """,
+    "cousin = parent.parent[male].child.child\nsibling = cousin or parent.child",
+  )
+
+  expect session.listed("sibling of Ann") == ["Bob (half)"]
+  expect session.answer("sibling[half] of Ann") == """
+    sibling[half] of Ann: 1 person
+      Bob (half)
+        Ann > father Dan > son Bob  [Ann and Bob are half siblings]
+
+    """
+
+  for question in [
+    "sibling[full] of Ann",
+    "sibling[full].child of Ann",
+    "parent.sibling[full] of Tim",
+  ] {
+    expect session.answer(question) == "{question}: nobody\n"
+  }
+
+  expect session.listed("between Ann and Bob") == [
+    "cousin (full)",
+    "sibling (half)",
+    "what Ann is to Bob: 2 terms",
+    "cousin (full)",
+    "sibling (half)",
+  ]
+}
+
+test "a half or uncertain sibling stays so, though my parents are cousins" {
+  var session = session_with_sisters(
+    """
+      Dan: male, child of Cora
+      Kate: female, child of Edith
+      Rosa: female
+      Ann: female, child of Dan and Kate
+      Bob: male, child of Dan and Rosa
+      Ivy: female, child of Dan and ?
+      """,
+    "second-cousin = parent.parent.parent[male].child.child.child\nsibling = second-cousin or parent.child",
+  )
+
+  expect session.listed("sibling of Ann") == ["Bob (half)", "Ivy (uncertain)"]
+  expect session.listed("sibling[full] of Ann").is_empty()
+  expect session.answer("sibling[uncertain] of Ann") == """
+    sibling[uncertain] of Ann: 1 person
+      Ivy (uncertain)
+        Ann > father Dan > daughter Ivy  [Ann and Ivy may be full or half siblings]
+
+    """
+}
+
+test "equally close lines each count, and a shorter path that doesn't branch hides neither" {
+  var session = session_with_sisters(
+    """
+      Otto: male
+      Pia: female
+      Rosa: female
+      Dan: male, child of Otto and Pia
+      Hugh: male, child of Otto and Rosa
+      Ann: female, child of Cora and Dan, married to Leo
+      Leo: male, child of Edith and Hugh
+      """,
+    "cousin = parent.parent[male].child.child",
+  )
+
+  full = "    Ann > mother Cora > father Gus > daughter Edith > son Leo  [Cora and Edith are full siblings]\n"
+  half =
+    "    Ann > father Dan > father Otto > son Hugh > son Leo  [Dan and Hugh are half siblings]\n"
+  for (expression, entry) in [
+    ("cousin[full]", "Leo (full)\n{full}"),
+    ("cousin[half]", "Leo (half)\n{half}"),
+    ("cousin[half] or spouse", "Leo (half)\n    Ann > husband Leo\n{half}"),
+    ("(spouse or cousin)[full]", "Leo (full)\n{full}"),
+  ] {
+    expect session.answer("{expression} of Ann") == "{expression} of Ann: 1 person\n  {entry}"
+  }
+}
+
 test "a term can be defined between questions, and a wrong definition defines nothing" {
   var session = session_with("Joan of Arc + F: Ann\nF + M: Bob")
   expect session.answer("kid = child.nonsense") fails Mistake { .. }
