@@ -1,6 +1,6 @@
 // Works out the answer to each kind of question, and says what a right answer is.
 import ./expressions { Expressions, NodeId }
-import ./kin_path { KinPath }
+import ./kin_path { KinPath, is_shortest_first }
 import ./meaning { describes }
 import ./relatives { Relative }
 import ./search { Search }
@@ -121,6 +121,7 @@ spec fn reaches(from: Id, to: Id, root: NodeId, expressions: Expressions, tree: 
   }
 }
 
+// The relative has each path that reaches them, once, and the shortest come first.
 spec fn has_just_its_paths(
   relative: Relative,
   subject: Id,
@@ -128,10 +129,12 @@ spec fn has_just_its_paths(
   expressions: Expressions,
   tree: Tree,
 ) -> Bool {
-  relative.paths.all_distinct(path => path) and every path: KinPath {
-    relative.paths.has(path)
-      == (path.start() == subject
-        and path.end() == relative.person
-        and describes(expressions, root, path, tree))
-  }
+  relative.paths.all_distinct(path => path)
+    and is_shortest_first(relative.paths)
+    and every path: KinPath {
+      relative.paths.has(path)
+        == (path.start() == subject
+          and path.end() == relative.person
+          and describes(expressions, root, path, tree))
+    }
 }

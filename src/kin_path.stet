@@ -43,6 +43,12 @@ pub fn KinPath.then(self, rest: KinPath) -> KinPath? {
   KinPath { people: @people + rest.people[1..], steps: @steps + rest.steps }
 }
 
+pub spec fn is_shortest_first(paths: [KinPath]) -> Bool {
+  every i in 0..paths.size {
+    every j in 0..i { paths[j].steps.size <= paths[i].steps.size }
+  }
+}
+
 // Each step is one that the tree really has.
 pub spec fn KinPath.is_in(self, tree: Tree) -> Bool {
   every i in 0..@steps.size { tree.is_link(@people[i], @steps[i], @people[i + 1]) }
@@ -97,6 +103,11 @@ pub fn KinPath.degree(self, tree: Tree) -> Degree? {
 
 pub spec fn KinPath.branches(self) -> Bool {
   any at in 0..@steps.size { @branches_at(at) }
+}
+
+// Only a path that branches can be closer than another.
+pub spec fn KinPath.is_closer_than(self, other: KinPath) -> Bool {
+  @branches() and @steps.size < other.steps.size
 }
 
 // The path branches, and always from children of the same two parents.

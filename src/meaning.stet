@@ -11,8 +11,22 @@ pub spec fn describes(expressions: Expressions, id: NodeId, path: KinPath, tree:
   match expressions.nodes[id] {
     :stay => path.steps.size == 0
     :step(step) => is_one_step(path, step, tree)
-    :filtered(inner, filter) =>
-      describes(expressions, inner, path, tree) and filter.accepts(path, tree)
+
+    // A degree also has to be that of a closest path between the same two people.
+    :filtered(inner, filter) => describes(expressions, inner, path, tree)
+      and filter.accepts(path, tree)
+      and if filter is :full | :half | :uncertain {
+        any closest: KinPath {
+          describes(expressions, inner, closest, tree)
+            and has_same_ends(closest, path)
+            and filter.accepts(closest, tree)
+            and every other: KinPath {
+              if describes(expressions, inner, other, tree) and has_same_ends(other, path) {
+                not other.is_closer_than(closest)
+              }
+            }
+        }
+      }
     :either(left, right) =>
       describes(expressions, left, path, tree) or describes(expressions, right, path, tree)
     :sequence(left, right) => any first: KinPath {
@@ -21,11 +35,13 @@ pub spec fn describes(expressions: Expressions, id: NodeId, path: KinPath, tree:
       }
     }
     :except(left, right) => describes(expressions, left, path, tree) and not any other: KinPath {
-      describes(expressions, right, other, tree)
-        and other.start() == path.start()
-        and other.end() == path.end()
+      describes(expressions, right, other, tree) and has_same_ends(other, path)
     }
   }
+}
+
+spec fn has_same_ends(first: KinPath, second: KinPath) -> Bool {
+  first.start() == second.start() and first.end() == second.end()
 }
 
 pub spec fn is_one_step(path: KinPath, step: Step, tree: Tree) -> Bool {

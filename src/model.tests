@@ -88,6 +88,19 @@ pub fn Pattern.collateral(up: Int, down: Int) -> Pattern {
   :then(:move("parent"), :move("child"))
 }
 
+// Draws a term that groups near relatives with far ones, as many cultures' terms do.
+pub fn Pattern.draw_grouping(edit rng: Rng) -> Pattern {
+  var parts: List<Pattern> = [
+    :move("spouse"),
+    Pattern.collateral(1, 1),
+    Pattern.collateral(2, 2),
+    Pattern.collateral(3, 3),
+  ]
+
+  rng.shuffle(edit parts)
+  :either(:either(parts[0], parts[1]), parts[2])
+}
+
 pub fn Pattern.draw(edit rng: Rng, depth: Int) -> Pattern {
   if depth == 0 {
     return match rng.below(8) {
@@ -227,8 +240,15 @@ fn World.matches(self, pattern: Pattern, walk: Walk) -> Bool {
     :either(left, right) => @matches(left, walk) or @matches(right, walk)
     :except(left, right) => @matches(left, walk)
       and not @matching_walks(right, walk.people[0]).any(other => other.end() == walk.end())
-    :only(inner, word) => @matches(inner, walk) and @is_true_of(word, walk)
+    :only(inner, word) => @matches(inner, walk)
+      and @is_true_of(word, walk)
+      and (traits.has(word)
+        or @label(@walks_between(inner, walk.people[0], walk.end())).contains(word))
   }
+}
+
+fn World.walks_between(self, pattern: Pattern, start: Int, end: Int) -> List<Walk> {
+  @matching_walks(pattern, start).filter(walk => walk.end() == end)
 }
 
 fn World.is_true_of(self, word: Str, walk: Walk) -> Bool {
@@ -245,7 +265,7 @@ fn World.is_true_of(self, word: Str, walk: Walk) -> Bool {
 }
 
 // Returns "full", "half", "uncertain" or "".
-fn World.degree_of(self, walk: Walk) -> Text {
+pub fn World.degree_of(self, walk: Walk) -> Text {
   seen = walk.forks().map(((first, second)) => @degree_of_siblings(first, second))
   for degree in ["half", "uncertain", "full"] {
     if seen.has(degree) { return degree }
@@ -295,7 +315,7 @@ pub fn World.relatives_answer(self, pattern: Pattern, subject: Int) -> Text {
 pub fn World.links_answer(self, patterns: [Pattern], subject: Int, other: Int) -> Text {
   var entries = List<Text>()
   for i, pattern in patterns {
-    reaching = @matching_walks(pattern, subject).filter(walk => walk.end() == other)
+    reaching = @walks_between(pattern, subject, other)
     if reaching.size > 0 { entries.push(@entry("t{i}", reaching)) }
   }
 
@@ -308,9 +328,12 @@ pub fn World.links_answer(self, patterns: [Pattern], subject: Int, other: Int) -
   "what P{other} is to P{subject}: {count}\n{entries.join("")}"
 }
 
-// Returns what to call a relative whom these walks reach, such as "full and half".
+// Returns what to call a relative whom these walks reach, such as "full and half". Of the walks
+// that fork, only those with the fewest moves have a say.
 pub fn World.label(self, walks: [Walk]) -> Text {
-  degrees.filter(degree => walks.any(walk => @degree_of(walk) == degree)).join(" and ")
+  forking = walks.filter(walk => walk.forks().size > 0)
+  closest = forking.filter(walk => forking.all(other => walk.moves.size <= other.moves.size))
+  degrees.filter(degree => closest.any(walk => @degree_of(walk) == degree)).join(" and ")
 }
 
 fn World.entry(self, title: Str, walks: [Walk]) -> Text {

@@ -250,7 +250,8 @@ test "people, terms and help say what can be asked" {
   expect session.answer("help").contains(each(Filter.all).word)
 }
 
-// Returns the whole answer with each entry's paths sorted, since their order isn't promised.
+// Returns the whole answer with each entry's paths sorted, since ties may come in any order. It
+// first checks that they came shortest first.
 fn Session.sorted_answer(edit self, question: Str) -> Text {
   answer = @answer(question)
   var text = "", paths = List<Text>()
@@ -258,6 +259,7 @@ fn Session.sorted_answer(edit self, question: Str) -> Text {
     if line.starts_with("    ") {
       paths.push("\n{line}")
     } else {
+      expect paths.map(path => path.count(" > ")).is_sorted()
       text += "{paths.sorted().join("")}\n{line}"
       paths.clear()
     }
@@ -309,6 +311,58 @@ test "distant cousins are the model's, in a tree where cousins marry" (seed: u32
   for i, pattern in cousins { _ = session.answer("t{i} = {pattern.written()}") }
   expect session.sorted_answer("between P{subject} and P{other}")
     == world.links_answer(cousins, subject, other) + world.links_answer(cousins, other, subject)
+}
+
+test "terms that group near and far relatives are the model's, wherever a degree is asked for" (
+  seed: u32,
+) {
+  var rng = random.new(seed)
+  world = World.draw_generations(edit rng)
+  subject = world.draw_youngest(edit rng)
+  grouping = Pattern.draw_grouping(edit rng)
+  filtered: Pattern = :only(grouping, model.degrees[rng.below(3)])
+  var session = Session(family.parse(world.tree_file()), Terms())
+  for pattern in [
+    grouping,
+    filtered,
+    :then(:move("parent"), filtered),
+    :then(filtered, :move("parent")),
+  ] {
+    expect session.sorted_answer("{pattern.written()} of P{subject}")
+      == world.relatives_answer(pattern, subject)
+  }
+}
+
+// This goes by the two people's parents alone.
+test "however else we're related, a sibling is as full or half as our parents make us" (seed: u32) {
+  var rng = random.new(seed)
+  world = World.draw_generations(edit rng)
+  var terms = Terms()
+  terms.load("{basic_terms}\nkin = third-cousin or cousin or sibling or second-cousin or spouse")
+  var session = Session(family.parse(world.tree_file()), terms)
+  subject = world.draw_youngest(edit rng)
+  for other, theirs in world.parents {
+    mine = world.parents[subject]
+    shared = mine.count(parent => theirs.has(parent))
+    if other == subject or shared == 0 { continue }
+
+    degree = if shared == 2 {
+      "full"
+    } else if mine.size + theirs.size == 4 {
+      "half"
+    } else {
+      "uncertain"
+    }
+
+    expect session.listed("kin of P{subject}").has("P{other} ({degree})")
+    expect session.listed("between P{subject} and P{other}")
+        .count(entry => entry == "kin ({degree})")
+      == 2
+    for asked in model.degrees {
+      kept = session.listed("kin[{asked}] of P{subject}")
+      expect kept.any(entry => entry.starts_with("P{other} ")) == (asked == degree)
+    }
+  }
 }
 
 // This is the spec's own rule, and doesn't look at paths at all.
@@ -375,6 +429,25 @@ test "the model's deep trees have second cousins of every kind, and half ones by
 
   expect labels.has_all(Set.of(["full", "half", "uncertain", "full and half"]))
   expect half_by_one_ancestor_twice >= 10
+}
+
+test "the model's groupings have closest lines of each degree, with farther ones of each degree" {
+  var pairs = Set<(Text, Text)>()
+  for seed in 0..50 {
+    var rng = random.new(u32(seed))
+    world = World.draw_generations(edit rng)
+    subject = world.draw_youngest(edit rng)
+    walks = world.matching_walks(Pattern.draw_grouping(edit rng), subject)
+    for near in walks {
+      for far in walks.filter(
+        walk => walk.end() == near.end() and walk.moves.size > near.moves.size
+      ) {
+        pairs.add((world.degree_of(near), world.degree_of(far)))
+      }
+    }
+  }
+
+  expect model.degrees.all(near => model.degrees.all(far => pairs.has((near, far))))
 }
 
 // Returns the lines of a tree in which siblings have children together for 40 generations, from
