@@ -1,12 +1,6 @@
 # Notes
 
 ## Open questions about the spec
-- **Can one relative be both full and half?** Someone can be a full cousin through your mother and a
-  half cousin through your father. The spec doesn't say what to call them. They're listed once, as
-  "full and half", and both `[full]` and `[half]` keep them. The half line is still shown as half.
-  This reaches half siblings too. If Ann's parents are cousins and Bob is her father's son by someone
-  else, he's her half `sibling` and her full `second-cousin`. A term that covers both calls him "full
-  and half", and with `[full]` just "full". The alternative is to let the closest line decide.
 - **What about a path that branches twice,** such as a sibling's spouse's sibling? The spec speaks of
   one branching. Here a path is half if any branching is half, and full only if all are full.
 - **May a path pass through someone twice?** Here it may not. Otherwise a father whose parents are
@@ -37,6 +31,8 @@
 5. A tree that makes someone their own ancestor is rejected.
 6. An answer has everyone whom my term describes and nobody else, and every path that it shows is
    really in the tree. A term only describes paths that pass through nobody twice.
+7. A farther line never changes whether a relative is full, half or uncertain, in a label or in a
+   filter.
 
 ## Other rules
 - A person's name may have several words, but not a comma, a colon, a `#`, a control character or the
@@ -56,7 +52,8 @@
 - Two people who were born in the same year are neither older nor younger than each other.
 - Parentheses can be nested up to 999 deep.
 - Relatives are listed in the order of the tree file, and linking terms in the order of their
-  definitions. One relative's paths are in no set order. `between` needs two different people.
+  definitions. One relative's paths come shortest first, with ties in no set order. `between` needs
+  two different people.
 - A line ends with LF, CR LF or CR, and so does a comment. A `-q` with several lines is read a line at
   a time, like standard input.
 - The first mistake in a file stops the program. A wrong question doesn't stop those after it.

@@ -64,7 +64,7 @@ Each definition has one line, and may use the terms before it. A dot reads as "'
 | `A except B` | the people whom A reaches and B doesn't, by any path |
 | `A[female]`, `A[male]` | the person reached has that sex |
 | `A[same-sex]`, `A[opposite-sex]`, `A[older]`, `A[younger]` | the person reached, compared with the one whom A starts from |
-| `A[full]`, `A[half]`, `A[uncertain]` | the paths of A that have that degree |
+| `A[full]`, `A[half]`, `A[uncertain]` | the paths of A that have that degree, to people for whom one of the closest does |
 
 Filters bind tightest, then dots, and then `or` and `except`, from left to right. So an older sibling
 is `(parent.child)[older]`. A filter never passes on a sex or a birth year that's unknown.
@@ -90,6 +90,16 @@ share only one. If either has an unknown parent, it's **uncertain**. To settle t
 parent a line under a made-up name. A path that doesn't branch, such as the one to a grandmother, is
 none of these.
 
+An expression may reach one person by several paths. The **closest** are the branching ones with the
+fewest steps, and only they give the label. So if your half brother is also your full cousin, a term
+that covers both calls him half. Where the closest paths differ, as for a full cousin on one side and
+a half cousin on the other, the label has each: "full and half". Farther paths are still shown, after
+the shorter ones. Each term is judged on its own paths, so that brother is still a full `cousin`.
+
+`A[full]` keeps a person only if one of A's closest paths to them is full, and then keeps all of A's
+full paths to them. So do `[half]` and `[uncertain]`. Inside a longer expression, this is judged on A's
+own paths, from the person whom A starts from.
+
 ## Speed
 Every path to a relative is shown, so time and memory grow with their number. A million paths take
 about 4 seconds and 900 MB, and a tree of a million people loads in about 4 seconds.
@@ -110,12 +120,14 @@ Proved, for every tree and expression once they've been parsed, and every questi
   about. Each is listed once, in the order of the tree file, with just the paths that reach them.
 - `between` lists, each way, just the terms that reach one person from the other. Each is listed
   once, with just its paths between the two.
+- In both, one relative's paths come shortest first.
 - A path is full just when it branches, and always from children of the same two known parents. It's
   half just when it branches somewhere from children whose parents are all known, and who share only
   one. It's uncertain just when it isn't half, and branches somewhere from a child with an unknown
   parent. The degree for each bracketed note is decided in the same way, for that branching alone.
-- A relative counts as full, half or uncertain just when one of their paths does by itself, so no
-  number of half paths adds up to full. Someone with both a full and a half path counts as both.
+- A relative counts as full, half or uncertain just when one of their closest paths does by itself. So
+  no number of half paths adds up to full, and adding a farther path changes nothing. A degree filter
+  keeps a person on the same terms.
 - The check on where `[full]`, `[half]` and `[uncertain]` may go never refuses one that could find a
   path, in any tree.
 

@@ -95,7 +95,7 @@ fn find_relative(edit search: Search, root: NodeId, subject: Id, other: Id) -> R
       and has_just_its_paths(relative, subject, root, search.routes.expressions, search.routes.tree)
   }
 
-  paths = search.paths(root, subject, other)
+  paths = search.paths(root, subject, other).sorted_by(path => path.steps.size)
   if paths.is_empty() { none } else { Relative { person: other, paths } }
 }
 

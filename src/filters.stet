@@ -1,29 +1,34 @@
 // The filters that go in square brackets. Each judges a path of the expression that it follows, so
 // those that compare two people compare that path's last person with its first.
-import ./kin_path { KinPath }
+import ./kin_path { Degree, KinPath }
+import ./relatives { closest_degrees }
 import ./tree { Id, Tree }
 
-pub table Filter | word: Str      | needs_branching: Bool {
-  female         | "female"       | false
-  male           | "male"         | false
-  same_sex       | "same-sex"     | false
-  opposite_sex   | "opposite-sex" | false
-  older          | "older"        | false
-  younger        | "younger"      | false
-  full           | "full"         | true
-  half           | "half"         | true
-  uncertain      | "uncertain"    | true
+pub table Filter | word: Str      | degree: Degree? {
+  female         | "female"       | none
+  male           | "male"         | none
+  same_sex       | "same-sex"     | none
+  opposite_sex   | "opposite-sex" | none
+  older          | "older"        | none
+  younger        | "younger"      | none
+  full           | "full"         | :full
+  half           | "half"         | :half
+  uncertain      | "uncertain"    | :uncertain
 }
 
 pub fn Filter.passes(self, path: KinPath, tree: Tree) -> Bool {
   claim result == @accepts(path, tree)
 
-  @allows_ends(path.start(), path.end(), tree) and match self {
-    :full => path.degree(tree) == :full
-    :half => path.degree(tree) == :half
-    :uncertain => path.degree(tree) == :uncertain
-    else => true
-  }
+  @allows_ends(path.start(), path.end(), tree) and (@degree is none or path.degree(tree) == @degree)
+}
+
+// Takes an expression's paths to one person. Returns false if the filter asks for a degree that
+// none of the closest has, and so drops that person whatever their farther paths are.
+pub fn Filter.allows_closest(self, paths: Set<KinPath>, tree: Tree) -> Bool {
+  claim result == @accepts_closest(paths, tree)
+
+  degree = @degree else return true
+  closest_degrees(paths.keys(), tree).has(degree)
 }
 
 // Returns false if no path between these two people can pass. A filter never passes on a sex or a
@@ -54,8 +59,23 @@ pub spec fn Filter.accepts(self, path: KinPath, tree: Tree) -> Bool {
     :opposite_sex => are_sexes_known and first.sex != last.sex
     :older => first.born is some(year) and last.born is some(earlier) and earlier < year
     :younger => first.born is some(year) and last.born is some(later) and later > year
+    :full | :half | :uncertain => @accepts_degree(path, tree)
+  }
+}
+
+pub spec fn Filter.accepts_degree(self, path: KinPath, tree: Tree) -> Bool {
+  match self {
     :full => path.is_full(tree)
     :half => path.is_half(tree)
     :uncertain => path.is_uncertain(tree)
+    else => true
+  }
+}
+
+pub spec fn Filter.accepts_closest(self, paths: Set<KinPath>, tree: Tree) -> Bool {
+  if self is :full | :half | :uncertain {
+    any closest in paths {
+      @accepts_degree(closest, tree) and every other in paths { not other.is_closer_than(closest) }
+    }
   }
 }

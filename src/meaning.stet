@@ -19,7 +19,7 @@ pub spec fn describes(expressions: Expressions, id: NodeId, path: KinPath, tree:
         any closest: KinPath {
           describes(expressions, inner, closest, tree)
             and has_same_ends(closest, path)
-            and filter.accepts(closest, tree)
+            and filter.accepts_degree(closest, tree)
             and every other: KinPath {
               if describes(expressions, inner, other, tree) and has_same_ends(other, path) {
                 not other.is_closer_than(closest)

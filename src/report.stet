@@ -1,7 +1,7 @@
 // Words the answers.
 import ./answers { Link }
 import ./kin_path { Degree, KinPath }
-import ./relatives { Relative }
+import ./relatives { Relative, closest_degrees }
 import ./tree { Id, Sex, Step, Tree }
 
 // Lists the relatives that a question found, with the paths to each.
@@ -24,7 +24,7 @@ pub fn list_links(subject: Id, other: Id, links: [Link], tree: Tree) -> Text {
 }
 
 fn entry(title: Str, relative: Relative, tree: Tree) -> Text {
-  degrees = relative.degrees(tree).map(degree => degree.name)
+  degrees = closest_degrees(relative.paths, tree).map(degree => degree.name)
   var text = if degrees.is_empty() {
     "  {title}\n"
   } else {

@@ -103,7 +103,7 @@ fn Search.solve(self, goal: Goal) -> Set<KinPath> {
   match @routes.expressions.nodes[goal.node] {
     :stay => if goal.from == goal.to { Set.of([KinPath.at(goal.from)]) } else { Set() }
     :step(step) => @single_step(goal.from, step, goal.to)
-    :filtered(inner, filter) => @passing(@found[Goal { ..goal, node: inner }], filter)
+    :filtered(inner, filter) => @filtered(goal, inner, filter)
     :sequence(left, right) => @in_sequence(goal, left, right)
     :either(left, right) =>
       @found[Goal { ..goal, node: left }].union(@found[Goal { ..goal, node: right }])
@@ -202,6 +202,32 @@ fn joined(first: KinPath, rests: Set<KinPath>) -> List<KinPath> {
   }
 
   paths
+}
+
+fn Search.filtered(self, goal: Goal, inner: NodeId, filter: Filter) -> Set<KinPath> {
+  require @routes.expressions.nodes[goal.node] == :filtered(inner, filter)
+  claim solves(result, goal, @routes.expressions, @routes.tree)
+
+  paths = @found[Goal { ..goal, node: inner }]
+  proof closest_are_among(paths, goal, inner, filter, @routes.expressions, @routes.tree)
+  if filter.allows_closest(paths, @routes.tree) { @passing(paths, filter) } else { Set() }
+}
+
+// A filter can be judged on just the paths between the same two people.
+proof fn closest_are_among(
+  paths: Set<KinPath>,
+  goal: Goal,
+  inner: NodeId,
+  filter: Filter,
+  expressions: Expressions,
+  tree: Tree,
+) {
+  require expressions.nodes.get(goal.node) == :filtered(inner, filter)
+  require solves(paths, Goal { ..goal, node: inner }, expressions, tree)
+  claim every path: KinPath {
+    goal.is_met_by(path, expressions, tree)
+      == (paths.has(path) and filter.accepts(path, tree) and filter.accepts_closest(paths, tree))
+  }
 }
 
 fn Search.passing(self, paths: Set<KinPath>, filter: Filter) -> Set<KinPath> {

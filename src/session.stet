@@ -28,7 +28,7 @@ const help = """
     female, male             the person whom A reaches
     same-sex, opposite-sex   that person, compared with the one whom A starts from
     older, younger           the same, by birth year
-    full, half, uncertain    the siblings from whom the two lines branch
+    full, half, uncertain    the siblings from whom A's closest lines branch
 
   """
 
