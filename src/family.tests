@@ -77,6 +77,12 @@ test "each mistake is reported with its line" {
   expect mistake_in("A\u{1b}[2J") == "1: a name can't have a control character in it"
 }
 
+const missing_colon = "put a colon after the name, as in \"Ivy: female, child of Cora\""
+
+test "a forgotten colon is a mistake, and doesn't turn a child into a name" {
+  expect mistake_in("Cora: female\nAnn: child of Cora\nIvy child of Cora\n") == "3: {missing_colon}"
+}
+
 test "a damaged tree is read or rejected, without a panic" (position: u8, inserted: Text) {
   text = "A: male, born 1\nB: child of A and ?, married to C # note\nC: child of A and B\n"
   at = Int(position) % text.size

@@ -90,6 +90,34 @@ test "a tree with a cycle is rejected before anything is answered" with scenario
   })
 }
 
+test "a line that has a fact's words needs a colon, even if they're part of the name"
+    with scenarios {
+  with_tool(() => {
+    scenarios.write_file("slip", "Cora: female\nAnn: child of Cora\nIvy child of Cora\n")
+    expect run_command("slip", input: "child of Cora\n") == CommandResult {
+      exit_code: 1,
+      stderr: "kin: slip:3: put a colon after the name, as in \"Ivy: female, child of Cora\"\n",
+    }
+
+    scenarios.write_file(
+      "names",
+      "Cora Osborn\nTom Male\nFirst child of Cora:\nZed: child of First child of Cora\n",
+    )
+    expect run_command("names", input: "people\nparent of Zed\n") == CommandResult {
+      stdout: """
+        Cora Osborn
+        Tom Male
+        First child of Cora
+        Zed
+        parent of Zed: 1 person
+          First child of Cora
+            Zed > parent First child of Cora
+
+        """,
+    }
+  })
+}
+
 test "a wrong question is reported, and the next is still answered" with scenarios {
   with_tool(() => {
     mistake = "nobody in the tree is named Zed\n"
