@@ -1,3 +1,5 @@
+import random
+
 fn mistake_in(text: Str) -> Text {
   _ = parse(text) catch e { return "{e.line}: {e.message}" }
   "no mistake"
@@ -81,6 +83,47 @@ const missing_colon = "put a colon after the name, as in \"Ivy: female, child of
 
 test "a forgotten colon is a mistake, and doesn't turn a child into a name" {
   expect mistake_in("Cora: female\nAnn: child of Cora\nIvy child of Cora\n") == "3: {missing_colon}"
+}
+
+test "no facts are taken for part of a name, whatever stands in for the colon" (seed: u32) {
+  var rng = random.new(seed)
+  all_facts: List<Text> = [
+    if rng.chance(0.5) { "female" } else { "male" },
+    "born {rng.between(-99, 2000)}",
+    if rng.chance(0.5) { "child of A" } else { "child of ? and A" },
+    if rng.chance(0.5) { "married to B" } else { "married to A and B" },
+  ]
+
+  facts = rng.sample(all_facts, rng.between(1, 4)).join(if rng.chance(0.5) { "," } else { ", " })
+  for space in [" ", "  ", "\t", "\u{a0}"] {
+    rest = "{facts.replace(" ", space)}{if rng.chance(0.5) { " # source: a letter" } else { "" }}"
+    expect mistake_in("A\nB\nIvy Reed: {rest}") == "no mistake"
+    for slip in [space, ",", ", ", ";", "; ", ".", " - "] {
+      expect mistake_in("A\nB\nIvy Reed{slip}{rest}") == "3: {missing_colon}"
+    }
+  }
+}
+
+test "a fact's words need a colon wherever they come in a name" {
+  name = each("male", "born Ivy", "Ivy child of", "Bob (male)", "Ivy married to")
+  expect mistake_in(name) == "1: {missing_colon}"
+  expect parse("{name}:").tree.people == [Person { name }]
+}
+
+test "a name needs no colon if it only has part of a fact's words, or has them in capitals" {
+  name = each(
+    "Osborn",
+    "Tom Male",
+    "Tamale",
+    "females",
+    "First-born",
+    "Stepchild of Cora",
+    "Ivy child Of Cora",
+    "A child often",
+    "Just married",
+    "married today",
+  )
+  expect parse(name).tree.people == [Person { name }]
 }
 
 test "a damaged tree is read or rejected, without a panic" (position: u8, inserted: Text) {
