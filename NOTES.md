@@ -14,9 +14,6 @@
   built, though they aren't shown. In a village of 30 people a generation, "a spouse who isn't a blood
   relative within N generations" takes 1 second for 12, and 18 seconds and 7 GB for 14. There's no
   limit, so a deeper one runs out of memory. The alternative is to refuse a question past some size.
-- **Should a line with no colon be checked for facts?** `Ivy child of Cora` and `Bob male` are each
-  read as one person's name, with no warning. Refusing them would also refuse a made-up name such as
-  `First child of Cora`.
 - **What should invisible characters do?** A term's name can't have a zero-width joiner or non-joiner,
   which some Persian and Sinhala words are spelled with. In a person's name they count like letters, as
   does a byte order mark in the middle of a file, so two names can look the same and not match.
@@ -38,6 +35,8 @@
 - A person's name may have several words, but not a comma, a colon, a `#`, a control character or the
   word "and" in lower case, even in a question. Otherwise names match whatever their case and spacing,
   and no two people may share one.
+- When looking for a forgotten colon, a word is made of the same characters as a term's name. So
+  `Bob;male` and `Bob (male)` need a colon, and `First-born` doesn't.
 - Everyone who is named as a parent or a spouse needs their own line. Leaving a parent out is the same
   as writing `?`.
 - A person has at most two parents, of any sex. Birth years aren't checked against the parents'.

@@ -45,6 +45,9 @@ Each person has one line, in any order. Every fact is optional, and `#` starts a
     Cora Reed: female, child of Gus and Gwen
     Ivy: child of Cora Reed and ?
 
+A line with no colon is refused if it has `female`, `male`, `born`, `child of` or `married to`, as whole
+words in lower case. If they're part of a name, end it with a colon, as in `First child of Cora:`.
+
 ## Terms
 Each definition has one line, and may use the terms before it. A dot reads as "'s".
 

@@ -3,6 +3,7 @@
 //     Cora Reed: female, born 1950, child of Ada and Ben, married to Dan
 import unicode
 import ./source { LineMistake, Mistake }
+import ./tokens { is_word_part }
 import ./tree { Id, Parents, Person, Sex, Tree }
 
 pub type Family { pub readonly tree: Tree, ids: Map<Text, Id> }
@@ -14,6 +15,10 @@ pub fn parse(text: Str) -> Family {
   // Everyone is numbered first, so that a line can name someone whose own line comes later.
   var ids = Map<Text, Id>(), lines = List<Int>()
   source.each_statement(text, (line, statement) => {
+    if not statement.has(':') and has_fact_words(statement) {
+      fail Mistake { message: "put a colon after the name, as in \"Ivy: female, child of Cora\"" }
+    }
+
     name = parse_name(statement.cut(':').0)
     key = key_of(name)
     if ids.get(key) is some(id) {
@@ -99,6 +104,14 @@ fn parse_entry(statement: Str, id: Id, ids: Map<Text, Id>) -> Entry {
 
   if spouses.has(id) { fail Mistake { message: "{name} can't be their own spouse" } }
   Entry { person: Person { name, sex, born, parents: parents else [] }, spouses }
+}
+
+// Whether the text has the words that begin one of the facts above. Punctuation ends a word too,
+// since it may have been typed in place of a colon.
+fn has_fact_words(text: Str) -> Bool {
+  words = unicode.split_where(text, c => not is_word_part(c)).filter(word => not word.is_empty())
+  spaced = " {words.join(" ")} "
+  [" female ", " male ", " born ", " child of ", " married to "].any(fact => spaced.contains(fact))
 }
 
 fn given_twice(name: Str, fact: Str) -> Mistake {

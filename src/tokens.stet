@@ -31,7 +31,7 @@ pub fn Tokens.new(text: Str) -> Tokens {
 fn is_word_start(c: Char) -> Bool { unicode.is_letter(c) or unicode.is_digit(c) }
 
 // Many scripts write their vowels as marks, so a word needs those as well as letters.
-fn is_word_part(c: Char) -> Bool {
+pub fn is_word_part(c: Char) -> Bool {
   is_word_start(c)
     or c is '-' | '_' | '\'' | '’'
     or unicode.category(c) is :nonspacing_mark | :spacing_mark
