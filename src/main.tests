@@ -118,6 +118,45 @@ test "a line that has a fact's words needs a colon, even if they're part of the 
   })
 }
 
+test "a term may have a joiner in it, and a name matches without its invisible characters"
+    with scenarios {
+  with_tool(() => {
+    cousin = "عمه\u{200c}زاده"
+    scenarios.write_file("persian", "{cousin} = parent[male].parent.child[female].child\n")
+    scenarios.write_file(
+      "people",
+      """
+        Gus: male
+        Dan: male, child of Gus
+        Cora: female, child of Gus
+        Ann: female, child of Dan
+        Ali\u{200c}reza: male, child of Co\u{ad}ra
+        """,
+    )
+
+    expect run_command("people persian", input: "{cousin} of An\u{200b}n\nparent of Alireza\n")
+      == CommandResult {
+        stdout: """
+          {cousin} of Ann: 1 person
+            Ali\u{200c}reza (uncertain)
+              Ann > father Dan > father Gus > daughter Cora > son Ali\u{200c}reza  [Dan and Cora may be full or half siblings]
+          parent of Ali\u{200c}reza: 1 person
+            Cora
+              Ali\u{200c}reza > mother Cora
+
+          """,
+      }
+  })
+}
+
+test "two names that only differ invisibly are the same name" with scenarios {
+  with_tool(() => {
+    scenarios.write_file("twice", "Ann: female\n\u{feff}Ann: female\n")
+    expect run_command("twice", input: "people\n")
+      == CommandResult { exit_code: 1, stderr: "kin: twice:2: \u{feff}Ann is already on line 1\n" }
+  })
+}
+
 test "a wrong question is reported, and the next is still answered" with scenarios {
   with_tool(() => {
     mistake = "nobody in the tree is named Zed\n"
