@@ -126,6 +126,47 @@ test "a name needs no colon if it only has part of a fact's words, or has them i
   expect parse(name).tree.people == [Person { name }]
 }
 
+// Puts one to three invisible characters anywhere in the text.
+fn disguised(text: Str, edit rng: random.Rng) -> Text {
+  unseen: List<Text> = ["\u{ad}", "\u{200b}", "\u{200c}", "\u{200d}", "\u{2060}", "\u{feff}"]
+  var parts = text.char_list().map(c => "{c}")
+  for _ in 0..rng.between(1, 3) {
+    parts.insert(rng.below(parts.size + 1), unseen[rng.below(6)])
+  }
+
+  parts.join("")
+}
+
+test "invisible characters never change whom a name means, and it prints as on its own line" (
+  seed: u32,
+) {
+  var rng = random.new(seed)
+  spellings: List<Text> = ["Zoë Osborn", " zoe\u{308}  OSBORN "]
+  own = disguised("Zoë Osborn", edit rng)
+  other = disguised(spellings[rng.below(2)], edit rng)
+  family = parse("A: child of {other} and {disguised("?", edit rng)}\nB: married to {other}\n{own}")
+
+  expect family.tree.people
+    == [Person { name: "A", parents: [2] }, Person { name: "B" }, Person { name: own }]
+  expect family.tree.neighbors(1, :spouse) == [2] and family.find(other) == 2
+  expect family.find(disguised("ZoëOsborn", edit rng)) fails Mistake { .. }
+  expect mistake_in("A\n{own}\n{other}").ends_with(" is already on line 2")
+}
+
+test "invisible characters don't make a name, or hide a forgotten colon" (seed: u32) {
+  var rng = random.new(seed)
+  for blank in ["", " ", "?"] {
+    name = disguised(blank, edit rng)
+    expect mistake_in("A\n{name}") == "2: expected a name"
+    expect mistake_in("A\n{name}: male") == "2: expected a name"
+    expect parse("A").find(name) fails Mistake { message: "expected a name" }
+  }
+
+  for line in ["Bob male", "Ivy child of A"] {
+    expect mistake_in("A\n{disguised(line, edit rng)}") == "2: {missing_colon}"
+  }
+}
+
 test "a damaged tree is read or rejected, without a panic" (position: u8, inserted: Text) {
   text = "A: male, born 1\nB: child of A and ?, married to C # note\nC: child of A and B\n"
   at = Int(position) % text.size

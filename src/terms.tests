@@ -115,6 +115,26 @@ test "a name has letters and digits, and a few marks after the first" {
   expect parsed("{first}a = child") == "1: an expression can't have \"{first}\" in it"
 }
 
+test "a joiner counts as a letter anywhere in a name but the start" {
+  joiner = each("\u{200c}", "\u{200d}")
+  letters = each("عمهزاده", "ශ්රී", "child").char_list().map(c => "{c}")
+  var terms = Terms()
+  for at in 1..=letters.size {
+    name = letters[..at].join("") + joiner + letters[at..].join("")
+    expect terms.parse(name) fails Mistake { .. }
+    terms.define("{name} = spouse")
+    root = terms.parse("{name}.{name}[male]")
+    expect terms.bracketed(root) == "(spouse.spouse[male])"
+  }
+
+  expect parsed("{joiner}a = child").starts_with("1: an expression can't have U+200")
+}
+
+test "a name can't have the other invisible characters" {
+  expect parsed("a{each("\u{ad}", "\u{200b}", "\u{2060}", "\u{feff}")}b = child")
+    .starts_with("1: an expression can't have U+")
+}
+
 test "parentheses can be nested 999 deep, and no more" {
   expect parsed("a = {"(".repeat(999)}child{")".repeat(999)}") == "child"
   expect parsed("a = {"(".repeat(1000)}child{")".repeat(1000)}")
