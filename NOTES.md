@@ -14,9 +14,6 @@
   built, though they aren't shown. In a village of 30 people a generation, "a spouse who isn't a blood
   relative within N generations" takes 1 second for 12, and 18 seconds and 7 GB for 14. There's no
   limit, so a deeper one runs out of memory. The alternative is to refuse a question past some size.
-- **What should invisible characters do?** A term's name can't have a zero-width joiner or non-joiner,
-  which some Persian and Sinhala words are spelled with. In a person's name they count like letters, as
-  does a byte order mark in the middle of a file, so two names can look the same and not match.
 
 ## Rules that must always hold
 1. A relative is called full only if our lines branch from children of the same two parents, and
@@ -35,6 +32,9 @@
 - A person's name may have several words, but not a comma, a colon, a `#`, a control character or the
   word "and" in lower case, even in a question. Otherwise names match whatever their case and spacing,
   and no two people may share one.
+- Matching a person's name ignores U+00AD, U+200B, U+200C, U+200D, U+2060 and U+FEFF, and a name of
+  nothing else is a mistake. They're also ignored around a `?`, and when looking for a forgotten colon.
+  A name prints as it's written on its own line.
 - When looking for a forgotten colon, a word is made of the same characters as a term's name. So
   `Bob;male` and `Bob (male)` need a colon, and `First-born` doesn't.
 - Everyone who is named as a parent or a spouse needs their own line. Leaving a parent out is the same
@@ -42,9 +42,10 @@
 - A person has at most two parents, of any sex. Birth years aren't checked against the parents'.
 - A marriage only has to be written on one of the two lines. Having a child together doesn't make one.
   Anyone may have several spouses, but can't be their own.
-- A term's name is letters and digits in any script, with `-`, `_` and apostrophes after the first.
-  Case matters. A term can't be defined twice, or be called `parent`, `child`, `spouse`, `self`, `or`,
-  `except`, `of`, `between`, `people`, `terms`, `help` or `quit`.
+- A term's name is letters and digits in any script, with `-`, `_`, apostrophes, U+200C and U+200D
+  after the first. Those two joiners tell terms apart as letters do, and case matters. A term can't be
+  defined twice, or be called `parent`, `child`, `spouse`, `self`, `or`, `except`, `of`, `between`,
+  `people`, `terms`, `help` or `quit`.
 - Both sides of an `except` start from the person whom the path has reached by then.
 - `[full]`, `[half]` or `[uncertain]` after something that can never branch is a mistake. Only its
   steps are looked at, so `(sibling except sibling)[half]` is accepted, and finds nobody.

@@ -15,7 +15,7 @@ pub fn parse(text: Str) -> Family {
   // Everyone is numbered first, so that a line can name someone whose own line comes later.
   var ids = Map<Text, Id>(), lines = List<Int>()
   source.each_statement(text, (line, statement) => {
-    if not statement.has(':') and has_fact_words(statement) {
+    if not statement.has(':') and has_fact_words(visible(statement)) {
       fail Mistake { message: "put a colon after the name, as in \"Ivy: female, child of Cora\"" }
     }
 
@@ -51,13 +51,24 @@ fn find_in(ids: Map<Text, Id>, written: Str) -> Id {
   ids.get(key_of(name)) else fail Mistake { message: "nobody in the tree is named {name}" }
 }
 
-fn key_of(name: Str) -> Text { unicode.name_key(name) }
+fn key_of(name: Str) -> Text { unicode.name_key(visible(name)) }
+
+// Leaves out the characters that don't count when names are matched, and any word of nothing else.
+fn visible(text: Str) -> Text {
+  if text.is_ascii() { return text }
+  unicode.words(unicode.split_where(text, is_invisible).join("")).join(" ")
+}
+
+fn is_invisible(c: Char) -> Bool {
+  c is '\u{ad}' | '\u{200b}' | '\u{200c}' | '\u{200d}' | '\u{2060}' | '\u{feff}'
+}
 
 // Returns the name with one space between its words.
 fn parse_name(written: Str) -> Text {
   words = unicode.words(written)
   name = words.join(" ")
-  if name.is_empty() or name == unknown_parent { fail Mistake { message: "expected a name" } }
+  seen = visible(name)
+  if seen.is_empty() or seen == unknown_parent { fail Mistake { message: "expected a name" } }
   if name.chars.any(c => c.is_unsafe_to_print()) {
     fail Mistake { message: "a name can't have a control character in it" }
   }
@@ -124,7 +135,7 @@ fn parse_parents(written: Str, ids: Map<Text, Id>) -> Parents {
     fail Mistake { message: "nobody can have more than two parents" }
   }
 
-  known = names.filter(name => name != unknown_parent).map(name => find_in(ids, name))
+  known = names.filter(name => visible(name) != unknown_parent).map(name => find_in(ids, name))
   Parents.of(known) else fail Mistake { message: "the two parents are the same person" }
 }
 

@@ -30,10 +30,11 @@ pub fn Tokens.new(text: Str) -> Tokens {
 
 fn is_word_start(c: Char) -> Bool { unicode.is_letter(c) or unicode.is_digit(c) }
 
-// Many scripts write their vowels as marks, so a word needs those as well as letters.
+// Many scripts write their vowels as marks, so a word needs those as well as letters. Persian and
+// Sinhala also spell some words with the zero-width non-joiner or joiner.
 pub fn is_word_part(c: Char) -> Bool {
   is_word_start(c)
-    or c is '-' | '_' | '\'' | '’'
+    or c is '-' | '_' | '\'' | '’' | '\u{200c}' | '\u{200d}'
     or unicode.category(c) is :nonspacing_mark | :spacing_mark
 }
 
