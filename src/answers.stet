@@ -1,4 +1,5 @@
-// Works out the answer to each kind of question, and says what a right answer is.
+// Works out the answer to each kind of question, and says what a right answer is. A question
+// that needs more than `limit` steps fails with a Mistake, so an answer is never cut short.
 import ./expressions { Expressions, NodeId }
 import ./kin_path { KinPath, is_shortest_first }
 import ./meaning { describes }
@@ -13,10 +14,11 @@ pub fn relatives_of(
   root: NodeId,
   expressions: Expressions,
   tree: Tree,
+  limit: Int,
 ) -> List<Relative> {
-  claim are_relatives(result, subject, root, expressions, tree)
+  claim if succeeds { are_relatives(result, subject, root, expressions, tree) }
 
-  var search = Search(tree, expressions), found = List<Relative>()
+  var search = Search(tree, expressions, limit), found = List<Relative>()
   candidates = search.candidates(root, subject)
   for at, person in candidates {
     invariant every relative in found {
@@ -65,11 +67,11 @@ pub spec fn are_relatives(
 pub data Link { term: Text, relative: Relative }
 
 // Answers one way of "between A and B", with the terms that `subject` would use for `other`.
-pub fn links(subject: Id, other: Id, terms: Terms, tree: Tree) -> List<Link> {
+pub fn links(subject: Id, other: Id, terms: Terms, tree: Tree, limit: Int) -> List<Link> {
   require subject != other
-  claim are_links(result, subject, other, terms, tree)
+  claim if succeeds { are_links(result, subject, other, terms, tree) }
 
-  var search = Search(tree, terms.expressions), found = List<Link>()
+  var search = Search(tree, terms.expressions, limit), found = List<Link>()
   defined = terms.by_name.entry_list()
   for at, entry in defined {
     invariant found.map(link => link.term)
@@ -88,9 +90,12 @@ pub fn links(subject: Id, other: Id, terms: Terms, tree: Tree) -> List<Link> {
 // Returns none if the expression doesn't reach `other`.
 fn find_relative(edit search: Search, root: NodeId, subject: Id, other: Id) -> Relative? {
   claim search.is_over(old search.routes.expressions, old search.routes.tree)
-  claim (result is not none)
-    == reaches(subject, other, root, search.routes.expressions, search.routes.tree)
-  claim if result is some(relative) {
+  claim if succeeds {
+    (result is not none)
+      == reaches(subject, other, root, search.routes.expressions, search.routes.tree)
+  }
+
+  claim if succeeds and result is some(relative) {
     relative.person == other
       and has_just_its_paths(relative, subject, root, search.routes.expressions, search.routes.tree)
   }

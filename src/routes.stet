@@ -3,6 +3,7 @@
 //
 // This never misses anyone, but may include people whom no path turns out to reach. It doesn't know
 // about `except`, degrees, or that a path can't pass through someone twice.
+import ./budget { Budget }
 import ./expressions { Expressions, NodeId }
 import ./kin_path { KinPath }
 import ./meaning { describes }
@@ -61,8 +62,10 @@ pub fn Routes.new(tree: Tree, expressions: Expressions) -> Routes {
 }
 
 // Works out the routes of an expression and of its parts, which the methods below then look up.
-pub fn Routes.explore(edit self, node: NodeId, from: Id) {
+pub fn Routes.explore(edit self, node: NodeId, from: Id, edit budget: Budget) {
   claim identical(@tree, old @tree) and identical(@expressions, old @expressions)
+
+  budget.spend(1)
 
   // This is a stack and not a recursion, since terms can be built on each other to any depth.
   var pending: List<Origin> = [Origin { node, from }]

@@ -1,4 +1,5 @@
 // Finds all the paths between two people that an expression describes.
+import ./budget { Budget }
 import ./expressions { Expressions, NodeId }
 import ./filters { Filter }
 import ./kin_path { KinPath }
@@ -9,8 +10,9 @@ import ./tree { Id, Step, Tree }
 // An expression, and the people whom its paths start from and end at.
 data Goal { node: NodeId, from: Id, to: Id }
 
-// Remembers what it has found, so that a term costs no more for being reused many times.
-pub type Search { pub readonly routes: Routes, found: Map<Goal, Set<KinPath>> }
+// Remembers what it has found, so that a term costs no more for being reused many times. Its
+// methods fail with a Mistake once they'd go over the budget that they share.
+pub type Search { pub readonly routes: Routes, found: Map<Goal, Set<KinPath>>, budget: Budget }
   claim every goal, paths in @found { solves(paths, goal, @routes.expressions, @routes.tree) }
 
 spec fn solves(paths: Set<KinPath>, goal: Goal, expressions: Expressions, tree: Tree) -> Bool {
@@ -21,8 +23,8 @@ spec fn Goal.is_met_by(self, path: KinPath, expressions: Expressions, tree: Tree
   path.start() == @from and path.end() == @to and describes(expressions, @node, path, tree)
 }
 
-pub fn Search.new(tree: Tree, expressions: Expressions) -> Search {
-  Search { routes: Routes(tree, expressions), found: Map() }
+pub fn Search.new(tree: Tree, expressions: Expressions, limit: Int) -> Search {
+  Search { routes: Routes(tree, expressions), found: Map(), budget: Budget(limit) }
 }
 
 pub spec fn Search.is_over(self, expressions: Expressions, tree: Tree) -> Bool {
@@ -32,32 +34,38 @@ pub spec fn Search.is_over(self, expressions: Expressions, tree: Tree) -> Bool {
 // Returns everyone whom the expression reaches, and perhaps others, in the order of the tree file.
 pub fn Search.candidates(edit self, node: NodeId, from: Id) -> List<Id> {
   claim @is_over(old @routes.expressions, old @routes.tree)
-  claim every i in 0..result.size {
-    every j in 0..i { result[j] < result[i] }
-  }
-
-  claim every path: KinPath {
-    if path.start() == from and describes(@routes.expressions, node, path, @routes.tree) {
-      result.has(path.end())
+  claim if succeeds {
+    every i in 0..result.size {
+      every j in 0..i { result[j] < result[i] }
     }
   }
 
-  @routes.explore(node, from)
+  claim if succeeds {
+    every path: KinPath {
+      if path.start() == from and describes(@routes.expressions, node, path, @routes.tree) {
+        result.has(path.end())
+      }
+    }
+  }
+
+  @routes.explore(node, from, edit @budget)
   @routes.ends(node, from).keys().sorted()
 }
 
 // Returns each path from `from` to `to` that the expression describes, once.
 pub fn Search.paths(edit self, node: NodeId, from: Id, to: Id) -> List<KinPath> {
   claim @is_over(old @routes.expressions, old @routes.tree)
-  claim result.all_distinct(path => path)
-  claim every path: KinPath {
-    result.has(path)
-      == (path.start() == from
-        and path.end() == to
-        and describes(@routes.expressions, node, path, @routes.tree))
+  claim if succeeds { result.all_distinct(path => path) }
+  claim if succeeds {
+    every path: KinPath {
+      result.has(path)
+        == (path.start() == from
+          and path.end() == to
+          and describes(@routes.expressions, node, path, @routes.tree))
+    }
   }
 
-  @routes.explore(node, from)
+  @routes.explore(node, from, edit @budget)
 
   // This is a stack and not a recursion, since terms can be built on each other to any depth.
   var pending: List<Goal> = [Goal { node, from, to }]

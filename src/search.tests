@@ -1,4 +1,5 @@
 import random
+import ./budget { max_steps }
 import ./family
 import ./model { Pattern, World }
 import ./terms { Terms }
@@ -26,7 +27,7 @@ fn paths_from_ann(definitions: Str) -> List<Text> {
   var terms = Terms()
   terms.load(definitions)
   term = terms.by_name.values().last() else panic("no terms")
-  var search = Search(people.tree, terms.expressions)
+  var search = Search(people.tree, terms.expressions, max_steps)
   search.paths_to_anyone(term.root, people.find("Ann"))
     .map(path => path.people[1..].map(id => people.tree.people[id].name).join(" "))
 }
@@ -72,7 +73,7 @@ test "finds just the paths that the model does" (seed: u32) {
   var terms = Terms()
   root = terms.parse(pattern.written())
 
-  var search = Search(people.tree, terms.expressions)
+  var search = Search(people.tree, terms.expressions, max_steps)
   for start in 0..model.population {
     found = search.paths_to_anyone(root, start)
       .map(path => "{path.people} {path.steps.map(step => step.name).join(" ")}")
@@ -80,4 +81,32 @@ test "finds just the paths that the model does" (seed: u32) {
       world.matching_walks(pattern, start).map(walk => "{walk.people} {walk.moves.join(" ")}")
     expect found.sorted() == expected.sorted()
   }
+}
+
+test "finished or refused, no more steps are held than were paid for" (seed: u32) {
+  var rng = random.new(seed)
+
+  // The long line of single parents makes long paths, so it isn't enough to count them.
+  line = List.filled_by(100, i => "L{i + 1}: child of L{i}\n").join("")
+  people = family.parse("{World.draw(edit rng).tree_file()}L0: child of P5 and P6\n{line}")
+  var terms = Terms()
+  terms.define("t0 = {"parent.".repeat(101)}{Pattern.draw(edit rng, 2).written()}")
+  for n in 0..30 {
+    ways = ["t{n}", "t{n} or self", "t{n} except self", "t{n}.self", "self.t{n}", "t{n}[male]"]
+    terms.define("t{n + 1} = {ways[Int(seed) % ways.size]}")
+  }
+
+  limit = 10.pow(rng.between(3, 7))
+  var search = Search(people.tree, terms.expressions, limit), held = List<KinPath>()
+  for _, term in terms.by_name {
+    for to in 0..model.population {
+      held += search.paths(term.root, people.find("L100"), to) catch e {
+        expect e.message.contains("too many paths")
+        []
+      }
+    }
+  }
+
+  for _, paths in search.found { held += paths.keys() }
+  expect search.found.size + held.sum(path => path.steps.size) <= search.budget.spent <= limit
 }

@@ -1,15 +1,19 @@
 // Answers the lines that a user types, about one tree.
 import unicode
 import ./answers { are_links, are_relatives }
+import ./budget { max_steps }
 import ./family { Family }
 import ./report
 import ./source { Mistake }
 import ./terms { Terms }
 import ./tree { Id }
 
-pub type Session { family: Family, terms: Terms }
+// Each search may take `limit` steps.
+pub type Session { family: Family, terms: Terms, limit: Int }
 
-pub fn Session.new(take family: Family, take terms: Terms) -> Session { Session { family, terms } }
+pub fn Session.new(take family: Family, take terms: Terms) -> Session {
+  Session { family, terms, limit: max_steps }
+}
 
 const help = """
   Questions
@@ -77,7 +81,7 @@ fn Session.list_relatives(edit self, expression: Str, name: Str) -> Text {
 
   root = @terms.parse(expression)
   subject = @family.find(name)
-  found = answers.relatives_of(subject, root, @terms.expressions, @family.tree)
+  found = answers.relatives_of(subject, root, @terms.expressions, @family.tree, @limit)
   report.list_relatives("{expression} of {@family.tree.people[subject].name}", found, @family.tree)
 }
 
@@ -88,7 +92,9 @@ fn Session.list_links(self, names: Str) -> Text {
       and @family.find(one) returns a
       and @family.find(another) returns b
       and a != b
-      and result == @links_from(a, b) + @links_from(b, a)
+      and @links_from(a, b) returns forward
+      and @links_from(b, a) returns backward
+      and result == forward + backward
   }
 
   [first_name, second_name] = family.split_names(names)
@@ -101,13 +107,15 @@ fn Session.list_links(self, names: Str) -> Text {
 }
 
 fn Session.links_from(self, subject: Id, other: Id) -> Text {
-  claim last report.list_links(from, to, listed, shown) returned text
-    and from == subject
-    and to == other
-    and identical(shown, @family.tree)
-    and result == text
-    and are_links(listed, subject, other, @terms, @family.tree)
+  claim if succeeds {
+    last report.list_links(from, to, listed, shown) returned text
+      and from == subject
+      and to == other
+      and identical(shown, @family.tree)
+      and result == text
+      and are_links(listed, subject, other, @terms, @family.tree)
+  }
 
-  links = answers.links(subject, other, @terms, @family.tree)
+  links = answers.links(subject, other, @terms, @family.tree, @limit)
   report.list_links(subject, other, links, @family.tree)
 }

@@ -518,3 +518,57 @@ test "countless paths to people who aren't in an answer neither change it nor st
     expect sessions[1].sorted_answer(question) == sessions[0].sorted_answer(question)
   }
 }
+
+// Returns the answer, or none if the question needs too many paths.
+fn Session.answer_within(edit self, limit: Int, question: Str) -> Text? {
+  @limit = limit
+  @sorted_answer(question) catch e {
+    expect e.message.contains("too many paths")
+    return none
+  }
+}
+
+test "whatever the limit, an answer is the model's whole answer or is refused" (seed: u32) {
+  var rng = random.new(seed)
+  world = World.draw(edit rng)
+  pattern = Pattern.draw(edit rng, 2)
+  var session = Session(family.parse(world.tree_file()), Terms())
+  _ = session.answer("t0 = {pattern.written()}")
+  for (question, whole) in [
+    ("{pattern.written()} of P5", world.relatives_answer(pattern, 5)),
+    (
+      "between P5 and P4",
+      world.links_answer([pattern], 5, 4) + world.links_answer([pattern], 4, 5),
+    ),
+  ] {
+    var limit = 0
+    while session.answer_within(limit, question) is none { limit += 1 + limit / 10 }
+
+    // Neither the refusals nor the first answer have used up any of this question's budget.
+    expect limit > 0 and session.answer_within(limit, question) == whole
+  }
+}
+
+test "paths count toward the limit, shown or not" {
+  var session = Session(family.parse("{inbred_line("G", "?")}Ann: child of G8a\n"), Terms())
+  _ = session.answer("up = parent{".parent".repeat(8)}")
+  _ = session.answer("down = child{".child".repeat(7)}")
+  expect session.answer_within(100_000, "up of Ann") is not none
+
+  question = each(
+    "up.down of Ann",
+    "parent.parent.child except up.down of Ann",
+    "(up.down)[half] of Ann",
+    "parent except up.down of Ann",  // Each of these paths is dropped for meeting G8a again.
+  )
+  expect session.answer_within(100_000, question) is none
+}
+
+test "the terms of between share a limit, and either way can have the whole question refused" {
+  var session = Session(family.parse(inbred_line("G", "?")), Terms())
+  question = each("between G12a and G0a", "between G0a and G12a")
+  _ = session.answer("elder = parent{".parent".repeat(11)}")
+  expect session.answer_within(250_000, question) is not none
+  _ = session.answer("forebear = parent{".parent".repeat(11)}")
+  expect session.answer_within(250_000, question) is none
+}

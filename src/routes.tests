@@ -1,0 +1,21 @@
+import random
+import ./family
+import ./model { Pattern, World }
+import ./terms { Terms }
+
+test "finished or refused, no more routes are held than were paid for" (seed: u32) {
+  var rng = random.new(seed)
+  crowd = List.filled_by(60, i => "C{i}: child of P0 and P1\n").join("")
+  people = family.parse(World.draw(edit rng).tree_file() + crowd)
+  var terms = Terms()
+  root = terms.parse(Pattern.draw(edit rng, rng.between(0, 3)).written())
+
+  for from in [0, model.population] {
+    limit = 10.pow(rng.between(1, 6))
+    var routes = Routes(people.tree, terms.expressions), budget = Budget(limit)
+    routes.explore(root, from, edit budget) catch e { expect e.message.contains("too many paths") }
+    held = routes.found.values()
+      .sum(reach => 1 + reach.ends.size + reach.via.values().sum(middles => middles.size))
+    expect held <= budget.spent <= limit
+  }
+}
