@@ -10,10 +10,6 @@
   example family and English terms, `sibling.mother of Ivy` is nobody, `cousin.sibling of Max` leaves
   out Ivy, and `grandparent.grandchild of Ann` leaves out Bob and Ivy. `except` doesn't remove such
   people either, so `mother except sibling.mother of Ivy` is Cora.
-- **How deep may a term go in an inbred tree?** Paths that `except` or a degree filter looks at are all
-  built, though they aren't shown. In a village of 30 people a generation, "a spouse who isn't a blood
-  relative within N generations" takes 1 second for 12, and 18 seconds and 7 GB for 14. There's no
-  limit, so a deeper one runs out of memory. The alternative is to refuse a question past some size.
 
 ## Rules that must always hold
 1. A relative is called full only if our lines branch from children of the same two parents, and
@@ -27,6 +23,7 @@
    really in the tree. A term only describes paths that pass through nobody twice.
 7. A farther line never changes whether a relative is full, half or uncertain, in a label or in a
    filter.
+8. An answer is whole or is refused. It's never cut short.
 
 ## Other rules
 - A person's name may have several words, but not a comma, a colon, a `#`, a control character or the

@@ -103,17 +103,26 @@ the shorter ones. Each term is judged on its own paths, so that brother is still
 full paths to them. So do `[half]` and `[uncertain]`. Inside a longer expression, this is judged on A's
 own paths, from the person whom A starts from.
 
-## Speed
+## Speed, and the limit on paths
 Every path to a relative is shown, so time and memory grow with their number. A million paths take
 about 4 seconds and 900 MB, and a tree of a million people loads in about 4 seconds.
 
 Paths to other people aren't built, so `between` only pays for those between its two people. But a
 path does count if `except` or a degree filter has to look at it, or if it's only dropped for passing
-through someone twice. So a term that spans a dozen inbred generations can be slow even where the
-answer is short.
+through someone twice. So a term that spans a dozen inbred generations can be slow, or be refused, even
+where the answer is short.
+
+A question that needs more than **250,000,000 steps** is refused with "too many paths". None of its
+answer is printed, and later questions are still answered. Each path that's built, copied or tried
+counts as its steps and 10 more. The search's notes on whom it may reach count too (src/budget.stet).
+`between` has that many for each of its two ways, shared among all the terms.
+
+That's enough for two million paths of 21 `parent` steps. Reaching the limit takes about 4 seconds and
+2.5 GB. An answer's text is also held in memory and isn't counted, so very long names take more.
 
 ## What's proved, and what's only tested
-Proved, for every tree and expression once they've been parsed, and every question that finishes:
+Proved, for every tree and expression once they've been parsed, and every question that's answered, so that
+no answer is cut short:
 - No tree in which someone is their own ancestor is ever accepted.
 - The parent and child steps are just the parents that were given, and the spouse steps are just the
   marriages that were given, both ways.
@@ -146,6 +155,7 @@ Only tested:
 - That terms are listed in the order of their definitions, and keep their meaning through a session.
 - The printed text, including its paths, labels and bracketed notes, and the prompt.
 - That questions finish, and without a panic. Indexes are checked at run time.
+- Which questions are refused for too many paths, and that a search holds no more than it has counted.
 - That paths to people outside an answer don't slow it down.
 
 The tests compare whole printed answers with those of a slow, separate model. They use random

@@ -3,7 +3,7 @@
 //
 // This never misses anyone, but may include people whom no path turns out to reach. It doesn't know
 // about `except`, degrees, or that a path can't pass through someone twice.
-import ./budget { Budget }
+import ./budget { Budget, entry_cost, list_cost, part_cost }
 import ./expressions { Expressions, NodeId }
 import ./kin_path { KinPath }
 import ./meaning { describes }
@@ -65,16 +65,18 @@ pub fn Routes.new(tree: Tree, expressions: Expressions) -> Routes {
 pub fn Routes.explore(edit self, node: NodeId, from: Id, edit budget: Budget) {
   claim identical(@tree, old @tree) and identical(@expressions, old @expressions)
 
-  budget.spend(1)
-
   // This is a stack and not a recursion, since terms can be built on each other to any depth.
   var pending: List<Origin> = [Origin { node, from }]
   while pending.pop() is some(origin) {
     if @found.has(origin) { continue }
     missing = @needs(origin).filter(needed => not @found.has(needed))
     if missing.is_empty() {
-      @found[origin] = @solve(origin)
+      budget.spend(part_cost + entry_cost * @route_count(origin))
+      reach = @solve(origin)
+      budget.spend(list_cost * reach.via.size)  // This can wait, as the tree's size limits it.
+      @found[origin] = reach
     } else {
+      budget.spend(entry_cost * missing.size)
       pending.push(origin)
       pending.append(missing)
     }
@@ -121,6 +123,15 @@ fn Routes.needs(self, origin: Origin) -> List<Origin> {
       reach = @found.get(first) else return [first]
       reach.ends.map(middle => Origin { node: right, from: middle })
     }
+  }
+}
+
+// Returns how many routes `solve` will look at.
+fn Routes.route_count(self, origin: Origin) -> Int {
+  match @expressions.nodes[origin.node] {
+    :stay => 1
+    :step(step) => @tree.neighbors(origin.from, step).size
+    else => @needs(origin).sum(needed => @found[needed].ends.size)
   }
 }
 

@@ -1,5 +1,5 @@
 // Finds all the paths between two people that an expression describes.
-import ./budget { Budget }
+import ./budget { Budget, list_cost, part_cost }
 import ./expressions { Expressions, NodeId }
 import ./filters { Filter }
 import ./kin_path { KinPath }
@@ -73,6 +73,7 @@ pub fn Search.paths(edit self, node: NodeId, from: Id, to: Id) -> List<KinPath> 
     if @found.has(goal) { continue }
     missing = @needs(goal).filter(needed => not @found.has(needed))
     if missing.is_empty() {
+      @budget.spend(part_cost + @cost(goal))
       @found[goal] = @solve(goal)
     } else {
       pending.push(goal)
@@ -80,7 +81,9 @@ pub fn Search.paths(edit self, node: NodeId, from: Id, to: Id) -> List<KinPath> 
     }
   }
 
-  @found[Goal { node, from, to }].keys()
+  paths = @found[Goal { node, from, to }]
+  @budget.spend(cost_of_copying(paths))
+  paths.keys()
 }
 
 fn Search.has_route(self, goal: Goal) -> Bool { @routes.ends(goal.node, goal.from).has(goal.to) }
@@ -102,6 +105,36 @@ fn Search.needs(self, goal: Goal) -> List<Goal> {
 // The second goal is only needed once the first is known to have a path.
 fn Search.next_of(self, first: Goal, second: Goal) -> Goal {
   if @found.get(first) is some(paths) and not paths.is_empty() { second } else { first }
+}
+
+// Returns the cost of all the paths that `solve` will look at, whether or not it keeps them.
+fn Search.cost(self, goal: Goal) -> Int {
+  if not @has_route(goal) { return 0 }
+  match @routes.expressions.nodes[goal.node] {
+    :stay => list_cost
+    :step(_) => list_cost + 1
+    :filtered(inner, _) | :except(inner, _) => cost_of_copying(@found[Goal { ..goal, node: inner }])
+    :either(left, right) => cost_of_copying(@found[Goal { ..goal, node: left }])
+      + cost_of_copying(@found[Goal { ..goal, node: right }])
+    :sequence(left, right) => @routes.middles(goal.node, goal.from, goal.to).sum(middle => {
+      firsts = @found[Goal { ..goal, node: left, to: middle }]
+      if firsts.is_empty() { return 0 }
+      cost_of_joining(firsts, @found[Goal { ..goal, node: right, from: middle }])
+    })
+  }
+}
+
+fn cost_of_copying(paths: Set<KinPath>) -> Int { paths.size * list_cost + step_count(paths) }
+
+fn cost_of_joining(firsts: Set<KinPath>, rests: Set<KinPath>) -> Int {
+  if rests.is_empty() { return 0 }
+  cost_of_copying(firsts) * rests.size + firsts.size * step_count(rests)
+}
+
+fn step_count(paths: Set<KinPath>) -> Int {
+  var count = 0
+  for path in paths { count += path.steps.size }
+  count
 }
 
 fn Search.solve(self, goal: Goal) -> Set<KinPath> {
@@ -177,6 +210,10 @@ fn Search.continued(self, beginning: Goal, node: NodeId, to: Id) -> Set<KinPath>
   claim every path: KinPath { result.has(path) == @is_joined_at(path, beginning, node, to) }
 
   firsts = @found[beginning]
+  if firsts.is_empty() { return Set() }
+  rests = @found[Goal { node, from: beginning.to, to }]
+  if rests.is_empty() { return Set() }  // This cost nothing, so it mustn't visit each first.
+
   var paths = Set<KinPath>()
   for next in firsts {
     invariant every path: KinPath {
@@ -189,7 +226,7 @@ fn Search.continued(self, beginning: Goal, node: NodeId, to: Id) -> Set<KinPath>
       }
     }
 
-    paths.extend(joined(next, @found[Goal { node, from: beginning.to, to }]))
+    paths.extend(joined(next, rests))
   }
 
   paths

@@ -49,3 +49,6 @@ expect_refused village 'spouse except blood20 of M20-0' M20-0
 awk 'BEGIN { print "M\nF"; for (i = 0; i < 1000000; i++) printf "C%d: child of M and F\n", i }' > wide
 "$PROGRAM" wide -q 'child of M' > out
 [ "$(grep -c '^    ' out)" = 1000000 ]
+
+# Even finding out whom this may reach would take a trillion entries.
+expect_refused wide 'blood1.blood1 of C0' C0
