@@ -200,6 +200,19 @@ test "the example cultures group the same family differently" with scenarios {
   })
 }
 
+test "a half brother by my mother's sister is a half sibling and a full cousin in the examples"
+    with scenarios {
+  scenarios.run(main, autostart: false, files: examples, () => {
+    reeds = scenarios.read_file("reed.tree") else panic("it's one of the examples")
+    scenarios.write_file("reed.tree", "{reeds}Ned: male, child of Edith and Dan\n")
+    expect listed("iroquois.kin", "sibling of Ann")
+      == "Ivy (uncertain), Bob (full), Kate (full), Ned (half)"
+    expect listed("iroquois.kin", "sibling[full] of Ann") == "Bob (full), Kate (full)"
+    expect listed("english.kin", "cousin of Ann")
+      == "Kate (full), Leo (full), Max (half), Ned (full)"
+  })
+}
+
 test "A.B leaves out whom it could only reach by passing through someone twice" with scenarios {
   scenarios.run(main, autostart: false, files: examples, () => {
     // Each of these would have to pass through Cora again.

@@ -115,7 +115,14 @@ test "a half brother is half, though the same term reaches him as a full cousin"
     "cousin = parent.parent[male].child.child\nsibling = cousin or parent.child",
   )
 
-  expect session.listed("sibling of Ann") == ["Bob (half)"]
+  expect session.answer("sibling of Ann") == """
+    sibling of Ann: 1 person
+      Bob (half)
+        Ann > father Dan > son Bob  [Ann and Bob are half siblings]
+        Ann > mother Cora > father Gus > daughter Edith > son Bob  [Cora and Edith are full siblings]
+
+    """
+
   expect session.answer("sibling[half] of Ann") == """
     sibling[half] of Ann: 1 person
       Bob (half)
