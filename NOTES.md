@@ -1,15 +1,7 @@
 # Notes
 
 ## Open questions about the spec
-- **What about a path that branches twice,** such as a sibling's spouse's sibling? The spec speaks of
-  one branching. Here a path is half if any branching is half, and full only if all are full.
-- **May a path pass through someone twice?** Here it may not. Otherwise a father whose parents are
-  cousins would make his own children each other's full third cousins, even if they're half
-  siblings. The price is paid by every sequence that turns back on itself: `A.B` leaves out any B
-  who is already on the path to A, or who can only be reached through someone who is. With the
-  example family and English terms, `sibling.mother of Ivy` is nobody, `cousin.sibling of Max` leaves
-  out Ivy, and `grandparent.grandchild of Ann` leaves out Bob and Ivy. `except` doesn't remove such
-  people either, so `mother except sibling.mother of Ivy` is Cora.
+None.
 
 ## Rules that must always hold
 1. A relative is called full only if our lines branch from children of the same two parents, and
@@ -20,12 +12,14 @@
 4. I never turn up as my own sibling, or as any other relative of mine.
 5. A tree that makes someone their own ancestor is rejected.
 6. An answer has everyone whom my term describes and nobody else, and every path that it shows is
-   really in the tree. A term only describes paths that pass through nobody twice.
+   really in the tree. No path passes through anyone twice, on the right of `except` too.
 7. A farther line never changes whether a relative is full, half or uncertain, in a label or in a
    filter.
 8. An answer is whole or is refused. It's never cut short.
 
 ## Other rules
+- A path that branches more than once, such as a sibling's spouse's sibling, is half if any branching
+  is half, and full only if all are full.
 - A person's name may have several words, but not a comma, a colon, a `#`, a control character or the
   word "and" in lower case, even in a question. Otherwise names match whatever their case and spacing,
   and no two people may share one.
