@@ -114,15 +114,15 @@ where the answer is short.
 
 A question that needs more than **250,000,000 steps** is refused with "too many paths". None of its
 answer is printed, and later questions are still answered. Each path that's built, copied or tried
-counts as its steps and 10 more. The search's notes on whom it may reach count too (src/budget.stet).
-`between` has that many for each of its two ways, shared among all the terms.
+counts as its steps and 10 more. The search's notes on whom it may reach count too (src/budget.stet),
+which matters for a term such as `sibling.sibling` among many thousands of siblings. `between` has the
+whole limit for each of its two ways, shared among all the terms.
 
 That's enough for two million paths of 21 `parent` steps. Reaching the limit takes about 4 seconds and
 2.5 GB. An answer's text is also held in memory and isn't counted, so very long names take more.
 
 ## What's proved, and what's only tested
-Proved, for every tree and expression once they've been parsed, and every question that's answered, so that
-no answer is cut short:
+Proved, for every tree and expression once they've been parsed, and every question that's answered:
 - No tree in which someone is their own ancestor is ever accepted.
 - The parent and child steps are just the parents that were given, and the spouse steps are just the
   marriages that were given, both ways.
@@ -132,7 +132,7 @@ no answer is cut short:
   about. Each is listed once, in the order of the tree file, with just the paths that reach them.
 - `between` lists, each way, just the terms that reach one person from the other. Each is listed
   once, with just its paths between the two.
-- In both, one relative's paths come shortest first.
+- So the limit on paths never cuts an answer short. In both, one relative's paths come shortest first.
 - A path is full just when it branches, and always from children of the same two known parents. It's
   half just when it branches somewhere from children whose parents are all known, and who share only
   one. It's uncertain just when it isn't half, and branches somewhere from a child with an unknown
@@ -161,5 +161,7 @@ Only tested:
 The tests compare whole printed answers with those of a slow, separate model. They use random
 expressions on inbred trees of seven people, and cousins up to third cousins on trees of five
 generations in which cousins marry. There they also check, without looking at paths, that a cousin
-is only full or half if two ancestors are that kind of sibling. Scripts run the built program on very
-large and very deep input.
+is only full or half if two ancestors are that kind of sibling, and that a sibling's label and filters
+go by the two people's parents, however else they're related. With small limits, they check that an
+answer is the model's or is refused. Scripts run the built program on very large and very deep input,
+and on both sides of the real limit.
