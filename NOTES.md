@@ -14,8 +14,12 @@ None.
 6. An answer has everyone whom my term describes and nobody else, and every path that it shows is
    really in the tree. No path passes through anyone twice, on the right of `except` too.
 7. A farther line never changes whether a relative is full, half or uncertain, in a label or in a
-   filter.
+   filter. Each goes by the paths that earlier filters have left.
 8. An answer is whole or is refused. It's never cut short.
+9. A repetition finds exactly the paths that writing it out would, however deep the tree is.
+10. Every repetition ends. Whatever is repeated, the limit on paths bounds its time and memory.
+11. `[shortest]` never drops a person.
+12. A new form never changes what an existing definition means, and reserves no word.
 
 ## Other rules
 - A path that branches more than once, such as a sibling's spouse's sibling, is half if any branching
@@ -40,6 +44,9 @@ None.
 - Both sides of an `except` start from the person whom the path has reached by then.
 - `[full]`, `[half]` or `[uncertain]` after something that can never branch is a mistake. Only its
   steps are looked at, so `(sibling except sibling)[half]` is accepted, and finds nobody.
+- A number may have leading zeros. There's no space inside `..`, or between a sign and its digits.
+  `[generation-1]` is a mistake, since `generation-1` is one word.
+- `A{0}` is just `self`, so no degree filter may follow it. A mistake inside its A is still a mistake.
 - Two people who were born in the same year are neither older nor younger than each other.
 - Parentheses can be nested up to 999 deep.
 - Relatives are listed in the order of the tree file, and linking terms in the order of their
