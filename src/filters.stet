@@ -14,6 +14,7 @@ pub table Filter | word: Str      | degree: Degree? {
   full           | "full"         | :full
   half           | "half"         | :half
   uncertain      | "uncertain"    | :uncertain
+  shortest       | "shortest"     | none
 }
 
 pub fn Filter.passes(self, path: KinPath, tree: Tree) -> Bool {
@@ -31,6 +32,20 @@ pub fn Filter.allows_closest(self, paths: Set<KinPath>, tree: Tree) -> Bool {
   closest_degrees(paths.keys(), tree).has(degree)
 }
 
+// Takes an expression's paths to one person, and returns all that have the fewest steps.
+pub fn shortest_of(paths: Set<KinPath>) -> Set<KinPath> {
+  claim every path: KinPath {
+    result.has(path)
+      == (paths.has(path) and every other in paths { path.steps.size <= other.steps.size })
+  }
+
+  // The person is never dropped.
+  claim result.is_empty() == paths.is_empty()
+
+  fewest = paths.map(path => path.steps.size).min() else return Set()
+  paths.filter(path => path.steps.size == fewest)
+}
+
 // Returns false if no path between these two people can pass. A filter never passes on a sex or a
 // birth year that's unknown.
 pub fn Filter.allows_ends(self, from: Id, to: Id, tree: Tree) -> Bool {
@@ -43,7 +58,7 @@ pub fn Filter.allows_ends(self, from: Id, to: Id, tree: Tree) -> Bool {
     :opposite_sex => (first.sex, last.sex) is (some(a), some(b)) and a != b
     :older => (first.born, last.born) is (some(a), some(b)) and b < a
     :younger => (first.born, last.born) is (some(a), some(b)) and b > a
-    :full | :half | :uncertain => true
+    :full | :half | :uncertain | :shortest => true
   }
 }
 
@@ -60,6 +75,7 @@ pub spec fn Filter.accepts(self, path: KinPath, tree: Tree) -> Bool {
     :older => first.born is some(year) and last.born is some(earlier) and earlier < year
     :younger => first.born is some(year) and last.born is some(later) and later > year
     :full | :half | :uncertain => @accepts_degree(path, tree)
+    :shortest => true  // It can't be judged on one path alone.
   }
 }
 

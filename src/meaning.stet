@@ -11,6 +11,12 @@ pub spec fn describes(expressions: Expressions, id: NodeId, path: KinPath, tree:
   match expressions.nodes[id] {
     :stay => path.steps.size == 0
     :step(step) => is_one_step(path, step, tree)
+    :filtered(inner, :shortest) => describes(expressions, inner, path, tree)
+      and every other: KinPath {
+        if describes(expressions, inner, other, tree) and has_same_ends(other, path) {
+          path.steps.size <= other.steps.size
+        }
+      }
 
     // A degree also has to be that of a closest path between the same two people.
     :filtered(inner, filter) => describes(expressions, inner, path, tree)

@@ -240,6 +240,9 @@ fn World.matches(self, pattern: Pattern, walk: Walk) -> Bool {
     :either(left, right) => @matches(left, walk) or @matches(right, walk)
     :except(left, right) => @matches(left, walk)
       and not @matching_walks(right, walk.people[0]).any(other => other.end() == walk.end())
+    :only(inner, "shortest") => @matches(inner, walk)
+      and not @walks_between(inner, walk.people[0], walk.end())
+        .any(other => other.moves.size < length)
     :only(inner, word) => @matches(inner, walk)
       and @is_true_of(word, walk)
       and (traits.has(word)

@@ -1,7 +1,7 @@
 // Finds all the paths between two people that an expression describes.
 import ./budget { Budget, list_cost, part_cost }
 import ./expressions { Expressions, NodeId }
-import ./filters { Filter }
+import ./filters { Filter, shortest_of }
 import ./kin_path { KinPath }
 import ./meaning { describes, is_joined, is_one_step }
 import ./routes { Routes }
@@ -254,6 +254,8 @@ fn Search.filtered(self, goal: Goal, inner: NodeId, filter: Filter) -> Set<KinPa
   claim solves(result, goal, @routes.expressions, @routes.tree)
 
   paths = @found[Goal { ..goal, node: inner }]
+  if filter is :shortest { return shortest_of(paths) }
+
   proof closest_are_among(paths, goal, inner, filter, @routes.expressions, @routes.tree)
   if filter.allows_closest(paths, @routes.tree) { @passing(paths, filter) } else { Set() }
 }
@@ -267,7 +269,7 @@ proof fn closest_are_among(
   expressions: Expressions,
   tree: Tree,
 ) {
-  require expressions.nodes.get(goal.node) == :filtered(inner, filter)
+  require expressions.nodes.get(goal.node) == :filtered(inner, filter), filter is not :shortest
   require solves(paths, Goal { ..goal, node: inner }, expressions, tree)
   claim every path: KinPath {
     goal.is_met_by(path, expressions, tree)

@@ -33,6 +33,7 @@ const help = """
     same-sex, opposite-sex   that person, compared with the one whom A starts from
     older, younger           the same, by birth year
     full, half, uncertain    the siblings from whom A's closest lines branch
+    shortest                 A's paths to each person that have the fewest steps
 
   """
 

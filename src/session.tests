@@ -197,6 +197,21 @@ test "equally close lines each count, and a shorter path that doesn't branch hid
   }
 }
 
+// Bob is Ann's half brother, and also her full cousin Kate's son.
+const twice_married = """
+  Kate: female, child of Edith
+  Dan: male, married to Cora and Kate
+  Ann: female, child of Cora and Dan
+  Bob: male, child of Kate and Dan
+  """
+
+test "the shortest paths needn't branch, and ties are all kept" {
+  var session = session_with_sisters(twice_married, "cousin = parent.parent.child.child")
+  expect session.listed("cousin or parent.spouse[female] of Ann") == ["Cora", "Kate (full)"]
+  expect session.listed("(cousin or parent.spouse[female])[shortest] of Ann") == ["Cora", "Kate"]
+  expect session.answer("cousin[shortest] of Ann").count("> daughter Kate") == 2
+}
+
 test "a term can be defined between questions, and a wrong definition defines nothing" {
   var session = session_with("Joan of Arc + F: Ann\nF + M: Bob")
   expect session.answer("kid = child.nonsense") fails Mistake { .. }
@@ -338,6 +353,22 @@ test "terms that group near and far relatives are the model's, wherever a degree
     expect session.sorted_answer("{pattern.written()} of P{subject}")
       == world.relatives_answer(pattern, subject)
   }
+}
+
+test "the shortest paths are the model's, wherever they're asked for, and drop nobody" (seed: u32) {
+  var rng = random.new(seed)
+  world = World.draw_generations(edit rng)
+  subject = world.draw_youngest(edit rng)
+  grouping = Pattern.draw_grouping(edit rng)
+  shortest: Pattern = :only(grouping, "shortest")
+  var session = Session(family.parse(world.tree_file()), Terms())
+  for pattern in [shortest, :then(:move("parent"), shortest), :then(shortest, :move("parent"))] {
+    expect session.sorted_answer("{pattern.written()} of P{subject}")
+      == world.relatives_answer(pattern, subject)
+  }
+
+  expect session.listed("{shortest.written()} of P{subject}").size
+    == session.listed("{grouping.written()} of P{subject}").size
 }
 
 // This goes by the two people's parents alone.

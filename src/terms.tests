@@ -159,7 +159,7 @@ test "each mistake is reported with its line" {
   expect parsed("a = child[male") == "1: expected \"]\", but nothing follows"
   expect parsed("a = child[tall]")
     == "1: expected a filter (female, male, same-sex, opposite-sex, older, younger, full, half, "
-      + "uncertain), but found \"tall\""
+      + "uncertain, shortest), but found \"tall\""
   expect parsed("a = child - parent") == "1: an expression can't have \"-\" in it"
   expect parsed("a = \u{1b}") == "1: an expression can't have U+001B in it"
   expect parsed("a = {"(".repeat(100_000)}") == "1: the parentheses are nested too deeply"
