@@ -57,7 +57,7 @@ pub fn Expressions.can_filter(self, id: NodeId, filter: Filter) -> Bool {
     if describes(self, id, path, tree) and filter.accepts(path, tree) { result }
   }
 
-  filter.degree is none or @may_branch(id)
+  filter.degree() is none or @may_branch(id)
 }
 
 // What an expression's paths may look like.

@@ -2,25 +2,63 @@
 // those that compare two people compare that path's last person with its first.
 import ./kin_path { Degree, KinPath }
 import ./relatives { closest_degrees }
+import ./spans { Span }
 import ./tree { Id, Tree }
 
-pub table Filter | word: Str      | degree: Degree? {
-  female         | "female"       | none
-  male           | "male"         | none
-  same_sex       | "same-sex"     | none
-  opposite_sex   | "opposite-sex" | none
-  older          | "older"        | none
-  younger        | "younger"      | none
-  full           | "full"         | :full
-  half           | "half"         | :half
-  uncertain      | "uncertain"    | :uncertain
-  shortest       | "shortest"     | none
+pub type Filter =
+  | female
+  | male
+  | same_sex
+  | opposite_sex
+  | older
+  | younger
+  | full
+  | half
+  | uncertain
+  | shortest
+  | generation(Span)
+
+pub const one_word_filters: List<Filter> = [
+  :female,
+  :male,
+  :same_sex,
+  :opposite_sex,
+  :older,
+  :younger,
+  :full,
+  :half,
+  :uncertain,
+  :shortest,
+]
+
+pub table Filter.word(self) -> Str {
+  :female        => "female"
+  :male          => "male"
+  :same_sex      => "same-sex"
+  :opposite_sex  => "opposite-sex"
+  :older         => "older"
+  :younger       => "younger"
+  :full          => "full"
+  :half          => "half"
+  :uncertain     => "uncertain"
+  :shortest      => "shortest"
+  :generation(_) => "generation"
+}
+
+pub table Filter.degree(self) -> Degree? {
+  :full      => :full
+  :half      => :half
+  :uncertain => :uncertain
+  else       => none
 }
 
 pub fn Filter.passes(self, path: KinPath, tree: Tree) -> Bool {
   claim result == @accepts(path, tree)
 
-  @allows_ends(path.start(), path.end(), tree) and (@degree is none or path.degree(tree) == @degree)
+  @allows_ends(path.start(), path.end(), tree) and match self {
+    :generation(span) => span.has(path.generation())
+    else => @degree() is none or path.degree(tree) == @degree()
+  }
 }
 
 // Takes an expression's paths to one person. Returns false if the filter asks for a degree that
@@ -28,7 +66,7 @@ pub fn Filter.passes(self, path: KinPath, tree: Tree) -> Bool {
 pub fn Filter.allows_closest(self, paths: Set<KinPath>, tree: Tree) -> Bool {
   claim result == @accepts_closest(paths, tree)
 
-  degree = @degree else return true
+  degree = @degree() else return true
   closest_degrees(paths.keys(), tree).has(degree)
 }
 
@@ -58,7 +96,7 @@ pub fn Filter.allows_ends(self, from: Id, to: Id, tree: Tree) -> Bool {
     :opposite_sex => (first.sex, last.sex) is (some(a), some(b)) and a != b
     :older => (first.born, last.born) is (some(a), some(b)) and b < a
     :younger => (first.born, last.born) is (some(a), some(b)) and b > a
-    :full | :half | :uncertain | :shortest => true
+    :full | :half | :uncertain | :shortest | :generation(_) => true
   }
 }
 
@@ -76,6 +114,12 @@ pub spec fn Filter.accepts(self, path: KinPath, tree: Tree) -> Bool {
     :younger => first.born is some(year) and last.born is some(later) and later > year
     :full | :half | :uncertain => @accepts_degree(path, tree)
     :shortest => true  // It can't be judged on one path alone.
+    :generation(span) => {
+      up = path.steps.count(step => step == :parent)
+      down = path.steps.count(step => step == :child)
+      (if span.low is some(low) { up >= down + low })
+        and (if span.high is some(high) { up <= down + high })
+    }
   }
 }
 

@@ -31,6 +31,11 @@ pub fn KinPath.of_step(from: Id, step: Step, to: Id) -> KinPath? {
 pub fn KinPath.start(self) -> Id { @people[0] }
 pub fn KinPath.end(self) -> Id { @people[@steps.size] }
 
+// Returns how many generations the path ends above its start.
+pub fn KinPath.generation(self) -> Int {
+  @steps.count(step => step == :parent) - @steps.count(step => step == :child)
+}
+
 // Returns this path followed by `rest`, or none if that would pass through someone twice.
 pub fn KinPath.then(self, rest: KinPath) -> KinPath? {
   require rest.start() == @end()

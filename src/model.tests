@@ -21,6 +21,7 @@ pub type Pattern =
   | either(Pattern, Pattern)
   | except(Pattern, Pattern)
   | only(Pattern, Text)
+  | generation(Pattern, Int?, Int?)
 
 pub const population = 7
 
@@ -125,6 +126,15 @@ pub fn Pattern.draw(edit rng: Rng, depth: Int) -> Pattern {
   }
 }
 
+pub fn Pattern.draw_generation(self, edit rng: Rng) -> Pattern {
+  low = rng.between(-2, 2)
+  match rng.below(4) {
+    0 => :generation(self, low, none)
+    1 => :generation(self, none, low)
+    else => :generation(self, low, low + rng.below(3))
+  }
+}
+
 // Returns a roundabout way to make the move, so that not every fork is a plain parent.child.
 fn Pattern.draw_around(edit rng: Rng, move: Str) -> Pattern {
   plain: Pattern = :move(move)
@@ -147,7 +157,7 @@ fn Pattern.routes(self) -> List<List<Text>> {
     :move(move) => [[move]]
     :then(left, right) => left.routes().flat_map(first => right.routes().map(rest => first + rest))
     :either(left, right) => left.routes() + right.routes()
-    :except(inner, _) | :only(inner, _) => inner.routes()
+    :except(inner, _) | :only(inner, _) | :generation(inner, _, _) => inner.routes()
   }
 }
 
@@ -182,7 +192,13 @@ pub fn Pattern.written(self) -> Text {
     :either(left, right) => "({left.written()} or {right.written()})"
     :except(left, right) => "({left.written()} except {right.written()})"
     :only(inner, word) => "{inner.written()}[{word}]"
+    :generation(inner, low, high) => "{inner.written()}[generation {written_range(low, high)}]"
   }
+}
+
+fn written_range(low: Int?, high: Int?) -> Text {
+  ends = [low, high].map(end => end.map(number => "{number}") else "")
+  if low == high { ends[0] } else { ends.join("..") }
 }
 
 // Returns the walks from `start` that match the pattern, and meet nobody twice.
@@ -240,6 +256,15 @@ fn World.matches(self, pattern: Pattern, walk: Walk) -> Bool {
     :either(left, right) => @matches(left, walk) or @matches(right, walk)
     :except(left, right) => @matches(left, walk)
       and not @matching_walks(right, walk.people[0]).any(other => other.end() == walk.end())
+    :generation(inner, low, high) => {
+      height = walk.moves.sum(move => match move {
+        "parent" => 1
+        "child" => -1
+        else => 0
+      })
+
+      (low else height) <= height <= (high else height) and @matches(inner, walk)
+    }
     :only(inner, "shortest") => @matches(inner, walk)
       and not @walks_between(inner, walk.people[0], walk.end())
         .any(other => other.moves.size < length)

@@ -33,6 +33,7 @@ const help = """
     same-sex, opposite-sex   that person, compared with the one whom A starts from
     older, younger           the same, by birth year
     full, half, uncertain    the siblings from whom A's closest lines branch
+    generation 2             parent steps less child steps, or a range: -1..1, 2.., ..-2
     shortest                 A's paths to each person that have the fewest steps
 
   """

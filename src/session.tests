@@ -1,5 +1,5 @@
 import random
-import ./filters { Filter }
+import ./filters { one_word_filters }
 import ./model { Pattern, World }
 
 const basic_terms = """
@@ -205,6 +205,19 @@ const twice_married = """
   Bob: male, child of Kate and Dan
   """
 
+test "one person may be in two generations, and each filter sees just what those before it kept" {
+  var session = session_with_sisters(
+    twice_married,
+    "kin = (parent or parent.parent)[male].child.(self or child or child.child)",
+  )
+
+  expect session.listed("kin[generation 0] of Ann") == ["Kate (full)", "Bob (half)"]
+  expect session.listed("kin[generation -1] of Ann") == ["Bob (full)"]
+  expect session.listed("kin[generation -1, {each("full", "shortest")}] of Ann") == ["Bob (full)"]
+  expect session.listed("kin[{each("full", "shortest")}, generation -1] of Ann").is_empty()
+  expect session.listed("(parent[male].spouse)[generation 1] of Ann") == ["Cora", "Kate"]
+}
+
 test "the shortest paths needn't branch, and ties are all kept" {
   var session = session_with_sisters(twice_married, "cousin = parent.parent.child.child")
   expect session.listed("cousin or parent.spouse[female] of Ann") == ["Cora", "Kate (full)"]
@@ -269,7 +282,8 @@ test "people, terms and help say what can be asked" {
   _ = session.answer("wife = spouse[female]  # or husband")
   expect session.answer("people") == "M\nF\nAnn\n"
   expect session.answer("terms") == "{basic_terms}\nwife = spouse[female]\n"
-  expect session.answer("help").contains(each(Filter.all).word)
+  expect session.answer("help").contains(each(one_word_filters).word())
+  expect session.answer("help").contains("generation")
 }
 
 // Returns the whole answer with each entry's paths sorted, since ties may come in any order. It
@@ -369,6 +383,19 @@ test "the shortest paths are the model's, wherever they're asked for, and drop n
 
   expect session.listed("{shortest.written()} of P{subject}").size
     == session.listed("{grouping.written()} of P{subject}").size
+}
+
+test "a generation's paths are the model's, wherever it's asked for" (seed: u32) {
+  var rng = random.new(seed)
+  world = World.draw(edit rng)
+  wide: Pattern = :either(Pattern.draw(edit rng, 1), Pattern.draw(edit rng, 1))
+  filtered = wide.draw_generation(edit rng)
+  pattern = each(filtered, :then(:move("parent"), filtered))
+  var session = Session(family.parse(world.tree_file()), Terms())
+  for subject in 0..model.population {
+    expect session.sorted_answer("{pattern.written()} of P{subject}")
+      == world.relatives_answer(pattern, subject)
+  }
 }
 
 // This goes by the two people's parents alone.

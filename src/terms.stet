@@ -3,11 +3,13 @@
 //     definition = NAME "=" expression
 //     expression = sequence { ("or" | "except") sequence }
 //     sequence   = filtered { "." filtered }
-//     filtered   = part { "[" FILTER { "," FILTER } "]" }
+//     filtered   = part { "[" filter { "," filter } "]" }
+//     filter     = "generation" span | WORD
 //     part       = "parent" | "child" | "spouse" | "self" | NAME | "(" expression ")"
 import ./expressions { Expressions, NodeId }
-import ./filters { Filter }
+import ./filters { Filter, one_word_filters }
 import ./source { Mistake }
+import ./spans
 import ./tokens { Tokens }
 import ./tree { Step }
 
@@ -97,8 +99,8 @@ fn Terms.parse_filtered(edit self, edit input: Tokens) -> NodeId {
       // Otherwise the easy slip parent.child[half] would quietly find nobody.
       if not @expressions.can_filter(inner, filter) {
         fail Mistake {
-          message: "[{filter.word}] has to follow something that goes up to a parent and down to "
-            + "a child, as in (parent.child)[{filter.word}]",
+          message: "[{filter.word()}] has to follow something that goes up to a parent and down to "
+            + "a child, as in (parent.child)[{filter.word()}]",
         }
       }
 
@@ -113,11 +115,13 @@ fn Terms.parse_filtered(edit self, edit input: Tokens) -> NodeId {
 }
 
 fn parse_filter(edit input: Tokens) -> Filter {
-  for filter in Filter.all {
-    if input.eat(filter.word) { return filter }
+  if input.eat("generation") { return :generation(spans.parse_generations(edit input)) }
+  for filter in one_word_filters {
+    if input.eat(filter.word()) { return filter }
   }
 
-  fail input.expected("a filter ({Filter.all.map(filter => filter.word).join(", ")})")
+  words = one_word_filters.map(filter => filter.word()).join(", ")
+  fail input.expected("a filter ({words}, generation)")
 }
 
 fn Terms.parse_part(edit self, edit input: Tokens) -> NodeId {

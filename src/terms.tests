@@ -7,8 +7,14 @@ fn Terms.bracketed(self, id: NodeId) -> Text {
     :sequence(left, right) => "({@bracketed(left)}.{@bracketed(right)})"
     :either(left, right) => "({@bracketed(left)} or {@bracketed(right)})"
     :except(left, right) => "({@bracketed(left)} except {@bracketed(right)})"
-    :filtered(inner, filter) => "{@bracketed(inner)}[{filter.word}]"
+    :filtered(inner, :generation(span)) =>
+      "{@bracketed(inner)}[generation {shown(span.low)}..{shown(span.high)}]"
+    :filtered(inner, filter) => "{@bracketed(inner)}[{filter.word()}]"
   }
+}
+
+fn shown(end: Int?) -> Text {
+  if end is some(number) { "{number}" } else { "" }
 }
 
 // Returns the last definition with all its parentheses, or else the mistake.
@@ -31,6 +37,47 @@ test "filters belong to the part just before them" {
     == "(parent.child[male][same-sex][older])"
   expect parsed("a = (parent.child)[half]") == "(parent.child)[half]"
   expect parsed("a = (parent.self.(spouse or self.child))[full]").ends_with("[full]")
+}
+
+test "a generation is a number or a range, with or without signs and spaces" {
+  (written, range) = each(
+    (" 2", "2..2"),
+    ("+002", "2..2"),
+    (" -0", "0..0"),
+    (" -1000..+1000", "-1000..1000"),
+    ("  -2 .. -1 ", "-2..-1"),
+    (" 2..", "2.."),
+    ("..-2", "..-2"),
+  )
+  expect parsed("a = child[generation{written}, male]") == "child[generation {range}][male]"
+}
+
+test "a wrong generation's message says what's wrong" {
+  bounds = "is out of bounds, since a generation runs from -1000 to 1000"
+  mistakes: List<(Text, Text)> = [
+    ("", "expected a number, but found \"]\""),
+    ("..", "expected a number, but found \"]\""),
+    ("two", "expected a number in the digits 0 to 9, but found \"two\""),
+    ("٢", "expected a number in the digits 0 to 9, but found \"٢\""),
+    ("-1-3", "expected a number in the digits 0 to 9, but found \"-1-3\""),
+    ("1001", "1001 {bounds}"),
+    ("..-1001", "-1001 {bounds}"),
+    ("99999999999999999999", "99999999999999999999 {bounds}"),
+    ("1..-1", "the range 1..-1 is backward, so write -1..1"),
+    ("1. .2", "expected \"]\", but found \".\""),
+  ]
+
+  for (written, message) in mistakes {
+    expect parsed("a = child[generation {written}]") == "1: {message}"
+  }
+}
+
+test "a number or a filter's word can name a term, but a signed number can't" {
+  name = each("2", "generation", "shortest")
+  expect parsed("{name} = child\na = {name}.{name}[generation 2, shortest]")
+    == "(child.child[generation 2..2][shortest])"
+  token = each("-1", "+1", "..")
+  expect parsed("{token} = child") == "1: expected the name of a term, but found \"{token}\""
 }
 
 test "asking whether something is half is a mistake if it never branches" {
@@ -159,7 +206,7 @@ test "each mistake is reported with its line" {
   expect parsed("a = child[male") == "1: expected \"]\", but nothing follows"
   expect parsed("a = child[tall]")
     == "1: expected a filter (female, male, same-sex, opposite-sex, older, younger, full, half, "
-      + "uncertain, shortest), but found \"tall\""
+      + "uncertain, shortest, generation), but found \"tall\""
   expect parsed("a = child - parent") == "1: an expression can't have \"-\" in it"
   expect parsed("a = \u{1b}") == "1: an expression can't have U+001B in it"
   expect parsed("a = {"(".repeat(100_000)}") == "1: the parentheses are nested too deeply"

@@ -1,4 +1,5 @@
-// Splits an expression into words and punctuation.
+// Splits an expression into words, signed numbers and punctuation. A number with no sign is a
+// word, since it may name a term.
 import scan
 import unicode
 import ./source { Mistake }
@@ -16,6 +17,11 @@ pub fn Tokens.new(text: Str) -> Tokens {
     while input.peek() is some(first) {
       if is_word_start(first) {
         remaining.push_back(unicode.nfc(input.eat_chars_while(is_word_part)))
+      } else if is_signed(word[input.offset()..]) {
+        _ = input.next()
+        remaining.push_back("{first}{input.eat_chars_while(is_word_part)}")
+      } else if input.eat("..") {
+        remaining.push_back("..")
       } else if punctuation.contains("{first}") {
         _ = input.next()
         remaining.push_back("{first}")
@@ -27,6 +33,8 @@ pub fn Tokens.new(text: Str) -> Tokens {
 
   Tokens { remaining }
 }
+
+fn is_signed(text: Str) -> Bool { text.bytes is ['+' | '-', '0'..='9', ..] }
 
 fn is_word_start(c: Char) -> Bool { unicode.is_letter(c) or unicode.is_digit(c) }
 
@@ -51,7 +59,14 @@ pub fn Tokens.eat(edit self, token: Str) -> Bool {
 
 // Reads the next token if it's a word.
 pub fn Tokens.eat_word(edit self) -> Text? {
-  if punctuation.contains(try @remaining.first()) { return none }
+  token = try @remaining.first()
+  if not is_word_start(try token.chars.first()) { return none }
+  @remaining.pop_front()
+}
+
+// Reads the next token if it begins with a sign and a digit.
+pub fn Tokens.eat_signed(edit self) -> Text? {
+  if not is_signed(try @remaining.first()) { return none }
   @remaining.pop_front()
 }
 

@@ -1,0 +1,50 @@
+// Reads a number, or an inclusive range of numbers.
+//
+//     span = NUMBER | NUMBER ".." [ NUMBER ] | ".." NUMBER
+import ./source { Mistake }
+import ./tokens { Tokens }
+
+const max_number = 1000
+
+pub type Number = i16 where -max_number <= it <= max_number
+
+// An end that's none is open.
+pub data Span { low: Number?, high: Number? }
+
+pub fn Span.has(self, number: Int) -> Bool {
+  if @low is some(low) and number < low { return false }
+  if @high is some(high) and number > high { return false }
+  true
+}
+
+// Reads what follows the word "generation". Fails with a Mistake.
+pub fn parse_generations(edit input: Tokens) -> Span { parse_span(edit input, parse_generation) }
+
+fn parse_span(edit input: Tokens, parse: fn(Str) -> Number fails Mistake) -> Span {
+  low = eat_number(edit input, parse)
+  high = if input.eat("..") { eat_number(edit input, parse) } else { low }
+  match (low, high) {
+    (none, none) => fail input.expected("a number")
+    (some(first), some(last)) if first > last => fail Mistake {
+      message: "the range {first}..{last} is backward, so write {last}..{first}",
+    }
+    else => Span { low, high }
+  }
+}
+
+fn eat_number(edit input: Tokens, parse: fn(Str) -> Number fails Mistake) -> Number? {
+  parse(try (input.eat_signed() else input.eat_word()))
+}
+
+fn parse_generation(written: Str) -> Number { parse_number(written, "a generation", -max_number) }
+
+fn parse_number(written: Str, noun: Str, least: Int) -> Number {
+  if not written.trim_prefix("+").trim_prefix("-").bytes.all(byte => byte.is_digit()) {
+    fail Mistake { message: "expected a number in the digits 0 to 9, but found \"{written}\"" }
+  }
+
+  if written.to_int() is some(number) and least <= number <= max_number { return Number(number) }
+  fail Mistake {
+    message: "{written} is out of bounds, since {noun} runs from {least} to {max_number}",
+  }
+}
