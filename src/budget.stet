@@ -5,6 +5,7 @@ pub const max_steps = 250_000_000
 
 // A step of a path takes about ten bytes. Other things count as the steps that would fit in their
 // memory, so that one limit suits long paths, short paths and wide families alike.
+pub const stop_cost = 60  // a stop on a repetition's course, with the lists that it's in
 pub const part_cost = 20  // each time that a part of an expression is worked out
 pub const list_cost = 10  // a path or another list, on top of what's in it
 pub const entry_cost = 2  // a person in a list or a set

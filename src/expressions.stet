@@ -2,6 +2,7 @@
 import ./filters { Filter }
 import ./kin_path { KinPath }
 import ./meaning { describes, is_joined }
+import ./spans { Counts }
 import ./tree { Step, Tree }
 
 pub type NodeId = Size
@@ -13,6 +14,7 @@ pub type Node =
   | either(NodeId, NodeId)
   | except(NodeId, NodeId)
   | filtered(NodeId, Filter)
+  | repeated(NodeId, Counts)
 
 pub type Expressions { pub readonly nodes: List<Node>, shapes: List<Shape> }
   // No expression is part of itself.
@@ -23,7 +25,7 @@ pub type Expressions { pub readonly nodes: List<Node>, shapes: List<Shape> }
 pub fn Node.has_parts_before(self, id: NodeId) -> Bool {
   match self {
     :stay | :step(_) => true
-    :filtered(inner, _) => inner < id
+    :filtered(inner, _) | :repeated(inner, _) => inner < id
     :sequence(left, right) | :either(left, right) | :except(left, right) => left < id and right < id
   }
 }
@@ -85,6 +87,7 @@ fn shape_of(node: Node, shapes: [Shape]) -> Shape {
     :sequence(left, right) => shapes[left].then(shapes[right])
     :either(left, right) => shapes[left].either(shapes[right])
     :except(inner, _) | :filtered(inner, _) => shapes[inner]
+    :repeated(inner, counts) => shapes[inner].repeated(counts)
   }
 }
 
@@ -106,13 +109,25 @@ fn Shape.either(self, other: Shape) -> Shape {
   }
 }
 
+// A third turn adds no shape that two don't have.
+fn Shape.repeated(self, counts: Counts) -> Shape {
+  stay = Shape { may_stay: true }
+  longest = match counts.high {
+    some(0) => stay
+    some(1) => self
+    else => @then(self)
+  }
+
+  if counts.low == 0 { longest.either(stay) } else { longest }
+}
+
 proof fn shape_allows_its_paths(expressions: Expressions, id: NodeId, path: KinPath, tree: Tree) {
   require describes(expressions, id, path, tree)
   claim expressions.shapes[id].allows(path)
   decreases id
 
   match expressions.nodes[id] {
-    :stay | :step(_) => {}
+    :stay | :step(_) | :repeated(_, _) => {}
     :filtered(inner, _) | :except(inner, _) =>
       shape_allows_its_paths(expressions, inner, path, tree)
     :either(left, right) => if describes(expressions, left, path, tree) {

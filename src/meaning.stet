@@ -5,7 +5,7 @@ import ./tree { Id, Step, Tree }
 
 // Whether `path` is one of those that the expression `id` describes.
 pub spec fn describes(expressions: Expressions, id: NodeId, path: KinPath, tree: Tree) -> Bool {
-  decreases id
+  decreases (id, 0)
 
   if id >= expressions.nodes.size { return false }
   match expressions.nodes[id] {
@@ -43,6 +43,33 @@ pub spec fn describes(expressions: Expressions, id: NodeId, path: KinPath, tree:
     :except(left, right) => describes(expressions, left, path, tree) and not any other: KinPath {
       describes(expressions, right, other, tree) and has_same_ends(other, path)
     }
+    :repeated(inner, counts) => any turns: Turns {
+      counts.low <= turns.count
+        and (if counts.high is some(high) { turns.count <= high })
+        and repeats(expressions, inner, turns.count, path, tree)
+    }
+  }
+}
+
+// A number of turns, however large.
+pub spec data Turns { count: Int }
+
+// Whether `path` is one of those of `self.A.A…`, with the expression `id` written out `count`
+// times.
+pub spec fn repeats(
+  expressions: Expressions,
+  id: NodeId,
+  count: Int,
+  path: KinPath,
+  tree: Tree,
+) -> Bool {
+  decreases (id, count)
+
+  if count <= 0 { return path.steps.size == 0 }
+  any first: KinPath {
+    repeats(expressions, id, count - 1, first, tree) and any rest: KinPath {
+      describes(expressions, id, rest, tree) and is_joined(path, first, rest)
+    }
   }
 }
 
@@ -72,7 +99,7 @@ pub proof fn described_paths_are_real(
   decreases id
 
   match expressions.nodes[id] {
-    :stay | :step(_) => {}
+    :stay | :step(_) | :repeated(_, _) => {}
     :filtered(inner, _) | :except(inner, _) =>
       described_paths_are_real(expressions, inner, path, tree)
     :either(left, right) => if describes(expressions, left, path, tree) {

@@ -2,15 +2,20 @@
 // relatives marry, paths far outnumber people, so the search looks here before it builds any.
 //
 // This never misses anyone, but may include people whom no path turns out to reach. It doesn't know
-// about `except`, degrees, or that a path can't pass through someone twice.
+// about `except`, degrees, generations, or that a path can't pass through someone twice.
 import ./budget { Budget, entry_cost, list_cost, part_cost }
+import ./course { Course }
 import ./expressions { Expressions, NodeId }
 import ./kin_path { KinPath }
 import ./meaning { describes }
+import ./spans { Counts }
 import ./tree { Id, Tree }
 
 // An expression, and the person whom its paths start from.
 data Origin { node: NodeId, from: Id }
+
+// The expression `inner`, taken some number of times from one person.
+pub data Repetition { inner: NodeId, counts: Counts, from: Id }
 
 // For a sequence, `via` lists the people at whom its two parts may meet, on the way to each end.
 data Reach { ends: Set<Id>, via: Map<Id, List<Id>> = Map() }
@@ -19,6 +24,7 @@ pub type Routes {
   pub readonly tree: read Tree,
   pub readonly expressions: read Expressions,
   found: Map<Origin, Reach>,
+  courses: Map<Repetition, Course>,
 }
   claim every origin, reach in @found { covers(reach, origin, @expressions, @tree) }
 
@@ -58,7 +64,7 @@ pub spec fn are_parts(
 }
 
 pub fn Routes.new(tree: Tree, expressions: Expressions) -> Routes {
-  Routes { tree, expressions, found: Map() }
+  Routes { tree, expressions, found: Map(), courses: Map() }
 }
 
 // Works out the routes of an expression and of its parts, which the methods below then look up.
@@ -69,6 +75,10 @@ pub fn Routes.explore(edit self, node: NodeId, from: Id, edit budget: Budget) {
   var pending: List<Origin> = [Origin { node, from }]
   while pending.pop() is some(origin) {
     if @found.has(origin) { continue }
+    if @expressions.nodes[origin.node] is :repeated(inner, counts) {
+      @extend_course(Repetition { inner, counts, from: origin.from }, edit budget)
+    }
+
     missing = @needs(origin).filter(needed => not @found.has(needed))
     if missing.is_empty() {
       budget.spend(part_cost + entry_cost * @route_count(origin))
@@ -81,6 +91,25 @@ pub fn Routes.explore(edit self, node: NodeId, from: Id, edit budget: Budget) {
       pending.append(missing)
     }
   }
+}
+
+// Takes a repetition's course on, until it's complete or needs routes that haven't been explored.
+fn Routes.extend_course(edit self, repetition: Repetition, edit budget: Budget) {
+  if not @courses.has(repetition) {
+    @courses[repetition] = Course(repetition.counts, repetition.from, edit budget)
+  }
+
+  edit course = @courses[repetition]
+  while course.pending.last() is some(stop) {
+    reach = @found.get(Origin { node: repetition.inner, from: stop.person }) else return
+    course.go_on(reach.ends, edit budget)
+  }
+}
+
+pub fn Routes.course(self, repetition: Repetition) -> read Course {
+  course = @courses[repetition]
+  if not course.pending.is_empty() { panic("a course is complete once it has been explored") }
+  course
 }
 
 // Returns everyone at whom a path of the expression may end.
@@ -108,7 +137,7 @@ pub fn Routes.middles(self, node: NodeId, from: Id, to: Id) -> [Id] {
 }
 
 // Returns the origins that `solve` reads. Those for the second part of a sequence are only known
-// once its first part has been explored.
+// once its first part has been explored, and a repetition's become known one at a time.
 fn Routes.needs(self, origin: Origin) -> List<Origin> {
   from = origin.from
   match @expressions.nodes[origin.node] {
@@ -123,6 +152,10 @@ fn Routes.needs(self, origin: Origin) -> List<Origin> {
       reach = @found.get(first) else return [first]
       reach.ends.map(middle => Origin { node: right, from: middle })
     }
+    :repeated(inner, counts) => {
+      stop = @courses[Repetition { inner, counts, from }].pending.last() else return []
+      [Origin { node: inner, from: stop.person }]
+    }
   }
 }
 
@@ -131,6 +164,8 @@ fn Routes.route_count(self, origin: Origin) -> Int {
   match @expressions.nodes[origin.node] {
     :stay => 1
     :step(step) => @tree.neighbors(origin.from, step).size
+    :repeated(inner, counts) =>
+      @course(Repetition { inner, counts, from: origin.from }).finishes.size
     else => @needs(origin).sum(needed => @found[needed].ends.size)
   }
 }
@@ -148,6 +183,9 @@ fn Routes.solve(self, origin: Origin) -> Reach {
     :sequence(left, right) => @continued(@ends(left, from).keys(), right)
     :either(left, right) => Reach { ends: @ends(left, from).union(@ends(right, from)) }
     :except(left, _) => Reach { ends: @ends(left, from) }
+    :repeated(inner, counts) => Reach {
+      ends: Set.of(@course(Repetition { inner, counts, from }).finishes.keys()),
+    }
   }
 }
 

@@ -1,10 +1,13 @@
 // Finds all the paths between two people that an expression describes.
-import ./budget { Budget, list_cost, part_cost }
+part repeating
+
+import ./budget { Budget, entry_cost, list_cost, part_cost }
+import ./course { Stop }
 import ./expressions { Expressions, NodeId }
 import ./filters { Filter, shortest_of }
 import ./kin_path { KinPath }
 import ./meaning { describes, is_joined, is_one_step }
-import ./routes { Routes }
+import ./routes { Repetition, Routes }
 import ./tree { Id, Step, Tree }
 
 // An expression, and the people whom its paths start from and end at.
@@ -12,7 +15,12 @@ data Goal { node: NodeId, from: Id, to: Id }
 
 // Remembers what it has found, so that a term costs no more for being reused many times. Its
 // methods fail with a Mistake once they'd go over the budget that they share.
-pub type Search { pub readonly routes: Routes, found: Map<Goal, Set<KinPath>>, budget: Budget }
+pub type Search {
+  pub readonly routes: Routes,
+  found: Map<Goal, Set<KinPath>>,
+  arrived: Map<(Repetition, Stop), Set<KinPath>>,
+  budget: Budget,
+}
   claim every goal, paths in @found { solves(paths, goal, @routes.expressions, @routes.tree) }
 
 spec fn solves(paths: Set<KinPath>, goal: Goal, expressions: Expressions, tree: Tree) -> Bool {
@@ -24,7 +32,7 @@ spec fn Goal.is_met_by(self, path: KinPath, expressions: Expressions, tree: Tree
 }
 
 pub fn Search.new(tree: Tree, expressions: Expressions, limit: Int) -> Search {
-  Search { routes: Routes(tree, expressions), found: Map(), budget: Budget(limit) }
+  Search { routes: Routes(tree, expressions), found: Map(), arrived: Map(), budget: Budget(limit) }
 }
 
 pub spec fn Search.is_over(self, expressions: Expressions, tree: Tree) -> Bool {
@@ -99,6 +107,8 @@ fn Search.needs(self, goal: Goal) -> List<Goal> {
     :sequence(left, right) => @routes.middles(goal.node, goal.from, goal.to).map(middle => {
       @next_of(Goal { ..goal, node: left, to: middle }, Goal { ..goal, node: right, from: middle })
     })
+    :repeated(inner, counts) =>
+      @turns_needed(Repetition { inner, counts, from: goal.from }, goal.to)
   }
 }
 
@@ -121,6 +131,7 @@ fn Search.cost(self, goal: Goal) -> Int {
       if firsts.is_empty() { return 0 }
       cost_of_joining(firsts, @found[Goal { ..goal, node: right, from: middle }])
     })
+    :repeated(_, _) => 0  // This can't be known beforehand, so it's paid a turn at a time.
   }
 }
 
@@ -137,8 +148,9 @@ fn step_count(paths: Set<KinPath>) -> Int {
   count
 }
 
-fn Search.solve(self, goal: Goal) -> Set<KinPath> {
-  claim solves(result, goal, @routes.expressions, @routes.tree)
+fn Search.solve(edit self, goal: Goal) -> Set<KinPath> {
+  claim @is_over(old @routes.expressions, old @routes.tree)
+  claim if succeeds { solves(result, goal, @routes.expressions, @routes.tree) }
 
   if not @has_route(goal) { return Set() }
   match @routes.expressions.nodes[goal.node] {
@@ -146,6 +158,7 @@ fn Search.solve(self, goal: Goal) -> Set<KinPath> {
     :step(step) => @single_step(goal.from, step, goal.to)
     :filtered(inner, filter) => @filtered(goal, inner, filter)
     :sequence(left, right) => @in_sequence(goal, left, right)
+    :repeated(inner, counts) => @repeated(Repetition { inner, counts, from: goal.from }, goal.to)
     :either(left, right) =>
       @found[Goal { ..goal, node: left }].union(@found[Goal { ..goal, node: right }])
 

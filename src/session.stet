@@ -28,6 +28,8 @@ const help = """
     A or B                   either
     A except B               the people whom A reaches and B doesn't
     A[female, half]          the paths of A that pass these filters
+    A\{3}, A\{1..3}, A\{2..}    A three times, one to three times, or twice or more
+    A+, A*                   A once or more, or any number of times, including none
   Filters
     female, male             the person whom A reaches
     same-sex, opposite-sex   that person, compared with the one whom A starts from

@@ -225,6 +225,26 @@ test "the shortest paths needn't branch, and ties are all kept" {
   expect session.answer("cousin[shortest] of Ann").count("> daughter Kate") == 2
 }
 
+test "a repetition takes its part as often as its counts allow, and a filter inside it each time" {
+  tree = """
+    Abe: male
+    Gus: male, child of Abe
+    Gwen: female
+    Otto: male
+    Dan: male, child of Gus and Gwen
+    Cora: female, child of Otto
+    Ann: female, child of Cora and Dan
+    """
+
+  var session = Session(family.parse(tree), Terms())
+  expect session.listed("parent[male]+ of Ann") == ["Abe", "Gus", "Dan"]
+  expect session.listed("parent+[male] of Ann") == ["Abe", "Gus", "Otto", "Dan"]
+  expect session.listed(`parent{0} of Ann`).is_empty()
+  expect session.listed(`parent{0..1} of Ann`) == ["Dan", "Cora"]
+  expect session.listed(`parent{3} of Ann`) == ["Abe"]
+  expect session.listed(`child{2..} of Abe`) == ["Dan", "Ann"]
+}
+
 test "a term can be defined between questions, and a wrong definition defines nothing" {
   var session = session_with("Joan of Arc + F: Ann\nF + M: Bob")
   expect session.answer("kid = child.nonsense") fails Mistake { .. }

@@ -3,7 +3,7 @@
 //     definition = NAME "=" expression
 //     expression = sequence { ("or" | "except") sequence }
 //     sequence   = filtered { "." filtered }
-//     filtered   = part { "[" filter { "," filter } "]" }
+//     filtered   = part { "[" filter { "," filter } "]" | "{" span "}" | "+" | "*" }
 //     filter     = "generation" span | WORD
 //     part       = "parent" | "child" | "spouse" | "self" | NAME | "(" expression ")"
 import ./expressions { Expressions, NodeId }
@@ -92,25 +92,36 @@ fn Terms.parse_sequence(edit self, edit input: Tokens) -> NodeId {
 
 fn Terms.parse_filtered(edit self, edit input: Tokens) -> NodeId {
   var inner = @parse_part(edit input)
-  while input.eat("[") {
-    loop {
-      filter = parse_filter(edit input)
+  loop {
+    if input.eat("[") {
+      inner = @parse_filters(inner, edit input)
+    } else if spans.eat_counts(edit input) is some(counts) {
+      inner = @expressions.add(:repeated(inner, counts))
+    } else {
+      return inner
+    }
+  }
+}
 
-      // Otherwise the easy slip parent.child[half] would quietly find nobody.
-      if not @expressions.can_filter(inner, filter) {
-        fail Mistake {
-          message: "[{filter.word()}] has to follow something that goes up to a parent and down to "
-            + "a child, as in (parent.child)[{filter.word()}]",
-        }
+// Reads what follows a "[", and applies those filters to `node` in order.
+fn Terms.parse_filters(edit self, node: NodeId, edit input: Tokens) -> NodeId {
+  var inner = node
+  loop {
+    filter = parse_filter(edit input)
+
+    // Otherwise the easy slip parent.child[half] would quietly find nobody.
+    if not @expressions.can_filter(inner, filter) {
+      fail Mistake {
+        message: "[{filter.word()}] has to follow something that goes up to a parent and down to "
+          + "a child, as in (parent.child)[{filter.word()}]",
       }
-
-      inner = @expressions.add(:filtered(inner, filter))
-      if not input.eat(",") { break }
     }
 
-    if not input.eat("]") { fail input.expected("\"]\"") }
+    inner = @expressions.add(:filtered(inner, filter))
+    if not input.eat(",") { break }
   }
 
+  if not input.eat("]") { fail input.expected("\"]\"") }
   inner
 }
 

@@ -10,6 +10,7 @@ fn Terms.bracketed(self, id: NodeId) -> Text {
     :filtered(inner, :generation(span)) =>
       "{@bracketed(inner)}[generation {shown(span.low)}..{shown(span.high)}]"
     :filtered(inner, filter) => "{@bracketed(inner)}[{filter.word()}]"
+    :repeated(inner, counts) => "{@bracketed(inner)}\{{counts.low}..{shown(counts.high)}}"
   }
 }
 
@@ -37,6 +38,28 @@ test "filters belong to the part just before them" {
     == "(parent.child[male][same-sex][older])"
   expect parsed("a = (parent.child)[half]") == "(parent.child)[half]"
   expect parsed("a = (parent.self.(spouse or self.child))[full]").ends_with("[full]")
+}
+
+test "repetitions bind as tightly as filters, and the two apply from left to right" {
+  expect parsed("a = child.parent[male]+") == `(child.parent[male]{1..})`
+  expect parsed("a = parent+[male]*.child") == `(parent{1..}[male]{0..}.child)`
+  expect parsed(`a = parent{0}{1000} { 1 .. 03 }{2..}`) == `parent{0..0}{1000..1000}{1..3}{2..}`
+}
+
+test "a wrong count's message says what's wrong" {
+  for (written, message) in [
+    (`{}`, `expected a number, but found "}"`),
+    (`{..}`, `expected a number, but found "}"`),
+    (`{..2}`, `expected a number before "..", as in {0..2}`),
+    (`{1001}`, "1001 is out of bounds, since a count runs from 0 to 1000"),
+    (`{-0}`, "-0 has a sign, but a count is just digits, from 0 to 1000"),
+    (`{1..+2}`, "+2 has a sign, but a count is just digits, from 0 to 1000"),
+    (`{3..2}`, "the range 3..2 is backward, so write 2..3"),
+    (`{1,2}`, `expected "}", but found ","`),
+    (`{1`, `expected "}", but nothing follows`),
+  ] {
+    expect parsed("a = child{written}") == "1: {message}"
+  }
 }
 
 test "a generation is a number or a range, with or without signs and spaces" {

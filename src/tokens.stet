@@ -7,7 +7,7 @@ import ./source { Mistake }
 // The tokens that haven't been read yet.
 pub type Tokens { remaining: Deque<Text> }
 
-const punctuation = ".,()[]="
+const punctuation = `.,()[]{}+*=`
 
 // Fails with a Mistake at a character that no token has.
 pub fn Tokens.new(text: Str) -> Tokens {
