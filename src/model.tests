@@ -22,6 +22,7 @@ pub type Pattern =
   | except(Pattern, Pattern)
   | only(Pattern, Text)
   | generation(Pattern, Int?, Int?)
+  | repeat(Pattern, Int, Int?)  // only for worlds of `population` people
 
 pub const population = 7
 
@@ -135,6 +136,39 @@ pub fn Pattern.draw_generation(self, edit rng: Rng) -> Pattern {
   }
 }
 
+// Draws something to repeat, which may be able to stay where it is, for some people or for all.
+pub fn Pattern.draw_turn(edit rng: Rng) -> Pattern {
+  plain = Pattern.draw(edit rng, rng.below(2))
+  move: Pattern = :move(moves[rng.below(3)])
+  match rng.below(6) {
+    0 => :either(plain, :only(:stay, "male"))
+    1 => :either(plain, move)
+    2 => :only(:either(plain, move), "shortest")
+    3 => move.draw_repeat(edit rng)
+    else => plain
+  }
+}
+
+pub fn Pattern.draw_repeat(self, edit rng: Rng) -> Pattern {
+  low = rng.below(4)
+  :repeat(self, low, if rng.chance(0.5) { none } else { low + rng.below(3) })
+}
+
+// Draws a repetition, alone or as a part of something longer.
+pub fn Pattern.draw_spanning(edit rng: Rng) -> Pattern {
+  repeat = Pattern.draw_turn(edit rng).draw_repeat(edit rng)
+  other = Pattern.draw(edit rng, 0)
+  match rng.below(8) {
+    0 => :then(other, repeat)
+    1 => :then(repeat, other)
+    2 => :except(other, repeat)
+    3 => :only(repeat, "shortest")
+    4 => repeat.draw_generation(edit rng)
+    5 if repeat.has_fork() => :only(repeat, degrees[rng.below(3)])
+    else => repeat
+  }
+}
+
 // Returns a roundabout way to make the move, so that not every fork is a plain parent.child.
 fn Pattern.draw_around(edit rng: Rng, move: Str) -> Pattern {
   plain: Pattern = :move(move)
@@ -158,6 +192,17 @@ fn Pattern.routes(self) -> List<List<Text>> {
     :then(left, right) => left.routes().flat_map(first => right.routes().map(rest => first + rest))
     :either(left, right) => left.routes() + right.routes()
     :except(inner, _) | :only(inner, _) | :generation(inner, _, _) => inner.routes()
+    :repeat(inner, low, high) => {
+      var routes = Set<List<Text>>(), reached: List<List<Text>> = [[]]
+      turns = inner.routes()
+      for times in 0..=(high else (low + population)) {
+        if times >= low { routes.extend(reached) }
+        longer = reached.flat_map(first => turns.map(rest => first + rest))
+        reached = Set.of(longer.filter(route => route.size < population)).keys()
+      }
+
+      routes.keys()
+    }
   }
 }
 
@@ -193,6 +238,7 @@ pub fn Pattern.written(self) -> Text {
     :except(left, right) => "({left.written()} except {right.written()})"
     :only(inner, word) => "{inner.written()}[{word}]"
     :generation(inner, low, high) => "{inner.written()}[generation {written_range(low, high)}]"
+    :repeat(inner, low, high) => "{inner.written()}\{{written_range(low, high)}}"
   }
 }
 
@@ -264,6 +310,17 @@ fn World.matches(self, pattern: Pattern, walk: Walk) -> Bool {
       })
 
       (low else height) <= height <= (high else height) and @matches(inner, walk)
+    }
+    :repeat(inner, low, high) => {
+      if high == 0 or (low == 0 and length == 0) { return length == 0 }
+      later: Pattern = :repeat(inner, max(low - 1, 0), high.map(most => most - 1))
+
+      // A turn that makes no move is only of use while more turns are owed.
+      List.filled_by(length + 1, i => Int(i)).any(cut => {
+        (cut > 0 or low > 0)
+          and @matches(inner, walk.part(0, cut))
+          and @matches(later, walk.part(cut, length))
+      })
     }
     :only(inner, "shortest") => @matches(inner, walk)
       and not @walks_between(inner, walk.people[0], walk.end())

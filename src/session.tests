@@ -657,3 +657,69 @@ test "the terms of between share a limit, and either way can have the whole ques
   _ = session.answer("forebear = parent{".parent".repeat(11)}")
   expect session.answer_within(250_000, question) is none
 }
+
+test "whatever the limit, a repetition's answer is the model's whole answer or is refused" (
+  seed: u32,
+) {
+  var rng = random.new(seed)
+  world = World.draw(edit rng)
+  pattern = Pattern.draw_spanning(edit rng)
+  subject = rng.below(model.population)
+  other = (subject + rng.between(1, model.population - 1)) % model.population
+  var session = Session(family.parse(world.tree_file()), Terms())
+  _ = session.answer("t0 = {pattern.written()}")
+  for (question, whole) in [
+    ("{pattern.written()} of P{subject}", world.relatives_answer(pattern, subject)),
+    (
+      "between P{subject} and P{other}",
+      world.links_answer([pattern], subject, other) + world.links_answer([pattern], other, subject),
+    ),
+  ] {
+    var limit = 0
+    while session.answer_within(limit, question) is none { limit += 1 + limit / 2 }
+    expect limit > 0 and session.answer_within(limit, question) == whole
+  }
+}
+
+// This needs no model, so it can afford larger counts.
+test "a repetition prints just what writing it out does" (seed: u32) {
+  var rng = random.new(seed)
+  var session = Session(family.parse(World.draw(edit rng).tree_file()), Terms())
+  low = rng.below(if rng.chance(0.8) { 3 } else { 12 })
+  is_endless = rng.chance(0.5)
+  high = low + if is_endless { model.population } else { rng.below(4) }
+  _ = session.answer("a = {Pattern.draw_turn(edit rng).written()}")
+  _ = session.answer("a0 = self")
+  for n in 0..high { _ = session.answer("a{n + 1} = a.a{n}") }
+
+  short = if is_endless { "a\{{low}..}" } else { "a\{{low}..{high}}" }
+  long = List.filled_by(high - low + 1, i => "a{low + i}").join(" or ")
+  for subject in 0..model.population {
+    expect session.sorted_answer("{short} of P{subject}").trim_prefix(short)
+      == session.sorted_answer("{long} of P{subject}").trim_prefix(long)
+  }
+}
+
+test "a repetition ends, though it stays where it is or goes round a ring" {
+  tree = "Ann: married to Bob\nBob: married to Cat\nCat: married to Ann\nTom: child of Ann"
+  var session = Session(family.parse(tree), Terms())
+  expect session.answer("spouse+ of Ann").count("    Ann > ") == 4
+  for nobody in ["self+", `spouse{3}`, `spouse{1000..}`, `child{1000}{1000}{1000}`] {
+    expect session.listed("{nobody} of Ann").is_empty()
+  }
+
+  for parent in ["(parent*)*", `(self or parent){1000}{1000}{1000}`, "parent{"+".repeat(5000)}"] {
+    expect session.listed("{parent} of Tom") == ["Ann"]
+  }
+}
+
+test "a repetition builds no paths that its counts or the person who's wanted rule out" {
+  var session = Session(family.parse(inbred_line("G", "?")), Terms())
+  for definition in ["up = parent+", "down = child+", `far = parent{30..}`] {
+    _ = session.answer(definition)
+  }
+
+  session.limit = 100_000
+  expect session.listed("between G40a and G37a") == ["up", "what G40a is to G37a: 1 term", "down"]
+  expect session.listed("{each(`parent{41}`, `parent{41..}`, "parent+[male]")} of G40a").is_empty()
+}

@@ -149,6 +149,29 @@ test "a degree may follow just the patterns that the model says can fork, and ot
   }
 }
 
+test "a degree may follow a repetition just where it may follow the written-out form" {
+  (before, after) =
+    each(("self", "self"), ("parent", "self"), ("self", "child"), ("parent", "child"))
+  for pattern in small_patterns() {
+    for (short, long) in [
+      (`a{0}`, "self"),
+      (`a{1}`, "a"),
+      (`a{0..1}`, "self or a"),
+      (`a{2}`, "a.a"),
+      (`a{3..}`, "a.a.a or a.a.a.a"),
+      ("a+", "a or a.a or a.a.a"),
+      ("a*", "self or a or a.a or a.a.a"),
+    ] {
+      is_refused = [short, long].map(middle => {
+        parsed("a = {pattern.written()}\nb = ({before}.({middle}).{after})[half]")
+          .starts_with("2: ")
+      })
+
+      expect is_refused[0] == is_refused[1]
+    }
+  }
+}
+
 test "earlier terms can be reused, in any script" {
   expect parsed("# terms\nsib = parent.child\n\nsib-in-law = spouse.sib  # one kind")
     == "(spouse.(parent.child))"
