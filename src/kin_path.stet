@@ -44,8 +44,32 @@ pub fn KinPath.then(self, rest: KinPath) -> KinPath? {
     path.people == @people + rest.people[1..] and path.steps == @steps + rest.steps
   }
 
-  if rest.people[1..].any(person => @people.has(person)) { return none }
-  KinPath { people: @people + rest.people[1..], steps: @steps + rest.steps }
+  if share_anyone(@people, rest.people[1..]) { return none }
+  KinPath {
+    people: exactly_joined(@people, rest.people[1..]),
+    steps: exactly_joined(@steps, rest.steps),
+  }
+}
+
+// `+` would leave spare room in the list, which the budget doesn't count.
+fn exactly_joined<T: Equal + Copy>(first: [T], second: [T]) -> List<T> {
+  var both = List<T>()
+  both.reserve(first.size + second.size)
+  both.extend(first)
+  both.extend(second)
+  both
+}
+
+// Up to this many people, comparing each pair is quicker than making a set.
+const few_people = 32
+
+// This takes linear time, since the budget only counts a join's steps.
+fn share_anyone(first: [Id], second: [Id]) -> Bool {
+  claim result == any person in second { first.has(person) }
+
+  if min(first.size, second.size) <= few_people { return second.any(person => first.has(person)) }
+  seconds = Set.of(second)
+  first.any(person => seconds.has(person))
 }
 
 pub spec fn is_shortest_first(paths: [KinPath]) -> Bool {

@@ -41,6 +41,15 @@ test "a path never comes back to someone" {
   expect path_of("Ann parent Mother child Full parent Father") is not none
 }
 
+test "one shared person is noticed anywhere in a short path or a long one" {
+  first = List.filled_by(each(few_people, few_people + 1), i => Id(i))
+  others = first.map(person => Id(person + 100))
+  expect not share_anyone(first, others)
+  for person in first {
+    expect share_anyone(first, others + [person]) and share_anyone([person] + others, first)
+  }
+}
+
 test "children of the same two parents are full, and of just one are half" {
   expect degree_of("Ann parent Mother child Full") == :full
   expect degree_of("Ann parent Mother child Half") == :half

@@ -92,7 +92,19 @@ test "finished or refused, no more steps are held than were paid for" (seed: u32
   var terms = Terms()
   terms.define("t0 = {"parent.".repeat(101)}{Pattern.draw(edit rng, 2).written()}")
   for n in 0..30 {
-    ways = ["t{n}", "t{n} or self", "t{n} except self", "t{n}.self", "self.t{n}", "t{n}[male]"]
+    ways = [
+      "t{n}",
+      "t{n} or self",
+      "t{n} except self",
+      "t{n}.self",
+      "self.t{n}",
+      "t{n}[male]",
+      "t{n}[shortest]",
+      "t{n}[generation 1..]",
+      "t{n}+",
+      "t{n}\{1}",
+      "t{n}\{0..9}",
+    ]
     terms.define("t{n + 1} = {ways[Int(seed) % ways.size]}")
   }
 
@@ -108,5 +120,6 @@ test "finished or refused, no more steps are held than were paid for" (seed: u32
   }
 
   for _, paths in search.found { held += paths.keys() }
+  for _, paths in search.arrived { held += paths.keys() }
   expect search.found.size + held.sum(path => path.steps.size) <= search.budget.spent <= limit
 }

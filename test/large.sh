@@ -41,3 +41,22 @@ awk 'BEGIN {
 }' > deep
 "$PROGRAM" inbred deep -q 't100000 of A1' > out
 grep -q '^t100000 of A1: 2 people$' out
+
+# Takes how many paths the answer has, and then the program's arguments.
+expect_paths() {
+  count=$1
+  shift
+  timeout 10 "$PROGRAM" "$@" > out
+  [ "$(grep -c '^    ' out)" = "$count" ] || { echo "$*: expected $count paths"; exit 1; }
+}
+
+# A founder with 100,000 descendants over 16 generations.
+awk 'BEGIN { print "P1"; for (i = 2; i <= 100001; i++) printf "P%d: child of P%d\n", i, i / 2 }' > clan
+expect_paths 100000 clan -q 'child+ of P1'
+expect_paths 100000 clan -q 'child{1..1000} of P1'
+
+# A single line, which is longer than any count.
+awk 'BEGIN { print "P1"; for (i = 2; i <= 3000; i++) printf "P%d: child of P%d\n", i, i - 1 }' > line
+expect_paths 499 line -q 'parent+ of P500'
+expect_paths 2999 line -q 'parent+ of P3000'
+expect_paths 2000 line -q 'parent{1000..} of P3000'
