@@ -5,6 +5,7 @@ import ./kin_path { KinPath, is_shortest_first }
 import ./meaning { describes }
 import ./relatives { Relative }
 import ./search { Search }
+import ./source { Mistake }
 import ./terms { Terms }
 import ./tree { Id, Tree }
 
@@ -79,9 +80,11 @@ pub fn links(subject: Id, other: Id, terms: Terms, tree: Tree, limit: Int) -> Li
         .filter(done => reaches(subject, other, done.value.root, terms.expressions, tree))
         .map(done => done.key)
 
-    if find_relative(edit search, entry.value.root, subject, other) is some(relative) {
-      found.push(Link { term: entry.key, relative })
+    reached = find_relative(edit search, entry.value.root, subject, other) catch e {
+      fail Mistake { message: "{e.message}, and reached it at the term \"{entry.key}\"" }
     }
+
+    if reached is some(relative) { found.push(Link { term: entry.key, relative }) }
   }
 
   found

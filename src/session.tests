@@ -658,6 +658,16 @@ test "the terms of between share a limit, and either way can have the whole ques
   expect session.answer_within(250_000, question) is none
 }
 
+test "between names the term at which it reached the limit" {
+  var terms = Terms()
+  terms.load("near = parent\nwide = parent+\nlast = spouse")
+  var session = Session(family.parse(inbred_line("G", "?")), terms)
+  session.limit = 100_000
+  expect session.answer(each("between G40a and G0a", "between G0a and G40a")) fails Mistake {
+    message: "the question needs too many paths (the limit is 100,000 steps), and reached it at the term \"wide\"",
+  }
+}
+
 test "whatever the limit, a repetition's answer is the model's whole answer or is refused" (
   seed: u32,
 ) {
