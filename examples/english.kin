@@ -14,6 +14,8 @@ half-sibling = sibling[half]
 
 grandparent = parent.parent
 grandchild = child.child
+ancestor = parent+
+descendant = child+
 aunt = parent.sister or parent.sibling.wife
 uncle = parent.brother or parent.sibling.husband
 niece = (self or spouse).sibling.daughter

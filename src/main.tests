@@ -200,6 +200,21 @@ test "the example cultures group the same family differently" with scenarios {
   })
 }
 
+test "the example terms span any number of generations" with scenarios {
+  scenarios.run(main, autostart: false, files: examples, () => {
+    expect listed("english.kin", "between Tess and Gus")
+      == "ancestor, what Tess is to Gus: 1 term, descendant"
+    expect listed("hawaiian.kin", "brother of Ann") == "Bob (full), Leo (full), Max (half)"
+    expect listed("hawaiian.kin", "father of Ann") == "Frank (full), Hugh (half), Dan"
+    expect listed("hawaiian.kin", "grandchild of Hazel") == "Max, Una"
+    expect listed("omaha.kin", "uncle of Bob")
+      == "Frank (full), Hugh (half), Leo (full), Max (half)"
+    expect listed("omaha.kin", "mother of Bob") == "Cora, Edith (full), Tess (full), Una (half)"
+    expect listed("omaha.kin", "nephew of Max") == "Bob (half)"
+    expect listed("omaha.kin", "lineage of Ann") == "Dan, Bob (full)"
+  })
+}
+
 test "a half brother by my mother's sister is a half sibling and a full cousin in the examples"
     with scenarios {
   scenarios.run(main, autostart: false, files: examples, () => {
