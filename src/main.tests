@@ -287,3 +287,451 @@ test "a reader that goes away ends the tool with 141" with scenarios {
     expect process.wait_for_exit(1m) == 141
   })
 }
+
+test "ancestors and descendants are printed with their paths, to any depth" with scenarios {
+  with_tool(() => {
+    scenarios.write_file(
+      "f.tree",
+      """
+        Abe: male
+        Gus: male, child of Abe
+        Gwen: female
+        Otto: male
+        Dan: male, child of Gus and Gwen
+        Cora: female, child of Otto
+        Ann: female, child of Cora and Dan
+        """,
+    )
+    scenarios.write_file(
+      "t.kin",
+      """
+        ancestor = parent+
+        descendant = child+
+        """,
+    )
+
+    ran = run_command("f.tree t.kin", input: """
+      parent[male]+ of Ann
+      parent+[male] of Ann
+      parent\{3} of Ann
+      parent\{0..1} of Ann
+      child\{2..} of Abe
+      parent\{0} of Ann
+      between Ann and Abe
+      """)
+
+    expect ran.stdout == """
+      parent[male]+ of Ann: 3 people
+        Abe
+          Ann > father Dan > father Gus > father Abe
+        Gus
+          Ann > father Dan > father Gus
+        Dan
+          Ann > father Dan
+      parent+[male] of Ann: 4 people
+        Abe
+          Ann > father Dan > father Gus > father Abe
+        Gus
+          Ann > father Dan > father Gus
+        Otto
+          Ann > mother Cora > father Otto
+        Dan
+          Ann > father Dan
+      parent\{3} of Ann: 1 person
+        Abe
+          Ann > father Dan > father Gus > father Abe
+      parent\{0..1} of Ann: 2 people
+        Dan
+          Ann > father Dan
+        Cora
+          Ann > mother Cora
+      child\{2..} of Abe: 2 people
+        Dan
+          Abe > son Gus > son Dan
+        Ann
+          Abe > son Gus > son Dan > daughter Ann
+      parent\{0} of Ann: nobody
+      what Abe is to Ann: 1 term
+        ancestor
+          Ann > father Dan > father Gus > father Abe
+      what Ann is to Abe: 1 term
+        descendant
+          Abe > son Gus > son Dan > daughter Ann
+
+      """
+    expect ran.exit_code == 0 and ran.stderr == ""
+  })
+}
+
+test "a line of sons is printed with the degree of its branching" with scenarios {
+  with_tool(() => {
+    scenarios.write_file(
+      "f.tree",
+      """
+        Otto: male
+        Pia: female
+        Cora: female, child of Otto and Pia
+        Hugh: male, child of Otto and Pia
+        Dan: male
+        Bob: male, child of Cora and Dan
+        Max: male, child of Hugh
+        Kate: female, child of Hugh
+        Tim: male, child of Max
+        Ned: male, child of Kate
+        """,
+    )
+    scenarios.write_file(
+      "t.kin",
+      """
+        father = parent[male]
+        son = child[male]
+        uncle = parent[female].father.son+
+        agnate = father*.son*.(self or child)
+        """,
+    )
+
+    ran = run_command("f.tree t.kin", input: """
+      uncle of Bob
+      agnate of Kate
+      between Bob and Tim
+      """)
+
+    expect ran.stdout == """
+      uncle of Bob: 3 people
+        Hugh (full)
+          Bob > mother Cora > father Otto > son Hugh  [Cora and Hugh are full siblings]
+        Max (full)
+          Bob > mother Cora > father Otto > son Hugh > son Max  [Cora and Hugh are full siblings]
+        Tim (full)
+          Bob > mother Cora > father Otto > son Hugh > son Max > son Tim  [Cora and Hugh are full siblings]
+      agnate of Kate: 6 people
+        Otto
+          Kate > father Hugh > father Otto
+        Cora (full)
+          Kate > father Hugh > father Otto > daughter Cora  [Hugh and Cora are full siblings]
+        Hugh
+          Kate > father Hugh
+        Max (uncertain)
+          Kate > father Hugh > son Max  [Kate and Max may be full or half siblings]
+        Tim (uncertain)
+          Kate > father Hugh > son Max > son Tim  [Kate and Max may be full or half siblings]
+        Ned
+          Kate > son Ned
+      what Tim is to Bob: 1 term
+        uncle (full)
+          Bob > mother Cora > father Otto > son Hugh > son Max > son Tim  [Cora and Hugh are full siblings]
+      what Bob is to Tim: no terms
+
+      """
+    expect ran.exit_code == 0 and ran.stderr == ""
+  })
+}
+
+test "a ring of marriages is followed both ways, and every repetition ends" with scenarios {
+  with_tool(() => {
+    scenarios.write_file(
+      "f.tree",
+      """
+        Ann: female, married to Bob
+        Bob: male, married to Cat
+        Cat: female, married to Dov
+        Dov: male, married to Eli
+        Eli: married to Ann
+        Tom: male, child of Ann
+        """,
+    )
+
+    ran = run_command("f.tree", input: """
+      spouse+ of Ann
+      spouse\{5} of Ann
+      self+ of Ann
+      (parent*)* of Tom
+      (self or parent)\{1000} of Tom
+      parent\{1000}\{1000}\{1000} of Tom
+      """)
+
+    expect ran.stdout == """
+      spouse+ of Ann: 4 people
+        Bob
+          Ann > husband Bob
+          Ann > spouse Eli > husband Dov > wife Cat > husband Bob
+        Cat
+          Ann > husband Bob > wife Cat
+          Ann > spouse Eli > husband Dov > wife Cat
+        Dov
+          Ann > spouse Eli > husband Dov
+          Ann > husband Bob > wife Cat > husband Dov
+        Eli
+          Ann > spouse Eli
+          Ann > husband Bob > wife Cat > husband Dov > spouse Eli
+      spouse\{5} of Ann: nobody
+      self+ of Ann: nobody
+      (parent*)* of Tom: 1 person
+        Ann
+          Tom > mother Ann
+      (self or parent)\{1000} of Tom: 1 person
+        Ann
+          Tom > mother Ann
+      parent\{1000}\{1000}\{1000} of Tom: nobody
+
+      """
+    expect ran.exit_code == 0 and ran.stderr == ""
+  })
+}
+
+test "a filter inside a repetition is judged afresh each time" with scenarios {
+  with_tool(() => {
+    scenarios.write_file(
+      "f.tree",
+      """
+        Cora: female
+        Dan: male
+        Rosa: female
+        Otto: male
+        Ann: female, born 1970, child of Cora and Dan
+        Bob: male, born 1980, child of Rosa and Dan
+        Kit: male, born 1975, child of Rosa and Otto
+        """,
+    )
+    scenarios.write_file(
+      "t.kin",
+      """
+        sibling = parent.child
+        """,
+    )
+
+    ran = run_command("f.tree t.kin", input: """
+      sibling+ of Ann
+      sibling[younger]+ of Ann
+      sibling+[younger] of Ann
+      (parent or child)\{2}[half] of Ann
+      parent+[half] of Ann
+      sibling+[full] of Ann
+      """)
+
+    expect ran.stdout == """
+      sibling+ of Ann: 2 people
+        Bob (half)
+          Ann > father Dan > son Bob  [Ann and Bob are half siblings]
+        Kit (half)
+          Ann > father Dan > son Bob > mother Rosa > son Kit  [Ann and Bob are half siblings]  [Bob and Kit are half siblings]
+      sibling[younger]+ of Ann: 1 person
+        Bob (half)
+          Ann > father Dan > son Bob  [Ann and Bob are half siblings]
+      sibling+[younger] of Ann: 2 people
+        Bob (half)
+          Ann > father Dan > son Bob  [Ann and Bob are half siblings]
+        Kit (half)
+          Ann > father Dan > son Bob > mother Rosa > son Kit  [Ann and Bob are half siblings]  [Bob and Kit are half siblings]
+      (parent or child)\{2}[half] of Ann: 1 person
+        Bob (half)
+          Ann > father Dan > son Bob  [Ann and Bob are half siblings]
+      sibling+[full] of Ann: nobody
+
+      """
+    expect ran.exit_code == 1 and ran.stderr.contains("half") and ran.stderr.lines().size == 1
+  })
+}
+
+test "a label goes by the paths that a generation leaves" with scenarios {
+  with_tool(() => {
+    scenarios.write_file(
+      "f.tree",
+      """
+        Gus: male
+        Gwen: female
+        Cora: female, child of Gus and Gwen
+        Edith: female, child of Gus and Gwen
+        Kate: female, child of Edith
+        Dan: male, married to Cora and Kate
+        Ann: female, child of Cora and Dan
+        Bob: male, child of Kate and Dan
+        """,
+    )
+    scenarios.write_file(
+      "t.kin",
+      """
+        kin = parent+[male].child*
+        """,
+    )
+
+    ran = run_command("f.tree t.kin", input: """
+      kin[generation 0] of Ann
+      kin[generation -1] of Ann
+      kin[generation +1.., female] of Ann
+      kin[generation ..-1, full] of Ann
+      kin[full, generation ..-1] of Ann
+      (parent[male].spouse)[generation 1..2] of Ann
+      """)
+
+    expect ran.stdout == """
+      kin[generation 0] of Ann: 2 people
+        Kate (full)
+          Ann > mother Cora > father Gus > daughter Edith > daughter Kate  [Cora and Edith are full siblings]
+        Bob (half)
+          Ann > father Dan > son Bob  [Ann and Bob are half siblings]
+      kin[generation -1] of Ann: 1 person
+        Bob (full)
+          Ann > mother Cora > father Gus > daughter Edith > daughter Kate > son Bob  [Cora and Edith are full siblings]
+      kin[generation +1.., female] of Ann: 1 person
+        Edith (full)
+          Ann > mother Cora > father Gus > daughter Edith  [Cora and Edith are full siblings]
+      kin[generation ..-1, full] of Ann: 1 person
+        Bob (full)
+          Ann > mother Cora > father Gus > daughter Edith > daughter Kate > son Bob  [Cora and Edith are full siblings]
+      kin[full, generation ..-1] of Ann: nobody
+      (parent[male].spouse)[generation 1..2] of Ann: 2 people
+        Cora
+          Ann > father Dan > wife Cora
+        Kate
+          Ann > father Dan > wife Kate
+
+      """
+    expect ran.exit_code == 0 and ran.stderr == ""
+  })
+}
+
+test "the shortest paths are those of what earlier filters kept" with scenarios {
+  with_tool(() => {
+    scenarios.write_file(
+      "f.tree",
+      """
+        Gus: male
+        Gwen: female
+        Cora: female, child of Gus and Gwen
+        Edith: female, child of Gus and Gwen
+        Kate: female, child of Edith
+        Dan: male, married to Cora and Kate
+        Ann: female, child of Cora and Dan
+        Bob: male, child of Kate and Dan
+        """,
+    )
+    scenarios.write_file(
+      "t.kin",
+      """
+        kin = parent+[male].child+
+        """,
+    )
+
+    ran = run_command("f.tree t.kin", input: """
+      kin[male] of Ann
+      kin[shortest] of Ann
+      kin[shortest, generation -1] of Ann
+      kin[generation -1, shortest] of Ann
+      (kin or parent.spouse)[shortest, female] of Ann
+      """)
+
+    expect ran.stdout == """
+      kin[male] of Ann: 1 person
+        Bob (half)
+          Ann > father Dan > son Bob  [Ann and Bob are half siblings]
+          Ann > mother Cora > father Gus > daughter Edith > daughter Kate > son Bob  [Cora and Edith are full siblings]
+      kin[shortest] of Ann: 3 people
+        Edith (full)
+          Ann > mother Cora > father Gus > daughter Edith  [Cora and Edith are full siblings]
+        Kate (full)
+          Ann > mother Cora > father Gus > daughter Edith > daughter Kate  [Cora and Edith are full siblings]
+        Bob (half)
+          Ann > father Dan > son Bob  [Ann and Bob are half siblings]
+      kin[shortest, generation -1] of Ann: nobody
+      kin[generation -1, shortest] of Ann: 1 person
+        Bob (full)
+          Ann > mother Cora > father Gus > daughter Edith > daughter Kate > son Bob  [Cora and Edith are full siblings]
+      (kin or parent.spouse)[shortest, female] of Ann: 3 people
+        Cora
+          Ann > father Dan > wife Cora
+        Edith (full)
+          Ann > mother Cora > father Gus > daughter Edith  [Cora and Edith are full siblings]
+        Kate
+          Ann > father Dan > wife Kate
+
+      """
+    expect ran.exit_code == 0 and ran.stderr == ""
+  })
+}
+
+test "terms called 2, generation and shortest work beside the new forms" with scenarios {
+  with_tool(() => {
+    scenarios.write_file(
+      "f.tree",
+      """
+        Abe: male
+        Gus: male, child of Abe
+        Gwen: female
+        Otto: male
+        Dan: male, child of Gus and Gwen
+        Cora: female, child of Otto
+        Ann: female, child of Cora and Dan
+        """,
+    )
+    scenarios.write_file(
+      "t.kin",
+      """
+        2 = parent[male]
+        generation = 2\{2}
+        shortest = 2.2.2
+        """,
+    )
+
+    ran = run_command("f.tree t.kin", input: """
+      generation[generation 2] of Ann
+      shortest[shortest] of Ann
+      2 \{ 1 .. 2 } of Ann
+      """)
+
+    expect ran.stdout == """
+      generation[generation 2] of Ann: 1 person
+        Gus
+          Ann > father Dan > father Gus
+      shortest[shortest] of Ann: 1 person
+        Abe
+          Ann > father Dan > father Gus > father Abe
+      2 \{ 1 .. 2 } of Ann: 2 people
+        Gus
+          Ann > father Dan > father Gus
+        Dan
+          Ann > father Dan
+
+      """
+    expect ran.exit_code == 0 and ran.stderr == ""
+  })
+}
+
+test "each wrong number is reported, and the next question is still answered" with scenarios {
+  with_tool(() => {
+    scenarios.write_file(
+      "f.tree",
+      """
+        Abe: male
+        Gus: male, child of Abe
+        Gwen: female
+        Otto: male
+        Dan: male, child of Gus and Gwen
+        Cora: female, child of Otto
+        Ann: female, child of Cora and Dan
+        """,
+    )
+
+    ran = run_command("f.tree", input: """
+      parent\{3..2} of Ann
+      parent\{1001} of Ann
+      parent\{} of Ann
+      parent\{-1} of Ann
+      parent\{..2} of Ann
+      +parent of Ann
+      parent[generation] of Ann
+      parent[generation ..] of Ann
+      parent[generation 1..-1] of Ann
+      parent[generation 99999999999999999999] of Ann
+      parent\{1..1000} of Gus
+      """)
+
+    expect ran.stdout == """
+      parent\{1..1000} of Gus: 1 person
+        Abe
+          Gus > father Abe
+
+      """
+    expect ran.exit_code == 1 and ran.stderr.contains("line 10") and ran.stderr.lines().size == 10
+  })
+}
