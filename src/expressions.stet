@@ -1,7 +1,7 @@
 // Parsed expressions. They share one list of nodes, so reusing a term only takes its node's id.
 import ./filters { Filter }
 import ./kin_path { KinPath }
-import ./meaning { describes, is_joined }
+import ./meaning { Turns, describes, is_as_written_out, is_joined, repeats }
 import ./spans { Counts }
 import ./tree { Step, Tree }
 
@@ -127,7 +127,23 @@ proof fn shape_allows_its_paths(expressions: Expressions, id: NodeId, path: KinP
   decreases id
 
   match expressions.nodes[id] {
-    :stay | :step(_) | :repeated(_, _) => {}
+    :stay | :step(_) => {}
+    :repeated(inner, counts) => {
+      is_as_written_out(expressions, id, inner, counts, path, tree)
+      prove every turn: KinPath {
+        if describes(expressions, inner, turn, tree) { expressions.shapes[inner].allows(turn) }
+      } by {
+        shape_allows_its_paths(expressions, inner, turn, tree)
+      }
+
+      prove every turns: Turns {
+        if counts.has(turns.count) and repeats(expressions, inner, turns.count, path, tree) {
+          expressions.shapes[inner].repeated(counts).allows(path)
+        }
+      } by {
+        shape_allows_repeats(expressions, inner, turns.count, path, tree)
+      }
+    }
     :filtered(inner, _) | :except(inner, _) =>
       shape_allows_its_paths(expressions, inner, path, tree)
     :either(left, right) => if describes(expressions, left, path, tree) {
@@ -146,6 +162,40 @@ proof fn shape_allows_its_paths(expressions: Expressions, id: NodeId, path: KinP
       shape_allows_its_paths(expressions, right, rest, tree)
       joined_shape_allows(expressions.shapes[left], expressions.shapes[right], path, first, rest)
     }
+  }
+}
+
+spec fn Shape.times(self, count: Int) -> Shape {
+  if count <= 0 { Shape { may_stay: true } } else if count == 1 { self } else { @then(self) }
+}
+
+proof fn shape_allows_repeats(
+  expressions: Expressions,
+  id: NodeId,
+  count: Int,
+  path: KinPath,
+  tree: Tree,
+) {
+  require id < expressions.nodes.size, repeats(expressions, id, count, path, tree)
+  require every turn: KinPath {
+    if describes(expressions, id, turn, tree) { expressions.shapes[id].allows(turn) }
+  }
+
+  claim expressions.shapes[id].times(count).allows(path)
+  decreases count
+
+  if count <= 0 { return }
+  shape = expressions.shapes[id]
+  prove shape.times(count - 1).then(shape) == shape.times(count)
+  prove every first: KinPath, rest: KinPath {
+    if repeats(expressions, id, count - 1, first, tree)
+        and describes(expressions, id, rest, tree)
+        and is_joined(path, first, rest) {
+      shape.times(count).allows(path)
+    }
+  } by {
+    shape_allows_repeats(expressions, id, count - 1, first, tree)
+    joined_shape_allows(shape.times(count - 1), shape, path, first, rest)
   }
 }
 

@@ -1,6 +1,7 @@
 // What an expression means. The search is proved to agree with this.
 import ./expressions { Expressions, NodeId }
 import ./kin_path { KinPath }
+import ./spans { Counts }
 import ./tree { Id, Step, Tree }
 
 // Whether `path` is one of those that the expression `id` describes.
@@ -43,10 +44,10 @@ pub spec fn describes(expressions: Expressions, id: NodeId, path: KinPath, tree:
     :except(left, right) => describes(expressions, left, path, tree) and not any other: KinPath {
       describes(expressions, right, other, tree) and has_same_ends(other, path)
     }
-    :repeated(inner, counts) => any turns: Turns {
-      counts.low <= turns.count
-        and (if counts.high is some(high) { turns.count <= high })
-        and repeats(expressions, inner, turns.count, path, tree)
+
+    // No larger count finds another path, as `is_as_written_out` proves.
+    :repeated(inner, counts) => any count in 0..=counts.low + path.steps.size {
+      counts.has(count) and repeats(expressions, inner, count, path, tree)
     }
   }
 }
@@ -99,7 +100,21 @@ pub proof fn described_paths_are_real(
   decreases id
 
   match expressions.nodes[id] {
-    :stay | :step(_) | :repeated(_, _) => {}
+    :stay | :step(_) => {}
+    :repeated(inner, counts) => {
+      is_as_written_out(expressions, id, inner, counts, path, tree)
+      prove every turn: KinPath {
+        if describes(expressions, inner, turn, tree) { turn.is_in(tree) }
+      } by {
+        described_paths_are_real(expressions, inner, turn, tree)
+      }
+
+      prove every turns: Turns {
+        if repeats(expressions, inner, turns.count, path, tree) { path.is_in(tree) }
+      } by {
+        repeated_paths_are_real(expressions, inner, turns.count, path, tree)
+      }
+    }
     :filtered(inner, _) | :except(inner, _) =>
       described_paths_are_real(expressions, inner, path, tree)
     :either(left, right) => if describes(expressions, left, path, tree) {
@@ -116,6 +131,113 @@ pub proof fn described_paths_are_real(
     } by {
       described_paths_are_real(expressions, left, first, tree)
       described_paths_are_real(expressions, right, rest, tree)
+    }
+  }
+}
+
+proof fn repeated_paths_are_real(
+  expressions: Expressions,
+  id: NodeId,
+  count: Int,
+  path: KinPath,
+  tree: Tree,
+) {
+  require repeats(expressions, id, count, path, tree)
+  require every turn: KinPath {
+    if describes(expressions, id, turn, tree) { turn.is_in(tree) }
+  }
+
+  claim path.is_in(tree)
+  decreases count
+
+  if count <= 0 { return }
+  prove every first: KinPath, rest: KinPath {
+    if repeats(expressions, id, count - 1, first, tree)
+        and describes(expressions, id, rest, tree)
+        and is_joined(path, first, rest) {
+      path.is_in(tree)
+    }
+  } by {
+    repeated_paths_are_real(expressions, id, count - 1, first, tree)
+  }
+}
+
+// A repetition describes just the paths that its part does when it's written out, for some count.
+pub proof fn is_as_written_out(
+  expressions: Expressions,
+  id: NodeId,
+  inner: NodeId,
+  counts: Counts,
+  path: KinPath,
+  tree: Tree,
+) {
+  require expressions.nodes.get(id) == :repeated(inner, counts)
+  claim describes(expressions, id, path, tree) == any turns: Turns {
+    counts.has(turns.count) and repeats(expressions, inner, turns.count, path, tree)
+  }
+
+  most = counts.low + path.steps.size
+  prove every turns: Turns {
+    if counts.has(turns.count) and repeats(expressions, inner, turns.count, path, tree) {
+      describes(expressions, id, path, tree)
+    }
+  } by {
+    count = min(turns.count, most)
+    fewer_turns_will_do(expressions, inner, turns.count, count, path, tree)
+    prove counts.has(count)
+  }
+
+  prove every count in 0..=most {
+    if counts.has(count) and repeats(expressions, inner, count, path, tree) {
+      any turns: Turns {
+        counts.has(turns.count) and repeats(expressions, inner, turns.count, path, tree)
+      }
+    }
+  } by {
+    turns_exist(expressions, inner, counts, Turns { count }, path, tree)
+  }
+}
+
+proof fn turns_exist(
+  expressions: Expressions,
+  id: NodeId,
+  counts: Counts,
+  given: Turns,
+  path: KinPath,
+  tree: Tree,
+) {
+  require counts.has(given.count), repeats(expressions, id, given.count, path, tree)
+  claim any turns: Turns {
+    counts.has(turns.count) and repeats(expressions, id, turns.count, path, tree)
+  }
+}
+
+// If there are more turns than steps, some turns take no step, and can be left out.
+proof fn fewer_turns_will_do(
+  expressions: Expressions,
+  id: NodeId,
+  count: Int,
+  fewer: Int,
+  path: KinPath,
+  tree: Tree,
+) {
+  require repeats(expressions, id, count, path, tree), path.steps.size <= fewer <= count
+  claim repeats(expressions, id, fewer, path, tree)
+  decreases count
+
+  if fewer == count { return }
+  prove every first: KinPath, rest: KinPath {
+    if repeats(expressions, id, count - 1, first, tree)
+        and describes(expressions, id, rest, tree)
+        and is_joined(path, first, rest) {
+      repeats(expressions, id, fewer, path, tree)
+    }
+  } by {
+    if rest.steps.size == 0 {
+      prove first == path
+      fewer_turns_will_do(expressions, id, count - 1, fewer, first, tree)
+    } else {
+      fewer_turns_will_do(expressions, id, count - 1, fewer - 1, first, tree)
     }
   }
 }

@@ -2,7 +2,17 @@
 // the way to the person who's wanted, and keeps their paths for whoever is wanted next.
 part of search
 
-data Arrival { stop: Stop, path: KinPath }
+spec fn are_paths_to(
+  paths: Set<KinPath>,
+  repetition: Repetition,
+  stop: Stop,
+  expressions: Expressions,
+  tree: Tree,
+) -> Bool {
+  every path: KinPath {
+    paths.has(path) == repetition.makes(Arrival { stop, path }, expressions, tree)
+  }
+}
 
 // Returns the goals that `repeated` reads, which are the single turns between stops.
 fn Search.turns_needed(self, repetition: Repetition, to: Id) -> List<Goal> {
@@ -29,32 +39,89 @@ fn Search.new_stops(self, repetition: Repetition, to: Id) -> Set<Stop> {
   stops
 }
 
-fn Search.repeated(edit self, repetition: Repetition, to: Id) -> Set<KinPath> {
-  stops = @new_stops(repetition, to)
-  var found = @paths_to_each(repetition, stops)
-  for stop in stops {
-    @arrived[(repetition, stop)] = found.swap_remove(stop) else Set()
+fn Search.repeated(edit self, goal: Goal, inner: NodeId, counts: Counts) -> Set<KinPath> {
+  require @routes.expressions.nodes[goal.node] == :repeated(inner, counts)
+  claim @is_over(old @routes.expressions, old @routes.tree)
+  claim if succeeds {
+    every path: KinPath {
+      result.has(path) == goal.is_met_by(path, @routes.expressions, @routes.tree)
+    }
   }
 
-  @finished(repetition, to)
+  repetition = Repetition { inner, counts, from: goal.from }
+  @arrive_at(repetition, @new_stops(repetition, goal.to))
+  paths = @finished(repetition, goal.to)
+  prove every path: KinPath {
+    paths.has(path) == goal.is_met_by(path, @routes.expressions, @routes.tree)
+  } by {
+    described_paths_are_made(repetition, goal.node, path, @routes.expressions, @routes.tree)
+  }
+
+  paths
+}
+
+// Finds and keeps the paths to each of `stops`.
+fn Search.arrive_at(edit self, repetition: Repetition, stops: Set<Stop>) {
+  claim @is_over(old @routes.expressions, old @routes.tree)
+
+  var found = @paths_to_each(repetition, stops)
+  for stop in stops {
+    invariant every arrival: Arrival {
+      if _rest.has(arrival.stop) {
+        holds(found, arrival) == repetition.makes(arrival, @routes.expressions, @routes.tree)
+      }
+    }
+
+    paths = found.swap_remove(stop) else Set()
+    prove are_paths_to(paths, repetition, stop, @routes.expressions, @routes.tree)
+    @arrived[(repetition, stop)] = paths
+  }
 }
 
 // Gathers the paths of the stops at which the repetition may end at `to`.
 fn Search.finished(edit self, repetition: Repetition, to: Id) -> Set<KinPath> {
-  var paths = Set<KinPath>()
-  for stop in @routes.course(repetition).finishes[to] {
-    key = (repetition, stop)
-    if repetition.counts.next(stop.tally) is none {
-      // Nothing goes on from here, so these paths can be moved, which costs nothing.
-      last = @arrived.swap_remove(key) else panic("every stop on the way has its paths")
-      paths = last.union(paths)
-    } else {
-      @budget.spend(cost_of_copying(@arrived[key]))
-      paths.add_all(@arrived[key])
+  claim @is_over(old @routes.expressions, old @routes.tree)
+  claim if succeeds {
+    every path: KinPath {
+      result.has(path) == repetition.finishes(path, to, @routes.expressions, @routes.tree)
     }
   }
 
+  stops = copy @routes.course(repetition).finishes[to]
+  var paths = Set<KinPath>()
+  for at, next in stops {
+    invariant @is_over(old @routes.expressions, old @routes.tree)
+    invariant every path: KinPath {
+      paths.has(path) == any stop in stops[..at] {
+        repetition.makes(Arrival { stop, path }, @routes.expressions, @routes.tree)
+      }
+    }
+
+    more = @collect(repetition, next)
+    if paths.is_empty() { paths = more } else { paths.add_all(more) }
+  }
+
   paths
+}
+
+// Returns a stop's paths. If no turn can follow, they're moved, which costs nothing.
+fn Search.collect(edit self, repetition: Repetition, stop: Stop) -> Set<KinPath> {
+  claim @is_over(old @routes.expressions, old @routes.tree)
+  claim if succeeds {
+    are_paths_to(result, repetition, stop, @routes.expressions, @routes.tree)
+  }
+
+  key = (repetition, stop)
+  if repetition.counts.next(stop.tally) is none {
+    return @arrived.swap_remove(key) else panic("every stop on the way has its paths")
+  }
+
+  @budget.spend(cost_of_copying(@arrived[key]))
+  @arrived[key]
+}
+
+spec fn holds(found: Map<Stop, Set<KinPath>>, arrival: Arrival) -> Bool {
+  found.get(arrival.stop) is some(paths) and paths.has(arrival.path)
 }
 
 // This ends even if the course runs in a circle, since a tree has only so many paths, and none is
@@ -64,47 +131,338 @@ fn Search.paths_to_each(
   repetition: Repetition,
   stops: Set<Stop>,
 ) -> Map<Stop, Set<KinPath>> {
-  onward = @routes.course(repetition).ways_into(stops)
-  var pending = List<Arrival>(), found = Map<Stop, Set<KinPath>>()
-  start = Stop { tally: 0, person: repetition.from }
-  if stops.has(start) {
-    pending.push(Arrival { stop: start, path: KinPath.at(repetition.from) })
-  }
-
-  for stop, nexts in onward {
-    if stops.has(stop) { continue }
-    for path in @arrived[(repetition, stop)] {
-      take_turn(edit pending, repetition, stop, path, nexts, @found, edit @budget)
+  claim @is_over(old @routes.expressions, old @routes.tree)
+  claim if succeeds {
+    every arrival: Arrival {
+      if stops.has(arrival.stop) {
+        holds(result, arrival) == repetition.makes(arrival, @routes.expressions, @routes.tree)
+      }
     }
   }
 
-  while pending.pop() is some(arrival) {
-    Arrival { stop, path } = take arrival
-    edit paths = found.get_or_insert(stop, Set())
-    if paths.has(path) { continue }
-    if onward.get(stop) is some(nexts) {
-      take_turn(edit pending, repetition, stop, path, nexts, @found, edit @budget)
+  onward = @ways_into(repetition, stops)
+  var pending = @first_arrivals(repetition, stops, onward), found = Map<Stop, Set<KinPath>>()
+  spec firsts = pending
+  while pending.pop() is some(next) {
+    invariant @is_over(old @routes.expressions, old @routes.tree)
+    invariant every arrival: Arrival {
+      if pending.has(arrival) or holds(found, arrival) {
+        repetition.makes(arrival, @routes.expressions, @routes.tree)
+      }
     }
 
-    paths.put(path)
+    invariant every arrival: Arrival {
+      if firsts.has(arrival) { pending.has(arrival) or holds(found, arrival) }
+    }
+
+    invariant every earlier: Arrival, later: Arrival {
+      if holds(found, earlier)
+          and stops.has(later.stop)
+          and repetition.is_turn(earlier, later, @routes.expressions, @routes.tree) {
+        pending.has(later) or holds(found, later)
+      }
+    }
+
+    if found.get(next.stop) is some(paths) and paths.has(next.path) { continue }
+    @take_turn(edit pending, repetition, next, onward)
+    keep(edit found, next)
+  }
+
+  prove every arrival: Arrival, turns: Turns {
+    if stops.has(arrival.stop)
+        and repetition.makes_in(turns.count, arrival, @routes.expressions, @routes.tree) {
+      holds(found, arrival)
+    }
+  } by {
+    is_found(
+      found, firsts, stops, repetition, turns.count, arrival, @routes.expressions, @routes.tree,
+    )
   }
 
   found
 }
 
-// Adds each way in which `path`, which is at `stop`, can go on to one of `nexts`.
-fn take_turn(
+fn keep(edit found: Map<Stop, Set<KinPath>>, take arrival: Arrival) {
+  claim every other: Arrival {
+    holds(found, other) == (holds(old found, other) or other == old arrival)
+  }
+
+  Arrival { stop, path } = take arrival
+  found.get_or_insert(stop, Set()).put(path)
+}
+
+fn Search.ways_into(self, repetition: Repetition, stops: Set<Stop>) -> Map<Stop, List<Stop>> {
+  claim keeps_tally(result, repetition)
+  claim lists_ways_into(result, stops, repetition, @routes.expressions, @routes.tree)
+
+  @routes.course(repetition).ways_into(stops)
+}
+
+spec fn keeps_tally(onward: Map<Stop, List<Stop>>, repetition: Repetition) -> Bool {
+  every stop: Stop, next: Stop {
+    if is_listed(onward, stop, next) { repetition.counts.next(stop.tally) == next.tally }
+  }
+}
+
+spec fn lists_ways_into(
+  onward: Map<Stop, List<Stop>>,
+  stops: Set<Stop>,
+  repetition: Repetition,
+  expressions: Expressions,
+  tree: Tree,
+) -> Bool {
+  every earlier: Arrival, later: Arrival {
+    if repetition.makes(earlier, expressions, tree)
+        and stops.has(later.stop)
+        and repetition.is_turn(earlier, later, expressions, tree) {
+      is_listed(onward, earlier.stop, later.stop)
+    }
+  }
+}
+
+// Returns the paths by which the repetition first comes to any of `stops`.
+fn Search.first_arrivals(
+  edit self,
+  repetition: Repetition,
+  stops: Set<Stop>,
+  onward: Map<Stop, List<Stop>>,
+) -> List<Arrival> {
+  proved require keeps_tally(onward, repetition)
+  proved require lists_ways_into(onward, stops, repetition, @routes.expressions, @routes.tree)
+  claim @is_over(old @routes.expressions, old @routes.tree)
+  claim if succeeds {
+    are_made(result, repetition, @routes.expressions, @routes.tree)
+  }
+
+  claim if succeeds {
+    has_ways_in(result, stops, repetition, @routes.expressions, @routes.tree)
+  }
+
+  var arrivals = List<Arrival>()
+  for stop, _ in onward {
+    invariant @is_over(old @routes.expressions, old @routes.tree)
+    invariant are_made(arrivals, repetition, @routes.expressions, @routes.tree)
+    invariant every earlier: Arrival, later: Arrival {
+      if not _rest.has(earlier.stop)
+          and enters(earlier, later, stops, repetition, @routes.expressions, @routes.tree) {
+        arrivals.has(later)
+      }
+    }
+
+    if not stops.has(stop) { @take_turns_from(edit arrivals, repetition, stop, onward) }
+  }
+
+  if stops.has(repetition.start()) {
+    start = Arrival { stop: repetition.start(), path: KinPath.at(repetition.from) }
+    proof start_is_made(repetition, start, @routes.expressions, @routes.tree)
+    arrivals.push(start)
+  }
+
+  arrivals
+}
+
+spec fn are_made(
+  arrivals: [Arrival],
+  repetition: Repetition,
+  expressions: Expressions,
+  tree: Tree,
+) -> Bool {
+  every arrival: Arrival {
+    if arrivals.has(arrival) { repetition.makes(arrival, expressions, tree) }
+  }
+}
+
+// The repetition takes a turn from outside `stops` to inside them.
+spec fn enters(
+  earlier: Arrival,
+  later: Arrival,
+  stops: Set<Stop>,
+  repetition: Repetition,
+  expressions: Expressions,
+  tree: Tree,
+) -> Bool {
+  not stops.has(earlier.stop)
+    and stops.has(later.stop)
+    and repetition.makes(earlier, expressions, tree)
+    and repetition.is_turn(earlier, later, expressions, tree)
+}
+
+spec fn has_ways_in(
+  arrivals: [Arrival],
+  stops: Set<Stop>,
+  repetition: Repetition,
+  expressions: Expressions,
+  tree: Tree,
+) -> Bool {
+  (every start: Arrival {
+    if stops.has(start.stop)
+        and start.stop == repetition.start()
+        and start.path.people == [repetition.from] {
+      arrivals.has(start)
+    }
+  })
+    and every earlier: Arrival, later: Arrival {
+      if enters(earlier, later, stops, repetition, expressions, tree) { arrivals.has(later) }
+    }
+}
+
+// Takes a turn from each of the paths that were kept for `stop`.
+fn Search.take_turns_from(
+  edit self,
   edit pending: List<Arrival>,
   repetition: Repetition,
   stop: Stop,
-  path: KinPath,
-  nexts: [Stop],
-  found: Map<Goal, Set<KinPath>>,
-  edit budget: Budget,
+  onward: Map<Stop, List<Stop>>,
 ) {
-  for next in nexts {
-    rests = found[turn(repetition, stop, next)]
-    budget.spend(entry_cost + rests.size * path.steps.size + cost_of_copying(rests))
-    for longer in take joined(path, rests) { pending.push(Arrival { stop: next, path: longer }) }
+  proved require keeps_tally(onward, repetition),
+    are_made(pending, repetition, @routes.expressions, @routes.tree)
+  claim @is_over(old @routes.expressions, old @routes.tree)
+  claim if succeeds {
+    are_made(pending, repetition, @routes.expressions, @routes.tree)
+  }
+
+  claim if succeeds {
+    every arrival: Arrival {
+      if (old pending).has(arrival) { pending.has(arrival) }
+    }
+  }
+
+  claim if succeeds {
+    every earlier: Arrival, later: Arrival {
+      if earlier.stop == stop
+          and repetition.makes(earlier, @routes.expressions, @routes.tree)
+          and is_listed(onward, stop, later.stop)
+          and repetition.is_turn(earlier, later, @routes.expressions, @routes.tree) {
+        pending.has(later)
+      }
+    }
+  }
+
+  paths = @arrived[(repetition, stop)].keys()
+  for at, path in paths {
+    invariant @is_over(old @routes.expressions, old @routes.tree)
+    invariant are_made(pending, repetition, @routes.expressions, @routes.tree)
+    invariant every arrival: Arrival {
+      if (old pending).has(arrival) { pending.has(arrival) }
+    }
+
+    invariant every earlier: Arrival, later: Arrival {
+      if earlier.stop == stop
+          and paths[..at].has(earlier.path)
+          and is_listed(onward, stop, later.stop)
+          and repetition.is_turn(earlier, later, @routes.expressions, @routes.tree) {
+        pending.has(later)
+      }
+    }
+
+    @take_turn(edit pending, repetition, Arrival { stop, path }, onward)
+  }
+}
+
+// Adds each way in which one more turn leads from `earlier` to a stop that `onward` lists.
+fn Search.take_turn(
+  edit self,
+  edit pending: List<Arrival>,
+  repetition: Repetition,
+  earlier: Arrival,
+  onward: Map<Stop, List<Stop>>,
+) {
+  proved require keeps_tally(onward, repetition),
+    are_made(pending, repetition, @routes.expressions, @routes.tree)
+  proved require repetition.makes(earlier, @routes.expressions, @routes.tree)
+  claim @is_over(old @routes.expressions, old @routes.tree)
+  claim if succeeds {
+    are_made(pending, repetition, @routes.expressions, @routes.tree)
+  }
+
+  claim if succeeds {
+    every later: Arrival {
+      if (old pending).has(later)
+          or (is_listed(onward, earlier.stop, later.stop)
+            and repetition.is_turn(earlier, later, @routes.expressions, @routes.tree)) {
+        pending.has(later)
+      }
+    }
+  }
+
+  nexts = onward.get(earlier.stop) else return
+  for at, stop in nexts {
+    invariant are_made(pending, repetition, @routes.expressions, @routes.tree)
+    invariant every later: Arrival {
+      if (old pending).has(later)
+          or (nexts[..at].has(later.stop)
+            and repetition.is_turn(earlier, later, @routes.expressions, @routes.tree)) {
+        pending.has(later)
+      }
+    }
+
+    rests = @found[turn(repetition, earlier.stop, stop)]
+    @budget.spend(entry_cost + rests.size * earlier.path.steps.size + cost_of_copying(rests))
+    prove is_listed(onward, earlier.stop, stop)
+    pending.append(@turns_to(repetition, earlier, stop))
+  }
+}
+
+fn Search.turns_to(self, repetition: Repetition, earlier: Arrival, stop: Stop) -> List<Arrival> {
+  proved require repetition.counts.next(earlier.stop.tally) == stop.tally
+  proved require repetition.makes(earlier, @routes.expressions, @routes.tree)
+  claim every later: Arrival {
+    result.has(later)
+      == (later.stop == stop
+        and repetition.is_turn(earlier, later, @routes.expressions, @routes.tree))
+  }
+
+  claim every later: Arrival {
+    if result.has(later) { repetition.makes(later, @routes.expressions, @routes.tree) }
+  } by {
+    next_is_made(repetition, earlier, later, @routes.expressions, @routes.tree)
+  }
+
+  joined(earlier.path, @found[turn(repetition, earlier.stop, stop)])
+    .map(path => Arrival { stop, path })
+}
+
+// If `found` has each way into `stops`, and each turn between them, it has every path to them.
+proof fn is_found(
+  found: Map<Stop, Set<KinPath>>,
+  firsts: [Arrival],
+  stops: Set<Stop>,
+  repetition: Repetition,
+  count: Int,
+  arrival: Arrival,
+  expressions: Expressions,
+  tree: Tree,
+) {
+  require has_ways_in(firsts, stops, repetition, expressions, tree)
+  require every first: Arrival {
+    if firsts.has(first) { holds(found, first) }
+  }
+
+  require every earlier: Arrival, later: Arrival {
+    if holds(found, earlier)
+        and stops.has(later.stop)
+        and repetition.is_turn(earlier, later, expressions, tree) {
+      holds(found, later)
+    }
+  }
+
+  require stops.has(arrival.stop), repetition.makes_in(count, arrival, expressions, tree)
+  claim holds(found, arrival)
+  decreases count
+
+  last_turn(repetition, count, arrival, expressions, tree)
+  if count <= 0 { return }
+  prove every earlier: Arrival {
+    if repetition.makes_in(count - 1, earlier, expressions, tree)
+        and repetition.is_turn(earlier, arrival, expressions, tree) {
+      holds(found, arrival)
+    }
+  } by {
+    if stops.has(earlier.stop) {
+      is_found(found, firsts, stops, repetition, count - 1, earlier, expressions, tree)
+    } else {
+      prove repetition.makes_in(Turns { count: count - 1 }.count, earlier, expressions, tree)
+      prove enters(earlier, arrival, stops, repetition, expressions, tree)
+    }
   }
 }

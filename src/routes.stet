@@ -4,18 +4,16 @@
 // This never misses anyone, but may include people whom no path turns out to reach. It doesn't know
 // about `except`, degrees, generations, or that a path can't pass through someone twice.
 import ./budget { Budget, entry_cost, list_cost, part_cost }
-import ./course { Course }
+import ./course { Course, misses_no_stop }
 import ./expressions { Expressions, NodeId }
 import ./kin_path { KinPath }
 import ./meaning { describes }
+import ./repetition { Arrival, Repetition, described_paths_are_made }
 import ./spans { Counts }
 import ./tree { Id, Tree }
 
 // An expression, and the person whom its paths start from.
 data Origin { node: NodeId, from: Id }
-
-// The expression `inner`, taken some number of times from one person.
-pub data Repetition { inner: NodeId, counts: Counts, from: Id }
 
 // For a sequence, `via` lists the people at whom its two parts may meet, on the way to each end.
 data Reach { ends: Set<Id>, via: Map<Id, List<Id>> = Map() }
@@ -27,6 +25,7 @@ pub type Routes {
   courses: Map<Repetition, Course>,
 }
   claim every origin, reach in @found { covers(reach, origin, @expressions, @tree) }
+  claim every repetition, course in @courses { course.follows(repetition, @expressions, @tree) }
 
 spec fn covers(reach: Reach, origin: Origin, expressions: Expressions, tree: Tree) -> Bool {
   (every path: KinPath {
@@ -95,20 +94,30 @@ pub fn Routes.explore(edit self, node: NodeId, from: Id, edit budget: Budget) {
 
 // Takes a repetition's course on, until it's complete or needs routes that haven't been explored.
 fn Routes.extend_course(edit self, repetition: Repetition, edit budget: Budget) {
-  if not @courses.has(repetition) {
-    @courses[repetition] = Course(repetition.counts, repetition.from, edit budget)
+  claim identical(@tree, old @tree) and identical(@expressions, old @expressions)
+
+  // The course is taken out, so that running out of budget can't leave half of a stop's ways in it.
+  var course =
+    @courses.swap_remove(repetition) else Course(repetition.counts, repetition.start(), edit budget)
+  while course.pending.last() is some(stop) {
+    invariant course.follows(repetition, @expressions, @tree)
+
+    if not @found.has(Origin { node: repetition.inner, from: stop.person }) { break }
+    course.go_on(stop, @ends(repetition.inner, stop.person), edit budget)
   }
 
-  edit course = @courses[repetition]
-  while course.pending.last() is some(stop) {
-    reach = @found.get(Origin { node: repetition.inner, from: stop.person }) else return
-    course.go_on(reach.ends, edit budget)
-  }
+  @courses[repetition] = course
 }
 
 pub fn Routes.course(self, repetition: Repetition) -> read Course {
+  claim result.follows(repetition, @expressions, @tree) and result.pending.is_empty()
+  claim every arrival: Arrival {
+    if repetition.makes(arrival, @expressions, @tree) { result.before.has(arrival.stop) }
+  }
+
   course = @courses[repetition]
   if not course.pending.is_empty() { panic("a course is complete once it has been explored") }
+  proof misses_no_stop(course, repetition, @expressions, @tree)
   course
 }
 
@@ -177,16 +186,32 @@ fn Routes.solve(self, origin: Origin) -> Reach {
   match @expressions.nodes[origin.node] {
     :stay => Reach { ends: Set.of([from]) }
     :step(step) => Reach { ends: Set.of(@tree.neighbors(from, step)) }
+    :filtered(inner, :shortest) => Reach { ends: @ends(inner, from) }
     :filtered(inner, filter) => Reach {
       ends: @ends(inner, from).filter(to => filter.allows_ends(from, to, @tree)),
     }
     :sequence(left, right) => @continued(@ends(left, from).keys(), right)
     :either(left, right) => Reach { ends: @ends(left, from).union(@ends(right, from)) }
     :except(left, _) => Reach { ends: @ends(left, from) }
-    :repeated(inner, counts) => Reach {
-      ends: Set.of(@course(Repetition { inner, counts, from }).finishes.keys()),
-    }
+    :repeated(inner, counts) => @repeated(origin, inner, counts)
   }
+}
+
+fn Routes.repeated(self, origin: Origin, inner: NodeId, counts: Counts) -> Reach {
+  require @expressions.nodes[origin.node] == :repeated(inner, counts)
+  claim covers(result, origin, @expressions, @tree)
+
+  repetition = Repetition { inner, counts, from: origin.from }
+  ends = Set.of(@course(repetition).finishes.keys())
+  prove every path: KinPath {
+    if path.start() == origin.from and describes(@expressions, origin.node, path, @tree) {
+      ends.has(path.end())
+    }
+  } by {
+    described_paths_are_made(repetition, origin.node, path, @expressions, @tree)
+  }
+
+  Reach { ends }
 }
 
 // Goes on from each of `middles` to everyone whom `node` may reach.

@@ -2,12 +2,16 @@
 part repeating
 
 import ./budget { Budget, entry_cost, list_cost, part_cost }
-import ./course { Stop }
+import ./course { is_listed }
 import ./expressions { Expressions, NodeId }
 import ./filters { Filter, shortest_of }
 import ./kin_path { KinPath }
-import ./meaning { describes, is_joined, is_one_step }
-import ./routes { Repetition, Routes }
+import ./meaning { Turns, describes, is_joined, is_one_step }
+import ./repetition {
+  Arrival, Repetition, Stop, described_paths_are_made, last_turn, next_is_made, start_is_made,
+}
+import ./routes { Routes }
+import ./spans { Counts }
 import ./tree { Id, Step, Tree }
 
 // An expression, and the people whom its paths start from and end at.
@@ -22,6 +26,9 @@ pub type Search {
   budget: Budget,
 }
   claim every goal, paths in @found { solves(paths, goal, @routes.expressions, @routes.tree) }
+  claim every key, paths in @arrived {
+    are_paths_to(paths, key.0, key.1, @routes.expressions, @routes.tree)
+  }
 
 spec fn solves(paths: Set<KinPath>, goal: Goal, expressions: Expressions, tree: Tree) -> Bool {
   every path: KinPath { paths.has(path) == goal.is_met_by(path, expressions, tree) }
@@ -158,7 +165,7 @@ fn Search.solve(edit self, goal: Goal) -> Set<KinPath> {
     :step(step) => @single_step(goal.from, step, goal.to)
     :filtered(inner, filter) => @filtered(goal, inner, filter)
     :sequence(left, right) => @in_sequence(goal, left, right)
-    :repeated(inner, counts) => @repeated(Repetition { inner, counts, from: goal.from }, goal.to)
+    :repeated(inner, counts) => @repeated(goal, inner, counts)
     :either(left, right) =>
       @found[Goal { ..goal, node: left }].union(@found[Goal { ..goal, node: right }])
 

@@ -20,6 +20,10 @@ pub fn Span.has(self, number: Int) -> Bool {
 // How many times a repetition takes its part. Each time is a turn. With no `high`, it has no end.
 pub data Counts { low: Number, high: Number? } where 0 <= low <= (high else low)
 
+pub spec fn Counts.has(self, count: Int) -> Bool {
+  @low <= count and if @high is some(high) { count <= high }
+}
+
 // Returns the tally of turns after one more, or none if no more may be taken. With no `high`, the
 // tally stays at `low`, as further turns make no difference. So there are only so many tallies.
 pub fn Counts.next(self, tally: Int) -> Int? {
