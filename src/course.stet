@@ -81,11 +81,6 @@ pub fn Course.go_on(edit self, stop: Stop, ends: Set<Id>, edit budget: Budget) {
   _ = @pending.pop()
   tally = @counts.next(stop.tally) else panic("a stop is only pending if it has a turn left")
   for person in ends {
-    invariant @extends(old self)
-    invariant every other: Stop {
-      if @is_done_with(other) { other == stop or (old self).is_done_with(other) }
-    }
-
     invariant every done in ends {
       _rest.has(done) or is_listed(@before, Stop { tally, person: done }, stop)
     }

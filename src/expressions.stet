@@ -129,7 +129,6 @@ proof fn shape_allows_its_paths(expressions: Expressions, id: NodeId, path: KinP
   match expressions.nodes[id] {
     :stay | :step(_) => {}
     :repeated(inner, counts) => {
-      is_as_written_out(expressions, id, inner, counts, path, tree)
       prove every turn: KinPath {
         if describes(expressions, inner, turn, tree) { expressions.shapes[inner].allows(turn) }
       } by {
@@ -186,7 +185,6 @@ proof fn shape_allows_repeats(
 
   if count <= 0 { return }
   shape = expressions.shapes[id]
-  prove shape.times(count - 1).then(shape) == shape.times(count)
   prove every first: KinPath, rest: KinPath {
     if repeats(expressions, id, count - 1, first, tree)
         and describes(expressions, id, rest, tree)
@@ -195,7 +193,6 @@ proof fn shape_allows_repeats(
     }
   } by {
     shape_allows_repeats(expressions, id, count - 1, first, tree)
-    joined_shape_allows(shape.times(count - 1), shape, path, first, rest)
   }
 }
 

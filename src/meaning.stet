@@ -102,7 +102,6 @@ pub proof fn described_paths_are_real(
   match expressions.nodes[id] {
     :stay | :step(_) => {}
     :repeated(inner, counts) => {
-      is_as_written_out(expressions, id, inner, counts, path, tree)
       prove every turn: KinPath {
         if describes(expressions, inner, turn, tree) { turn.is_in(tree) }
       } by {
@@ -184,31 +183,6 @@ pub proof fn is_as_written_out(
   } by {
     count = min(turns.count, most)
     fewer_turns_will_do(expressions, inner, turns.count, count, path, tree)
-    prove counts.has(count)
-  }
-
-  prove every count in 0..=most {
-    if counts.has(count) and repeats(expressions, inner, count, path, tree) {
-      any turns: Turns {
-        counts.has(turns.count) and repeats(expressions, inner, turns.count, path, tree)
-      }
-    }
-  } by {
-    turns_exist(expressions, inner, counts, Turns { count }, path, tree)
-  }
-}
-
-proof fn turns_exist(
-  expressions: Expressions,
-  id: NodeId,
-  counts: Counts,
-  given: Turns,
-  path: KinPath,
-  tree: Tree,
-) {
-  require counts.has(given.count), repeats(expressions, id, given.count, path, tree)
-  claim any turns: Turns {
-    counts.has(turns.count) and repeats(expressions, id, turns.count, path, tree)
   }
 }
 
@@ -234,7 +208,6 @@ proof fn fewer_turns_will_do(
     }
   } by {
     if rest.steps.size == 0 {
-      prove first == path
       fewer_turns_will_do(expressions, id, count - 1, fewer, first, tree)
     } else {
       fewer_turns_will_do(expressions, id, count - 1, fewer - 1, first, tree)

@@ -73,7 +73,6 @@ fn Search.arrive_at(edit self, repetition: Repetition, stops: Set<Stop>) {
     }
 
     paths = found.swap_remove(stop) else Set()
-    prove are_paths_to(paths, repetition, stop, @routes.expressions, @routes.tree)
     @arrived[(repetition, stop)] = paths
   }
 }
@@ -387,7 +386,6 @@ fn Search.take_turn(
 
   nexts = onward.get(earlier.stop) else return
   for at, stop in nexts {
-    invariant are_made(pending, repetition, @routes.expressions, @routes.tree)
     invariant every later: Arrival {
       if (old pending).has(later)
           or (nexts[..at].has(later.stop)
@@ -398,7 +396,6 @@ fn Search.take_turn(
 
     rests = @found[turn(repetition, earlier.stop, stop)]
     @budget.spend(entry_cost + rests.size * earlier.path.steps.size + cost_of_copying(rests))
-    prove is_listed(onward, earlier.stop, stop)
     pending.append(@turns_to(repetition, earlier, stop))
   }
 }
@@ -460,9 +457,6 @@ proof fn is_found(
   } by {
     if stops.has(earlier.stop) {
       is_found(found, firsts, stops, repetition, count - 1, earlier, expressions, tree)
-    } else {
-      prove repetition.makes_in(Turns { count: count - 1 }.count, earlier, expressions, tree)
-      prove enters(earlier, arrival, stops, repetition, expressions, tree)
     }
   }
 }

@@ -66,8 +66,6 @@ pub proof fn start_is_made(
 ) {
   require arrival.stop == repetition.start(), arrival.path.people == [repetition.from]
   claim repetition.makes(arrival, expressions, tree)
-
-  prove repetition.makes_in(Turns { count: 0 }.count, arrival, expressions, tree)
 }
 
 pub proof fn next_is_made(
