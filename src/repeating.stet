@@ -337,6 +337,7 @@ fn Search.take_turns_from(
     }
   }
 
+  @budget.spend(list_cost)
   paths = @arrived[(repetition, stop)].keys()
   for at, path in paths {
     invariant @is_over(old @routes.expressions, old @routes.tree)
@@ -395,7 +396,8 @@ fn Search.take_turn(
     }
 
     rests = @found[turn(repetition, earlier.stop, stop)]
-    @budget.spend(entry_cost + rests.size * earlier.path.steps.size + cost_of_copying(rests))
+    tries = max(rests.size, 1)  // Even a turn that has no paths costs one try.
+    @budget.spend(tries * (list_cost + earlier.path.steps.size) + step_count(rests))
     pending.append(@turns_to(repetition, earlier, stop))
   }
 }

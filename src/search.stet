@@ -1,7 +1,7 @@
 // Finds all the paths between two people that an expression describes.
 part repeating
 
-import ./budget { Budget, entry_cost, list_cost, part_cost }
+import ./budget { Budget, list_cost, part_cost }
 import ./course { is_listed }
 import ./expressions { Expressions, NodeId }
 import ./filters { Filter, shortest_of }

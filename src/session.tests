@@ -649,6 +649,16 @@ test "paths count toward the limit, shown or not" {
   expect session.answer_within(100_000, question) is none
 }
 
+test "paths count toward the limit each time that they're tried on a turn that leads nowhere" {
+  children = List.filled_by(200, i => "C{i}: female, child of G8a\n").join("")
+  var session = Session(family.parse(inbred_line("G", "?") + children), Terms())
+  question = "(child except child[female])+[female] of G0a"
+
+  // Each of the 200 tries 128 paths of 8 steps.
+  expect session.answer_within(400_000, question) is none
+  expect session.answer_within(800_000, question) == "{question}: nobody\n"
+}
+
 test "the terms of between share a limit, and either way can have the whole question refused" {
   var session = Session(family.parse(inbred_line("G", "?")), Terms())
   question = each("between G12a and G0a", "between G0a and G12a")
