@@ -24,7 +24,8 @@ what Ann is to Max: 1 term
 ```
 
 Give it a tree and any number of files of terms. Without `-q`, it prompts for questions, or reads
-them from a pipe. Try examples/iroquois.kin to see the same family grouped another way.
+them from a pipe. Try iroquois.kin, omaha.kin or hawaiian.kin in examples/ to see the same family
+grouped another way.
 
 | Type | To |
 |-|-|
@@ -57,6 +58,8 @@ Each definition has one line, and may use the terms before it. A dot reads as "'
     cross-cousin = parent.sibling[opposite-sex].child
     step-parent = parent.spouse except parent
     nephew = (self or spouse).sibling.child[male]
+    ancestor = parent+
+    same-generation = (parent*.child*)[generation 0, shortest]
 
 | Expression | Meaning |
 |-|-|
@@ -65,12 +68,30 @@ Each definition has one line, and may use the terms before it. A dot reads as "'
 | `A.B` | A's B, by a path that passes through nobody twice (see below) |
 | `A or B` | either |
 | `A except B` | the people whom A reaches and B doesn't, by any path |
+| `A{3}` | A three times, as `A.A.A` |
+| `A{1..3}` | one to three times, as `A or A.A or A.A.A` |
+| `A{2..}` | two or more times, without end |
+| `A+`, `A*` | `A{1..}`, `A{0..}` |
 | `A[female]`, `A[male]` | the person reached has that sex |
 | `A[same-sex]`, `A[opposite-sex]`, `A[older]`, `A[younger]` | the person reached, compared with the one whom A starts from |
 | `A[full]`, `A[half]`, `A[uncertain]` | the paths of A that have that degree, to people for whom one of the closest does |
+| `A[generation 2]` | the paths of A whose parent steps, less their child steps, come to 2. It also takes an inclusive range: `-1..1`, `2..` or `..-2` |
+| `A[shortest]` | for each person, all of A's paths to them that have the fewest steps, branching or not |
 
-Filters bind tightest, then dots, and then `or` and `except`, from left to right. So an older sibling
-is `(parent.child)[older]`. A filter never passes on a sex or a birth year that's unknown.
+Filters and repetitions bind tightest, then dots, and then `or` and `except`, each from left to right.
+So an older sibling is `(parent.child)[older]`, `parent[male]+` is the line of fathers, and
+`parent+[male]` is every male ancestor. A filter never passes on a sex or a birth year that's unknown.
+
+Each filter sees only the paths that those before it kept, from the person whom A starts from.
+Generations run from -1000 to 1000. Each path is judged alone, so one person may be in two generations.
+
+### Repetition
+A repetition has the paths, labels and notes of its written-out form. Counts run from 0 to 1000, and
+zero times is `self`. Filters and `except` inside A are judged afresh each time, from the person reached
+by then.
+
+**`(parent or child or spouse)+` may be refused in a large family, even with `[shortest]`,** since the
+paths that a filter drops are built first, and count towards the limit below.
 
 ### A dot never turns back
 A path never passes through anyone twice, so `A.B` can find fewer people than "A's B" means in
@@ -97,7 +118,9 @@ An expression may reach one person by several paths. The **closest** are the bra
 fewest steps, and only they give the label. So if your half brother is also your full cousin, a term
 that covers both calls him half. Where the closest paths differ, as for a full cousin on one side and
 a half cousin on the other, the label has each: "full and half". Farther paths are still shown, after
-the shorter ones. Each term is judged on its own paths, so that brother is still a full `cousin`.
+the shorter ones. Each term is judged on its own paths, so that brother is still a full `cousin`. A label
+goes by the paths that filters have left, so a half brother who is also a full cousin once removed is
+full under `[generation -1]`.
 
 `A[full]` keeps a person only if one of A's closest paths to them is full, and then keeps all of A's
 full paths to them. So do `[half]` and `[uncertain]`. Inside a longer expression, this is judged on A's
@@ -108,15 +131,16 @@ Every path to a relative is shown, so time and memory grow with their number. A 
 about 4 seconds and 900 MB, and a tree of a million people loads in about 4 seconds.
 
 Paths to other people aren't built, so `between` only pays for those between its two people. But a
-path does count if `except` or a degree filter has to look at it, or if it's only dropped for passing
-through someone twice. So a term that spans a dozen inbred generations can be slow, or be refused, even
-where the answer is short.
+path does count if `except` or a degree, `generation` or `shortest` filter has to look at it, or if it's
+only dropped for passing through someone twice. So a term that spans a dozen inbred generations, or a
+repetition that can turn back, can be slow or be refused even where the answer is short.
 
 A question that needs more than **250,000,000 steps** is refused with "too many paths". None of its
 answer is printed, and later questions are still answered. Each path that's built, copied or tried
 counts as its steps and 10 more. The search's notes on whom it may reach count too (src/budget.stet),
 which matters for a term such as `sibling.sibling` among many thousands of siblings. `between` has the
-whole limit for each of its two ways, shared among all the terms.
+whole limit for each of its two ways, shared among all the terms, and names the term at which it
+reached the limit.
 
 That's enough for two million paths of 21 `parent` steps. Reaching the limit takes about 4 seconds and
 2.5 GB. An answer's text is also held in memory and isn't counted, so very long names take more.
@@ -128,6 +152,8 @@ Proved, for every tree and expression once they've been parsed, and every questi
   marriages that were given, both ways.
 - Between any two people, a search finds exactly the paths that the expression describes
   (src/meaning.stet), each once. Every one is really in the tree, and none passes through anyone twice.
+- That includes repetitions, at any depth: their paths are just those of A written out, for each count
+  in the range. It includes `[generation]` and `[shortest]` too, and `[shortest]` never drops a person.
 - `TERM of NAME` lists just the people whom those paths reach, apart from the person who was asked
   about. Each is listed once, in the order of the tree file, with just the paths that reach them.
 - `between` lists, each way, just the terms that reach one person from the other. Each is listed
@@ -154,14 +180,16 @@ Only tested:
   share that one-line definition.
 - That terms are listed in the order of their definitions, and keep their meaning through a session.
 - The printed text, including its paths, labels and bracketed notes, and the prompt.
-- That questions finish, and without a panic. Indexes are checked at run time.
+- That questions finish, repetitions included, and without a panic. Indexes are checked at run time.
 - Which questions are refused for too many paths, and that a search holds no more than it has counted.
+- Which term a refused `between` names.
 - That paths to people outside an answer don't slow it down.
 
 The tests compare whole printed answers with those of a slow, separate model. They use random
 expressions on inbred trees of seven people, and cousins up to third cousins on trees of five
 generations in which cousins marry. There they also check, without looking at paths, that a cousin
 is only full or half if two ancestors are that kind of sibling, and that a sibling's label and filters
-go by the two people's parents, however else they're related. With small limits, they check that an
-answer is the model's or is refused. Scripts run the built program on very large and very deep input,
-and on both sides of the real limit.
+go by the two people's parents, however else they're related. Random repetitions are compared with the
+model, and with their written-out forms. With small limits, they check that an answer is the model's or
+is refused. Scripts run the built program on very large and very deep input, and on both sides of the
+real limit.
