@@ -249,6 +249,10 @@ fn written_range(low: Int?, high: Int?) -> Text {
 
 // Returns the walks from `start` that match the pattern, and meet nobody twice.
 pub fn World.matching_walks(self, pattern: Pattern, start: Int) -> List<Walk> {
+  @possible_walks(pattern, start).filter(walk => @matches(pattern, walk))
+}
+
+fn World.possible_walks(self, pattern: Pattern, start: Int) -> List<Walk> {
   var walks: List<Walk> = [Walk { people: [start], moves: [] }], done = 0
   routes = pattern.routes()
   while done < walks.size {
@@ -265,7 +269,7 @@ pub fn World.matching_walks(self, pattern: Pattern, start: Int) -> List<Walk> {
     }
   }
 
-  walks.filter(walk => @matches(pattern, walk))
+  walks
 }
 
 pub fn Walk.end(self) -> Int { @people[@moves.size] }
@@ -333,7 +337,7 @@ fn World.matches(self, pattern: Pattern, walk: Walk) -> Bool {
 }
 
 fn World.walks_between(self, pattern: Pattern, start: Int, end: Int) -> List<Walk> {
-  @matching_walks(pattern, start).filter(walk => walk.end() == end)
+  @possible_walks(pattern, start).filter(walk => walk.end() == end and @matches(pattern, walk))
 }
 
 fn World.is_true_of(self, word: Str, walk: Walk) -> Bool {
