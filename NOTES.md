@@ -1,14 +1,19 @@
 # Notes
 
 ## Open questions about the spec
-None.
+- **With `--by-generation`, where does a relative go whose paths reach different generations,** such as
+  a half brother who is also a cousin's son? The ticket speaks of one path. Listing him under each
+  would break rule 3, and leaving a path out would break rule 14. So he's listed once, with his usual
+  label and all his paths, under the generation of his shortest path, branching or not. If several are
+  equally short, it's the highest of theirs. So a heading may have fewer people than `[generation N]`
+  finds, and a path under it may reach another generation.
 
 ## Rules that must always hold
 1. A relative is called full only if our lines branch from children of the same two parents, and
    half only if those children share just one. A parent who isn't known never counts as shared, or as
    different.
 2. However many paths reach the same ancestor, a half relation never becomes a full one.
-3. No answer lists a relative twice.
+3. No answer lists a relative twice, even under different headings.
 4. I never turn up as my own sibling, or as any other relative of mine.
 5. A tree that makes someone their own ancestor is rejected.
 6. An answer has everyone whom my term describes and nobody else, and every path that it shows is
@@ -20,6 +25,8 @@ None.
 10. Every repetition ends. Whatever is repeated, the limit on paths bounds its time and memory.
 11. `[shortest]` never drops a person.
 12. A new form never changes what an existing definition means, and reserves no word.
+13. Without `--by-generation`, no answer is grouped or otherwise changed by it.
+14. `--by-generation` never changes who is in an answer, or which paths are shown.
 
 ## Other rules
 - A path that branches more than once, such as a sibling's spouse's sibling, is half if any branching
@@ -49,9 +56,9 @@ None.
 - `A{0}` is just `self`, so no degree filter may follow it. A mistake inside its A is still a mistake.
 - Two people who were born in the same year are neither older nor younger than each other.
 - Parentheses can be nested up to 999 deep.
-- Relatives are listed in the order of the tree file, and linking terms in the order of their
-  definitions. One relative's paths come shortest first, with ties in no set order. `between` needs
-  two different people.
+- Relatives are listed in the order of the tree file, under each heading if there are headings, and
+  linking terms in the order of their definitions. One relative's paths come shortest first, with ties
+  in no set order. `between` needs two different people.
 - A line ends with LF, CR LF or CR, and so does a comment. A `-q` with several lines is read a line at
   a time, like standard input.
 - The first mistake in a file stops the program. A wrong question doesn't stop those after it.
