@@ -1,4 +1,4 @@
-// kin TREE [TERMS]... [-q QUESTION]...
+// kin TREE [TERMS]... [--by-generation] [-q QUESTION]...
 //
 // Exits with 1 for a mistake in a file or a question, and with 2 for a wrong command line or input
 // that can't be read.
@@ -19,6 +19,7 @@ data Options {
   tree: cli.File,
   terms: List<cli.File>,
   questions: List<Text>,  // a question such as "cousin of Ann"
+  by_generation: Bool,    // list relatives under a heading for each generation, highest first
 }
 
 Options is cli.Cli {
@@ -76,7 +77,7 @@ fn load(options: Options) -> Session {
     }
   }
 
-  Session(people, terms)
+  Session(people, terms, options.by_generation)
 }
 
 fn answer_input(edit session: Session) -> Bool {

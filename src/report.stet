@@ -1,18 +1,35 @@
 // Words the answers.
 import ./answers { Link }
+import ./generations { Row }
 import ./kin_path { Degree, KinPath }
 import ./relatives { Relative, closest_degrees }
 import ./tree { Id, Sex, Step, Tree }
 
 // Lists the relatives that a question found, with the paths to each.
 pub fn list_relatives(question: Str, found: [Relative], tree: Tree) -> Text {
-  count = if found.is_empty() { "nobody" } else { found.size.with_noun("person", "people") }
-  var text = "{question}: {count}\n"
+  var text = "{question}: {head_count(found.size)}\n"
   for relative in found {
     text += entry(tree.people[relative.person].name, relative, tree)
   }
 
   text
+}
+
+// Lists the relatives under a heading for each generation.
+pub fn list_rows(question: Str, rows: [Row], tree: Tree) -> Text {
+  var text = "{question}: {head_count(rows.sum(row => row.relatives.size))}\n"
+  for row in rows {
+    text += "  generation {row.generation}: {head_count(row.relatives.size)}\n"
+    for relative in row.relatives {
+      text += entry(tree.people[relative.person].name, relative, tree, indent: "    ")
+    }
+  }
+
+  text
+}
+
+fn head_count(count: Int) -> Text {
+  if count == 0 { "nobody" } else { count.with_noun("person", "people") }
 }
 
 // Lists the terms that `subject` would use for `other`.
@@ -23,15 +40,15 @@ pub fn list_links(subject: Id, other: Id, links: [Link], tree: Tree) -> Text {
   text
 }
 
-fn entry(title: Str, relative: Relative, tree: Tree) -> Text {
+fn entry(title: Str, relative: Relative, tree: Tree, indent: Str = "  ") -> Text {
   degrees = closest_degrees(relative.paths, tree).map(degree => degree.name)
   var text = if degrees.is_empty() {
-    "  {title}\n"
+    "{indent}{title}\n"
   } else {
-    "  {title} ({degrees.join(" and ")})\n"
+    "{indent}{title} ({degrees.join(" and ")})\n"
   }
 
-  for path in relative.paths { text += "    {describe_path(path, tree)}\n" }
+  for path in relative.paths { text += "{indent}  {describe_path(path, tree)}\n" }
   text
 }
 

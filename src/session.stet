@@ -3,16 +3,21 @@ import unicode
 import ./answers { are_links, are_relatives }
 import ./budget { max_steps }
 import ./family { Family }
+import ./generations
 import ./report
 import ./source { Mistake }
 import ./terms { Terms }
 import ./tree { Id }
 
 // Each search may take `limit` steps.
-pub type Session { family: Family, terms: Terms, limit: Int }
+pub type Session { family: Family, terms: Terms, limit: Int, is_by_generation: Bool }
 
-pub fn Session.new(take family: Family, take terms: Terms) -> Session {
-  Session { family, terms, limit: max_steps }
+pub fn Session.new(
+  take family: Family,
+  take terms: Terms,
+  is_by_generation: Bool = false,
+) -> Session {
+  Session { family, terms, limit: max_steps, is_by_generation }
 }
 
 const help = """
@@ -87,7 +92,12 @@ fn Session.list_relatives(edit self, expression: Str, name: Str) -> Text {
   root = @terms.parse(expression)
   subject = @family.find(name)
   found = answers.relatives_of(subject, root, @terms.expressions, @family.tree, @limit)
-  report.list_relatives("{expression} of {@family.tree.people[subject].name}", found, @family.tree)
+  question = "{expression} of {@family.tree.people[subject].name}"
+  if @is_by_generation {
+    report.list_rows(question, generations.into_rows(found), @family.tree)
+  } else {
+    report.list_relatives(question, found, @family.tree)
+  }
 }
 
 // Most terms only go one way, so this answers for both people.

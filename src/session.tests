@@ -218,6 +218,19 @@ test "one person may be in two generations, and each filter sees just what those
   expect session.listed("(parent[male].spouse)[generation 1] of Ann") == ["Cora", "Kate"]
 }
 
+test "someone in two generations is under one heading, with their usual label and every path" {
+  var session = session_with_sisters(twice_married, "kin = (parent or parent.parent)[male].child+")
+  session.is_by_generation = true
+  expect session.answer("kin[male] of Ann") == """
+    kin[male] of Ann: 1 person
+      generation 0: 1 person
+        Bob (half)
+          Ann > father Dan > son Bob  [Ann and Bob are half siblings]
+          Ann > mother Cora > father Gus > daughter Edith > daughter Kate > son Bob  [Cora and Edith are full siblings]
+
+    """
+}
+
 test "the shortest paths needn't branch, and ties are all kept" {
   var session = session_with_sisters(twice_married, "cousin = parent.parent.child.child")
   expect session.listed("cousin or parent.spouse[female] of Ann") == ["Cora", "Kate (full)"]
