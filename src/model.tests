@@ -274,6 +274,14 @@ fn World.possible_walks(self, pattern: Pattern, start: Int) -> List<Walk> {
 
 pub fn Walk.end(self) -> Int { @people[@moves.size] }
 
+fn Walk.height(self) -> Int {
+  @moves.sum(move => match move {
+    "parent" => 1
+    "child" => -1
+    else => 0
+  })
+}
+
 fn Walk.part(self, from: Int, to: Int) -> Walk {
   Walk { people: copy @people[from..to + 1], moves: copy @moves[from..to] }
 }
@@ -307,12 +315,7 @@ fn World.matches(self, pattern: Pattern, walk: Walk) -> Bool {
     :except(left, right) => @matches(left, walk)
       and not @matching_walks(right, walk.people[0]).any(other => other.end() == walk.end())
     :generation(inner, low, high) => {
-      height = walk.moves.sum(move => match move {
-        "parent" => 1
-        "child" => -1
-        else => 0
-      })
-
+      height = walk.height()
       (low else height) <= height <= (high else height) and @matches(inner, walk)
     }
     :repeat(inner, low, high) => {
@@ -391,13 +394,43 @@ pub fn World.relatives_answer(self, pattern: Pattern, subject: Int) -> Text {
     if person != subject and reaching.size > 0 { entries.push(@entry("P{person}", reaching)) }
   }
 
-  count = match entries.size {
-    0 => "nobody"
-    1 => "1 person"
-    else => "{entries.size} people"
+  "{pattern.written()} of P{subject}: {how_many(entries.size)}\n{entries.join("")}"
+}
+
+// Returns the same with --by-generation.
+pub fn World.grouped_answer(self, pattern: Pattern, subject: Int) -> Text {
+  walks = @matching_walks(pattern, subject)
+  var total = 0, text = ""
+  for height in reverse -@parents.size..@parents.size {
+    var entries = List<Text>()
+    for person in 0..@parents.size {
+      reaching = walks.filter(walk => walk.end() == person)
+      if person != subject and listed_height(reaching) == height {
+        entries.push(@entry("P{person}", reaching))
+      }
+    }
+
+    if entries.is_empty() { continue }
+    total += entries.size
+    text += "  generation {height}: {how_many(entries.size)}\n"
+    for line in entries.join("").lines() { text += "  {line}\n" }
   }
 
-  "{pattern.written()} of P{subject}: {count}\n{entries.join("")}"
+  "{pattern.written()} of P{subject}: {how_many(total)}\n{text}"
+}
+
+// Takes the walks to one person, and returns the greatest height of those with the fewest moves.
+fn listed_height(walks: [Walk]) -> Int? {
+  shortest = walks.filter(walk => walks.all(other => walk.moves.size <= other.moves.size))
+  shortest.map(walk => walk.height()).max()
+}
+
+fn how_many(people: Int) -> Text {
+  match people {
+    0 => "nobody"
+    1 => "1 person"
+    else => "{people} people"
+  }
 }
 
 // Returns the first half of what "between" prints, if the patterns are named t0, t1 and so on.

@@ -325,7 +325,7 @@ fn Session.sorted_answer(edit self, question: Str) -> Text {
   answer = @answer(question)
   var text = "", paths = List<Text>()
   for line in answer.split('\n') {
-    if line.starts_with("    ") {
+    if line.starts_with(if @is_by_generation { "      " } else { "    " }) {
       paths.push("\n{line}")
     } else {
       expect paths.map(path => path.count(" > ")).is_sorted()
@@ -429,6 +429,37 @@ test "a generation's paths are the model's, wherever it's asked for" (seed: u32)
     expect session.sorted_answer("{pattern.written()} of P{subject}")
       == world.relatives_answer(pattern, subject)
   }
+}
+
+// Reaches most people by several paths, which often differ in their generation.
+fn draw_wide_pattern(edit rng: random.Rng) -> Pattern {
+  any_move: Pattern = :either(:move("parent"), :either(:move("child"), :move("spouse")))
+  :either(Pattern.draw(edit rng, 1), :repeat(any_move, rng.between(1, 2), rng.between(2, 3)))
+}
+
+test "prints the same headings as the model, with the same relatives under each" (seed: u32) {
+  var rng = random.new(seed)
+  world = World.draw(edit rng)
+  subject = rng.below(model.population)
+  var session = Session(family.parse(world.tree_file()), Terms(), is_by_generation: true)
+  for pattern in [Pattern.draw(edit rng, 2), draw_wide_pattern(edit rng)] {
+    expect session.sorted_answer("{pattern.written()} of P{subject}")
+      == world.grouped_answer(pattern, subject)
+  }
+}
+
+// This needs no model, and doesn't care which heading anyone is under.
+test "grouping adds headings, and never adds, drops or repeats another line" (seed: u32) {
+  var rng = random.new(seed)
+  world = World.draw(edit rng)
+  question = "{draw_wide_pattern(edit rng).written()} of P{rng.below(model.population)}"
+  var session = Session(family.parse(world.tree_file()), Terms())
+  plain = session.answer(question)
+  session.is_by_generation = true
+  grouped = session.answer(question)
+
+  kept = grouped.lines().filter(line => not line.starts_with("  generation "))
+  expect kept.map(line => line.trim_prefix("  ")).sorted() == plain.lines().sorted()
 }
 
 // This goes by the two people's parents alone.

@@ -50,13 +50,28 @@ expect_paths() {
   [ "$(grep -c '^    ' out)" = "$count" ] || { echo "$*: expected $count paths"; exit 1; }
 }
 
+# Takes how many headings and paths the grouped answer has, and then the program's arguments.
+expect_rows() {
+  counts="$1 $2"
+  shift 2
+  timeout 10 "$PROGRAM" --by-generation "$@" > out
+  found="$(grep -c '^  generation ' out) $(grep -c '^      ' out)"
+  [ "$found" = "$counts" ] || { echo "$*: expected $counts headings and paths"; exit 1; }
+}
+
 # A founder with 100,000 descendants over 16 generations.
 awk 'BEGIN { print "P1"; for (i = 2; i <= 100001; i++) printf "P%d: child of P%d\n", i, i / 2 }' > clan
 expect_paths 100000 clan -q 'child+ of P1'
 expect_paths 100000 clan -q 'child{1..1000} of P1'
+expect_rows 16 100000 clan -q 'child+ of P1'
 
 # A single line, which is longer than any count.
 awk 'BEGIN { print "P1"; for (i = 2; i <= 3000; i++) printf "P%d: child of P%d\n", i, i - 1 }' > line
 expect_paths 499 line -q 'parent+ of P500'
 expect_paths 2999 line -q 'parent+ of P3000'
 expect_paths 2000 line -q 'parent{1000..} of P3000'
+
+# A heading isn't limited to the numbers that [generation] takes.
+expect_rows 2999 2999 line -q 'parent+ or child+ of P1500'
+[ "$(grep '^  generation ' out | sed -n '1p;$p' | tr -d '\n')" = \
+  '  generation 1499: 1 person  generation -1500: 1 person' ]
