@@ -3,7 +3,7 @@ import unicode
 import ./answers { are_links, are_relatives }
 import ./budget { max_steps }
 import ./family { Family }
-import ./generations
+import ./generations { are_rows }
 import ./report
 import ./source { Mistake }
 import ./terms { Terms }
@@ -79,7 +79,7 @@ pub fn Session.answer(edit self, line: Str) -> Text {
 
 fn Session.list_relatives(edit self, expression: Str, name: Str) -> Text {
   // What's returned is the wording of the right answer, for this expression and this name.
-  claim if succeeds {
+  claim if succeeds and not old @is_by_generation {
     last Terms.parse(_, written) returned node
       and written == expression
       and @family.find(name) returns person
@@ -87,6 +87,19 @@ fn Session.list_relatives(edit self, expression: Str, name: Str) -> Text {
       and identical(shown, @family.tree)
       and result == text
       and are_relatives(listed, person, node, @terms.expressions, @family.tree)
+  }
+
+  // By generation, it's the wording of that same answer's rows.
+  claim if succeeds and old @is_by_generation {
+    last Terms.parse(_, written) returned node
+      and written == expression
+      and @family.find(name) returns person
+      and last answers.relatives_of returned listed
+      and last report.list_rows(_, rows, shown) returned text
+      and identical(shown, @family.tree)
+      and result == text
+      and are_relatives(listed, person, node, @terms.expressions, @family.tree)
+      and are_rows(rows, listed)
   }
 
   root = @terms.parse(expression)
