@@ -37,6 +37,29 @@ grouped another way.
 It exits with 1 for a mistake in a file, or in a question that wasn't typed at the prompt, with
 2 for a wrong command line or input that it can't read, and with 101 if it can't write its output.
 
+### Row by row
+With `--by-generation`, each answer to `TERM of NAME` is grouped under headings, whether the question
+comes from `-q`, a pipe or the prompt. The highest generation comes first, and under each, relatives are
+in the order of the tree file. The option never changes who is listed, or their labels and paths.
+
+```
+$ tmp/main examples/reed.tree examples/english.kin --by-generation -q 'parent or sibling[uncertain] of Ann'
+parent or sibling[uncertain] of Ann: 3 people
+  generation 1: 2 people
+    Cora
+      Ann > mother Cora
+    Dan
+      Ann > father Dan
+  generation 0: 1 person
+    Ivy (uncertain)
+      Ann > mother Cora > daughter Ivy  [Ann and Ivy may be full or half siblings]
+```
+
+A path's generation is its parent steps less its child steps, as for `[generation]` below. **Someone
+whose paths reach several generations is still listed once,** with all of those paths, under the
+generation of the shortest. If several are equally short, the highest of them decides. To see everyone
+whom any path puts in generation 1, ask for `(TERM)[generation 1]`.
+
 ## Trees
 Each person has one line, in any order. Every fact is optional, and `#` starts a comment.
 
@@ -156,9 +179,12 @@ Proved, for every tree and expression once they've been parsed, and every questi
   in the range. It includes `[generation]` and `[shortest]` too, and `[shortest]` never drops a person.
 - `TERM of NAME` lists just the people whom those paths reach, apart from the person who was asked
   about. Each is listed once, in the order of the tree file, with just the paths that reach them.
+- With `--by-generation`, it has the same people with the same paths, and nobody twice. Each is under
+  the highest generation that one of their shortest paths reaches. The highest generation comes first,
+  none is empty or repeated, and each is in the order of the tree file.
 - `between` lists, each way, just the terms that reach one person from the other. Each is listed
   once, with just its paths between the two.
-- So the limit on paths never cuts an answer short. In both, one relative's paths come shortest first.
+- So the limit on paths never cuts an answer short. In each, one relative's paths come shortest first.
 - A path is full just when it branches, and always from children of the same two known parents. It's
   half just when it branches somewhere from children whose parents are all known, and who share only
   one. It's uncertain just when it isn't half, and branches somewhere from a child with an unknown
@@ -169,17 +195,18 @@ Proved, for every tree and expression once they've been parsed, and every questi
 - The check on where `[full]`, `[half]` and `[uncertain]` may go never refuses one that could find a
   path, in any tree.
 
-The proofs about an answer (src/answers.stet) start from the parsed expression and the people whom
-the names were matched to, and stop at the list that's handed over to be put into words.
+The proofs about an answer (src/answers.stet, src/generations.stet) start from the parsed expression
+and the people whom the names were matched to, and stop at the list that's handed over to be put into
+words.
 
 Only tested:
-- Reading trees, definitions and questions, matching names, and telling which kind of question a
-  line is.
+- Reading the command line, trees, definitions and questions, matching names, and telling which kind
+  of question a line is.
 - That a tree with no cycle is accepted, and that a degree after steps that never branch is refused.
 - That a path counts as branching just where it goes up and straight down. The claims and the code
   share that one-line definition.
 - That terms are listed in the order of their definitions, and keep their meaning through a session.
-- The printed text, including its paths, labels and bracketed notes, and the prompt.
+- The printed text, including its headings, counts, paths, labels and bracketed notes, and the prompt.
 - That questions finish, repetitions included, and without a panic. Indexes are checked at run time.
 - Which questions are refused for too many paths, and that a search holds no more than it has counted.
 - Which term a refused `between` names.
@@ -191,5 +218,5 @@ generations in which cousins marry. There they also check, without looking at pa
 is only full or half if two ancestors are that kind of sibling, and that a sibling's label and filters
 go by the two people's parents, however else they're related. Random repetitions are compared with the
 model, and with their written-out forms. With small limits, they check that an answer is the model's or
-is refused. Scripts run the built program on very large and very deep input, and on both sides of the
-real limit.
+is refused. Grouped answers are compared with the model's, and line by line with the ungrouped ones.
+Scripts run the built program on very large and very deep input, and on both sides of the real limit.
