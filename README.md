@@ -176,22 +176,27 @@ Proved, for every tree and expression once they've been parsed, and every questi
 - Between any two people, a search finds exactly the paths that the expression describes
   (src/meaning.stet), each once. Every one is really in the tree, and none passes through anyone twice.
 - That includes repetitions, at any depth: their paths are just those of A written out, for each count
-  in the range. It includes `[generation]` and `[shortest]` too, and `[shortest]` never drops a person.
+  in the range. It includes `[generation]` and `[shortest]` too.
+- `A[shortest]` finds everyone whom A does. But `B.A[shortest]` and `A[shortest].B` can find fewer
+  people than they would without it, since a dot never turns back. `(B.A)[shortest]` keeps them all.
 - `TERM of NAME` lists just the people whom those paths reach, apart from the person who was asked
   about. Each is listed once, in the order of the tree file, with just the paths that reach them.
-- With `--by-generation`, it has the same people with the same paths, and nobody twice. Each is under
-  the highest generation that one of their shortest paths reaches. The highest generation comes first,
-  none is empty or repeated, and each is in the order of the tree file.
+- With `--by-generation`, an answer has the same people with the same paths, and nobody twice. Each
+  person is under the generation of their shortest path, or the highest if there's a tie. The highest
+  generation comes first, none is empty or repeated, and each lists its people in the tree file's order.
 - `between` lists, each way, just the terms that reach one person from the other. Each is listed
   once, with just its paths between the two.
-- So the limit on paths never cuts an answer short. In each, one relative's paths come shortest first.
+- The limit on paths never cuts an answer short, though it may have the whole question refused.
+- A relative's paths come shortest first.
 - A path is full just when it branches, and always from children of the same two known parents. It's
   half just when it branches somewhere from children whose parents are all known, and who share only
   one. It's uncertain just when it isn't half, and branches somewhere from a child with an unknown
   parent. The degree for each bracketed note is decided in the same way, for that branching alone.
-- A relative counts as full, half or uncertain just when one of their closest paths does by itself. So
-  no number of half paths adds up to full, and adding a farther path changes nothing. A degree filter
-  keeps a person on the same terms.
+- A relative counts as full, half or uncertain just when one of their shortest branching paths does by
+  itself, and `[full]`, `[half]` and `[uncertain]` keep people by the same rule. So no number of half
+  paths adds up to full, and a path that's longer than those changes nothing. A path that doesn't branch
+  plays no part, however short: if a term reaches your mother both directly and as your father's half
+  cousin, she counts as half.
 - The check on where `[full]`, `[half]` and `[uncertain]` may go never refuses one that could find a
   path, in any tree.
 
