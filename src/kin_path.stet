@@ -134,9 +134,14 @@ pub spec fn KinPath.branches(self) -> Bool {
   any at in 0..@steps.size { @branches_at(at) }
 }
 
-// Only a path that branches can be closer than another.
+// A direct line has only parent steps, or only child steps.
+pub fn KinPath.is_direct(self) -> Bool {
+  @steps.all(step => step == :parent) or @steps.all(step => step == :child)
+}
+
+// Only a path that branches, or a direct line, can be closer than another.
 pub spec fn KinPath.is_closer_than(self, other: KinPath) -> Bool {
-  @branches() and @steps.size < other.steps.size
+  (@branches() or @is_direct()) and @steps.size < other.steps.size
 }
 
 // The path branches, and always from children of the same two parents.

@@ -88,6 +88,22 @@ pub spec fn is_joined(path: KinPath, first: KinPath, rest: KinPath) -> Bool {
     and path.steps == first.steps + rest.steps
 }
 
+// No degree filter keeps a parent or a child whom its expression reaches in one step.
+pub proof fn degrees_drop_parents_and_children(
+  expressions: Expressions,
+  id: NodeId,
+  inner: NodeId,
+  direct: KinPath,
+  path: KinPath,
+  tree: Tree,
+) {
+  require expressions.nodes.get(id) is some(:filtered(node, :full | :half | :uncertain))
+    and node == inner
+  require describes(expressions, inner, direct, tree)
+  require direct.steps == [:parent] or direct.steps == [:child]
+  claim if has_same_ends(direct, path) { not describes(expressions, id, path, tree) }
+}
+
 // No expression describes a path that isn't really in the tree.
 pub proof fn described_paths_are_real(
   expressions: Expressions,

@@ -451,9 +451,15 @@ pub fn World.links_answer(self, patterns: [Pattern], subject: Int, other: Int) -
 }
 
 // Returns what to call a relative whom these walks reach, such as "full and half". Of the walks
-// that fork, only those with the fewest moves have a say.
+// that fork, only those with the fewest moves have a say, and none does if a walk that goes
+// straight up or straight down is shorter than them all.
 pub fn World.label(self, walks: [Walk]) -> Text {
   forking = walks.filter(walk => walk.forks().size > 0)
+  for walk in walks {
+    is_straight = walk.height().abs() == walk.moves.size
+    if is_straight and forking.all(other => walk.moves.size < other.moves.size) { return "" }
+  }
+
   closest = forking.filter(walk => forking.all(other => walk.moves.size <= other.moves.size))
   degrees.filter(degree => closest.any(walk => @degree_of(walk) == degree)).join(" and ")
 }

@@ -13,6 +13,11 @@ pub fn closest_degrees(paths: [KinPath], tree: Tree) -> List<Degree> {
     == any path in paths { path.is_uncertain(tree) and is_closest(path, paths) }
   claim result.all_distinct(degree => degree)
 
+  // A parent or a child has no label, however else they're related.
+  claim every path in paths {
+    if path.steps == [:parent] or path.steps == [:child] { result.is_empty() }
+  }
+
   fewest = fewest_branching_steps(paths, tree) else return []
   Degree.all.filter(
     degree => paths.any(path => path.steps.size == fewest and path.degree(tree) == degree)
@@ -30,9 +35,11 @@ fn fewest_branching_steps(paths: [KinPath], tree: Tree) -> Int? {
     .min()
 }
 
-// Adding a farther line, or a path that doesn't branch, never changes which lines give the degrees.
+// Adding a farther line, or a path that neither branches nor is direct, never changes which lines
+// give the degrees.
 pub proof fn farther_lines_change_nothing(paths: [KinPath], added: KinPath, line: KinPath) {
-  require not added.branches() or any path in paths { path.is_closer_than(added) }
+  require not (added.branches() or added.is_direct())
+    or any path in paths { path.is_closer_than(added) }
   require line.branches()
   claim ((paths + [added]).has(line) and is_closest(line, paths + [added]))
     == (paths.has(line) and is_closest(line, paths))

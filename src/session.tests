@@ -402,6 +402,28 @@ test "terms that group near and far relatives are the model's, wherever a degree
   }
 }
 
+test "terms that have direct lines too are the model's, wherever a degree is asked for" (
+  seed: u32,
+) {
+  var rng = random.new(seed)
+  world = World.draw(edit rng)
+  subject = rng.below(model.population)
+  line: Pattern = :repeat(:move(each("parent", "child")), rng.between(1, 2), none)
+  grouping: Pattern = :either(line, Pattern.collateral(rng.between(1, 3), rng.between(1, 3)))
+  filtered: Pattern = :only(grouping, model.degrees[rng.below(3)])
+  var session = Session(family.parse(world.tree_file()), Terms())
+  for pattern in [
+    grouping,
+    filtered,
+    grouping.draw_generation(edit rng),
+    :then(:move("parent"), filtered),
+    :then(filtered, :move("parent")),
+  ] {
+    expect session.sorted_answer("{pattern.written()} of P{subject}")
+      == world.relatives_answer(pattern, subject)
+  }
+}
+
 test "the shortest paths are the model's, wherever they're asked for, and drop nobody" (seed: u32) {
   var rng = random.new(seed)
   world = World.draw_generations(edit rng)
@@ -490,6 +512,24 @@ test "however else we're related, a sibling is as full or half as our parents ma
     for asked in model.degrees {
       kept = session.listed("kin[{asked}] of P{subject}")
       expect kept.any(entry => entry.starts_with("P{other} ")) == (asked == degree)
+    }
+  }
+}
+
+// This needs no model either.
+test "however else we're related, my parents and children have no degree" (seed: u32) {
+  var rng = random.new(seed)
+  world = World.draw(edit rng)
+  var session = Session(family.parse(world.tree_file()), Terms())
+  _ = session.answer("kin = parent*.child* or {Pattern.draw(edit rng, 1).written()}")
+  for child, parents in world.parents {
+    for parent in parents {
+      for (subject, other) in [("P{child}", "P{parent}"), ("P{parent}", "P{child}")] {
+        expect session.listed("kin of {subject}").has(other)
+        expect session.listed("between {subject} and {other}")[0] == "kin"
+        kept = session.listed("kin[full] or kin[half] or kin[uncertain] of {subject}")
+        expect not kept.any(entry => entry.starts_with(other))
+      }
     }
   }
 }
