@@ -19,7 +19,8 @@
 6. An answer has everyone whom my term describes and nobody else, and every path that it shows is
    really in the tree. No path passes through anyone twice, on the right of `except` too.
 7. A farther line never changes whether a relative is full, half or uncertain, in a label or in a
-   filter. Each goes by the paths that earlier filters have left.
+   filter. Each goes by the paths that earlier filters have left. So no farther line labels a parent
+   or a child whom my term reaches directly.
 8. An answer is whole or is refused. It's never cut short.
 9. A repetition finds exactly the paths that writing it out would, however deep the tree is.
 10. Every repetition ends. Whatever is repeated, the limit on paths bounds its time and memory.

@@ -145,6 +145,12 @@ the shorter ones. Each term is judged on its own paths, so that brother is still
 goes by the paths that filters have left, so a half brother who is also a full cousin once removed is
 full under `[generation -1]`.
 
+A **direct line** is a path of only parent steps, or only child steps. If one is shorter than all the
+branching paths to a person, none of those is closest, so the person has no label. Your mother has none
+under `parent*.child*`, even if she's also your father's half cousin, though that path and its note are
+still shown. In a tie, the branching paths decide. Other paths that don't branch, such as the one to a
+spouse, play no part.
+
 `A[full]` keeps a person only if one of A's closest paths to them is full, and then keeps all of A's
 full paths to them. So do `[half]` and `[uncertain]`. Inside a longer expression, this is judged on A's
 own paths, from the person whom A starts from.
@@ -193,10 +199,11 @@ Proved, for every tree and expression once they've been parsed, and every questi
   one. It's uncertain just when it isn't half, and branches somewhere from a child with an unknown
   parent. The degree for each bracketed note is decided in the same way, for that branching alone.
 - A relative counts as full, half or uncertain just when one of their shortest branching paths does by
-  itself, and `[full]`, `[half]` and `[uncertain]` keep people by the same rule. So no number of half
-  paths adds up to full, and a path that's longer than those changes nothing. A path that doesn't branch
-  plays no part, however short: if a term reaches your mother both directly and as your father's half
-  cousin, she counts as half.
+  itself, and no direct line to them is shorter. `[full]`, `[half]` and `[uncertain]` keep people by the
+  same rule. So no number of half paths adds up to full, and a path that's longer than those changes
+  nothing. Nor does one that neither branches nor is a direct line, however short.
+- A parent or a child whom an expression reaches in one step has no degree, and those three filters
+  drop them.
 - The check on where `[full]`, `[half]` and `[uncertain]` may go never refuses one that could find a
   path, in any tree.
 
@@ -208,8 +215,8 @@ Only tested:
 - Reading the command line, trees, definitions and questions, matching names, and telling which kind
   of question a line is.
 - That a tree with no cycle is accepted, and that a degree after steps that never branch is refused.
-- That a path counts as branching just where it goes up and straight down. The claims and the code
-  share that one-line definition.
+- That a path counts as branching just where it goes up and straight down, and as a direct line just
+  when it only goes up or only goes down. The claims and the code share those one-line definitions.
 - That terms are listed in the order of their definitions, and keep their meaning through a session.
 - The printed text, including its headings, counts, paths, labels and bracketed notes, and the prompt.
 - That questions finish, repetitions included, and without a panic. Indexes are checked at run time.

@@ -5,7 +5,7 @@ import ./tree { Id, Tree }
 pub data Relative { person: Id, paths: List<KinPath> }
 
 // Takes an expression's paths to one person, and returns each degree that one of the closest has.
-// Paths don't add up, so a double half cousin is still only half.
+// Paths don't add up, so a double half cousin is still only half. A direct line has no degree.
 pub fn closest_degrees(paths: [KinPath], tree: Tree) -> List<Degree> {
   claim result.has(:full) == any path in paths { path.is_full(tree) and is_closest(path, paths) }
   claim result.has(:half) == any path in paths { path.is_half(tree) and is_closest(path, paths) }
@@ -19,6 +19,7 @@ pub fn closest_degrees(paths: [KinPath], tree: Tree) -> List<Degree> {
   }
 
   fewest = fewest_branching_steps(paths, tree) else return []
+  if paths.any(path => path.steps.size < fewest and path.is_direct()) { return [] }
   Degree.all.filter(
     degree => paths.any(path => path.steps.size == fewest and path.degree(tree) == degree)
   )
