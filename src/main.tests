@@ -215,6 +215,13 @@ test "the example terms span any number of generations" with scenarios {
   })
 }
 
+test "in the Omaha example, Tess is Kate's daughter, and Kate is her mother" with scenarios {
+  scenarios.run(main, autostart: false, files: examples, () => {
+    expect listed("omaha.kin", "daughter of Kate").contains("Tess (full)")
+    expect listed("omaha.kin", "mother of Tess").contains("Kate (full)")
+  })
+}
+
 test "a half brother by my mother's sister is a half sibling and a full cousin in the examples"
     with scenarios {
   scenarios.run(main, autostart: false, files: examples, () => {
