@@ -7,6 +7,9 @@
   label and all his paths, under the generation of his shortest path, branching or not. If several are
   equally short, it's the highest of theirs. So a heading may have fewer people than `[generation N]`
   finds, and a path under it may reach another generation.
+- **In the Omaha example, does "no relatives marry" cover in-laws?** It's taken to. If two men marry each
+  other's sisters, their daughters are each other's `mother` by one line and `daughter` by the other.
+  Nobody may get two terms or lose one, and there they can't have both, so each line keeps its term.
 
 ## Rules that must always hold
 1. A relative is called full only if our lines branch from children of the same two parents, and

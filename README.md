@@ -25,7 +25,7 @@ what Ann is to Max: 1 term
 
 Give it a tree and any number of files of terms. Without `-q`, it prompts for questions, or reads
 them from a pipe. Try iroquois.kin, omaha.kin or hawaiian.kin in examples/ to see the same family
-grouped another way.
+grouped another way. The top of omaha.kin says how far its terms go.
 
 | Type | To |
 |-|-|
@@ -223,6 +223,7 @@ Only tested:
 - Which questions are refused for too many paths, and that a search holds no more than it has counted.
 - Which term a refused `between` names.
 - That paths to people outside an answer don't slow it down.
+- The examples. Omaha's terms are tried both ways on every kind of blood relative up to second cousins.
 
 The tests compare whole printed answers with those of a slow, separate model. They use random
 expressions on inbred trees of seven people, and cousins up to third cousins on trees of five
