@@ -1071,3 +1071,47 @@ test "a branching path decides if it ties with a direct line, but not if it's lo
     }
   })
 }
+
+test "a soft line break ends a line and its comment" with scenarios {
+  with_tool(() => {
+    scenarios.write_file(
+      "f.tree",
+      "Cora: female # the eldest\u{2028}Ann: child of Cora\nDan\u{b}Ivy: child of Cora\u{2029}"
+        + "Eve: child of Cora\u{c}Bob: child of Cora\u{85}Max\n",
+    )
+    scenarios.write_file("t.kin", "# terms\u{2028}kid = child\u{b}mum = parent[female]\n")
+    questions = "kid of Cora # all\u{2028}mum of Ivy\u{b}people\n"
+    expect run_command("f.tree t.kin", input: questions) == CommandResult {
+      stdout: """
+        kid of Cora: 4 people
+          Ann
+            Cora > child Ann
+          Ivy
+            Cora > child Ivy
+          Eve
+            Cora > child Eve
+          Bob
+            Cora > child Bob
+        mum of Ivy: 1 person
+          Cora
+            Ivy > mother Cora
+        Cora
+        Ann
+        Dan
+        Ivy
+        Eve
+        Bob
+        Max
+
+        """,
+    }
+  })
+}
+
+test "a soft line break counts in a message's line number" with scenarios {
+  with_tool(() => {
+    scenarios.write_file("f.tree", "Cora\r\nDan\u{2028}Ivy: child of Zed\n")
+    expect run_command("f.tree", input: "people\n")
+      == CommandResult { exit_code: 1, stderr: "kin: f.tree:3: nobody in the tree is named Zed\n" }
+  })
+}
