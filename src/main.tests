@@ -52,10 +52,15 @@ test "a comment ends at a carriage return, and at a line break in --ask" with sc
   })
 }
 
-table Ending | text: Str {
-  lf         | "\n"
-  cr         | "\r"
-  cr_lf      | "\r\n"
+table Ending          | text: Str {
+  lf                  | "\n"
+  cr                  | "\r"
+  cr_lf               | "\r\n"
+  vertical_tab        | "\u{b}"
+  form_feed           | "\u{c}"
+  next_line           | "\u{85}"
+  line_separator      | "\u{2028}"
+  paragraph_separator | "\u{2029}"
 }
 
 fn with_endings(lines: [Str], endings: [Ending]) -> Text {
@@ -78,6 +83,22 @@ test "every line of every input is read, however it ends" (endings: [Ending; 4])
     expect run_command("people terms -q '{questions}'")
       == CommandResult { exit_code: 1, stdout: mother_of_cy, stderr: "kin: question 1: {mistake}" }
     expect run_command("people terms terms").stderr == "kin: terms:2: \"up\" is already defined\n"
+  })
+}
+
+test "an empty line counts, whatever ends it and the line before" with scenarios {
+  with_tool(() => {
+    mistake = "nobody in the tree is named Zed\n"
+    for first in Ending.all {
+      for second in Ending.all {
+        breaks = "{first.text}{second.text}"
+        line = if breaks == "\r\n" { 2 } else { 3 }
+        scenarios.write_file("people", "Ada{breaks}Cy: child of Zed")
+        expect run_command("people").stderr == "kin: people:{line}: {mistake}"
+        expect run_command("tree", input: "# Who?{breaks}parent of Zed").stderr
+          == "kin: line {line}: {mistake}"
+      }
+    }
   })
 }
 

@@ -7,13 +7,17 @@ pub data Mistake { message: Text }
 // A mistake in a file. Lines are counted from 1.
 pub data LineMistake { line: Int, message: Text }
 
+fn is_line_break(c: Char) -> Bool {
+  c is '\n' | '\u{b}' | '\u{c}' | '\r' | '\u{85}' | '\u{2028}' | '\u{2029}'
+}
+
 // Splits at each LF, CR LF or CR. Text that ends with one of those has an empty last line.
 pub fn lines(text: Str) -> List<Str> {
   text.split('\n').list().flat_map(line => line.trim_suffix("\r").split('\r').list())
 }
 
 pub fn without_comment(line: Str) -> Str {
-  require not line.has('\n') and not line.has('\r')  // Or the comment would hide the next line.
+  require not line.chars.any(is_line_break)  // Or the comment would hide the next line.
 
   unicode.trim(line.cut('#').0)
 }
