@@ -31,6 +31,7 @@
 12. A new form never changes what an existing definition means, and reserves no word.
 13. Without `--by-generation`, no answer is grouped or otherwise changed by it.
 14. `--by-generation` never changes who is in an answer, or which paths are shown.
+15. A line break never joins two lines.
 
 ## Other rules
 - A path that branches more than once, such as a sibling's spouse's sibling, is half if any branching
@@ -63,6 +64,7 @@
 - Relatives are listed in the order of the tree file, under each heading if there are headings, and
   linking terms in the order of their definitions. One relative's paths come shortest first, with ties
   in no set order. `between` needs two different people.
-- A line ends with LF, CR LF or CR, and so does a comment. A `-q` with several lines is read a line at
-  a time, like standard input.
+- A line ends with LF, CR LF, CR, U+000B, U+000C, U+0085, U+2028 or U+2029, and so does a comment. Each
+  counts in a message's line number. A `-q` with several lines is read a line at a time, like standard
+  input.
 - The first mistake in a file stops the program. A wrong question doesn't stop those after it.

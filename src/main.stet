@@ -84,7 +84,7 @@ fn answer_input(edit session: Session) -> Bool {
   var input = io.stdin(), line_number = 0, is_answered = true
   while input.read_line() is some(bytes) {
     text = bytes.utf8() else fail io.Error { path: input.name, reason: :not_utf8 }
-    for line in source.lines(text) {  // `read_line` doesn't stop at a CR.
+    for line in source.lines(text) {  // `read_line` only stops at an LF.
       line_number += 1
       if is_quit(line) { return is_answered }
       if not answer(edit session, line, "kin: line {line_number}: ") { is_answered = false }

@@ -11,9 +11,10 @@ fn is_line_break(c: Char) -> Bool {
   c is '\n' | '\u{b}' | '\u{c}' | '\r' | '\u{85}' | '\u{2028}' | '\u{2029}'
 }
 
-// Splits at each LF, CR LF or CR. Text that ends with one of those has an empty last line.
+// Splits at each line break, where CR LF is just one. Text that ends with a break has an empty last
+// line.
 pub fn lines(text: Str) -> List<Str> {
-  text.split('\n').list().flat_map(line => line.trim_suffix("\r").split('\r').list())
+  text.split_text("\r\n").flat_map(part => unicode.split_where(part, is_line_break))
 }
 
 pub fn without_comment(line: Str) -> Str {
