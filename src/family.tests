@@ -52,6 +52,12 @@ test "names are found whatever their case, spacing and way of writing accents" {
   }
 }
 
+test "two names that only differ in case, or in the dot on an i, are the same name" {
+  expect mistake_in("Yıldız: female\nYILDIZ: female\n") == "2: YILDIZ is already on line 1"
+  expect mistake_in("Sıla\nSila") == "2: Sila is already on line 1"
+  expect mistake_in("Weiß\nWeiss") == "2: Weiss is already on line 1"
+}
+
 test "a tree that makes someone their own ancestor is rejected, with the line that does it" {
   expect mistake_in("A: child of A") == "1: A is their own ancestor: A is a child of A"
   expect mistake_in("Z: child of A\n\nA: child of B\nB: child of Y and A\nY")

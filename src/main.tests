@@ -1136,3 +1136,25 @@ test "a soft line break counts in a message's line number" with scenarios {
       == CommandResult { exit_code: 1, stderr: "kin: f.tree:3: nobody in the tree is named Zed\n" }
   })
 }
+
+test "a Turkish name is found in another case, and prints as it was written" with scenarios {
+  with_tool(() => {
+    scenarios.write_file("f.tree", "Ayşe Yıldız: female\nİpek: child of AYŞE YILDIZ\nÍpek\n")
+    questions = "child of Ayşe YILDIZ\nparent of ipek\nparent of I\u{307}PEK\nparent of ípek\n"
+    expect run_command("f.tree", input: questions) == CommandResult {
+      stdout: """
+        child of Ayşe Yıldız: 1 person
+          İpek
+            Ayşe Yıldız > child İpek
+        parent of İpek: 1 person
+          Ayşe Yıldız
+            İpek > mother Ayşe Yıldız
+        parent of İpek: 1 person
+          Ayşe Yıldız
+            İpek > mother Ayşe Yıldız
+        parent of Ípek: nobody
+
+        """,
+    }
+  })
+}
