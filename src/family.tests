@@ -1,4 +1,5 @@
 import random
+import unicode
 
 fn mistake_in(text: Str) -> Text {
   _ = parse(text) catch e { return "{e.line}: {e.message}" }
@@ -49,6 +50,36 @@ test "names are found whatever their case, spacing and way of writing accents" {
   expect family.find(" zoe\u{308}  of ARC") == 1
   expect family.find("Zoe of Arc") fails Mistake {
     message: "nobody in the tree is named Zoe of Arc",
+  }
+}
+
+test "every letter of every script is found in either case" {
+  for code in 0..=0x10ffff {
+    letter = Char.of(u32(code)) else continue
+    if not unicode.is_lower(letter) and not unicode.is_upper(letter) { continue }
+    name = "x{letter}x"
+    family = parse(name)
+    expect family.find(unicode.upper(name)) == 0 and family.find(unicode.lower(name)) == 0
+  }
+}
+
+test "each kind of i is one letter, however it's typed, and every other accent counts" {
+  kinds_of_i = ["I", "i", "İ", "ı", "I\u{307}", "i\u{307}"]
+  letters = [kinds_of_i[..], ["z", "Z"][..], ["ż", "Z\u{307}"][..]]
+
+  // Unicode puts the two that go underneath before a dot above.
+  accents = ["", "\u{301}", "\u{308}", "\u{301}\u{307}", "\u{323}", "\u{328}"]
+  var groups = List<List<Text>>()
+  for ways in letters {
+    for accent in accents {
+      typed = ways.map(way => "{way}{accent}l{way}")
+      groups.push(typed.flat_map(name => [name, unicode.nfc(name), unicode.nfd(name)]))
+    }
+  }
+
+  family = parse(groups.map(names => names[0]).join("\n"))
+  for id, names in groups {
+    for name in names { expect (name, family.find(name)) == (name, id) }
   }
 }
 
