@@ -72,6 +72,11 @@ Each person has one line, in any order. Every fact is optional, and `#` starts a
 A line with no colon is refused if it has `female`, `male`, `born`, `child of` or `married to`, as whole
 words in lower case. If they're part of a name, end it with a colon, as in `First child of Cora:`.
 
+Names match in any case, in trees and in questions, and print as they were written. So that this works
+for Turkish, I, i, İ and ı count as one letter, also where İ is typed as I and U+0307. Other accents
+still count. **So one tree can't have both Sıla and Sila,** or both Weiß and Weiss: the second is refused
+as the same name.
+
 ## Terms
 Each definition has one line, and may use the terms before it. A dot reads as "'s".
 

@@ -51,7 +51,29 @@ fn find_in(ids: Map<Text, Id>, written: Str) -> Id {
   ids.get(key_of(name)) else fail Mistake { message: "nobody in the tree is named {name}" }
 }
 
-fn key_of(name: Str) -> Text { unicode.name_key(visible(name)) }
+// I is the capital of ı in Turkish, and of i elsewhere. A name doesn't say which language it's in,
+// so I, i, İ and ı are all one letter.
+fn key_of(name: Str) -> Text {
+  key = unicode.name_key(visible(name))
+  if not key.chars.any(c => c == 'ı' or c == dot_above) { return key }
+  unicode.name_key(without_dots_on_i(key.replace("ı", "i")))
+}
+
+const dot_above = '\u{307}'
+
+// In lower case, İ is an i and a dot above.
+fn without_dots_on_i(text: Str) -> Text {
+  var kept = "", is_on_i = false
+  for c in unicode.nfd(text).chars {
+    if not (is_on_i and c == dot_above) { kept.push_char(c) }
+    is_on_i = c == 'i' or (is_on_i and goes_before_dot(c))
+  }
+
+  kept
+}
+
+// Whether it's an accent that Unicode puts between a letter and its dot, such as one underneath.
+fn goes_before_dot(c: Char) -> Bool { unicode.nfd("{dot_above}{c}").chars.first() != dot_above }
 
 // Leaves out the characters that don't count when names are matched, and any word of nothing else.
 fn visible(text: Str) -> Text {
