@@ -1158,3 +1158,24 @@ test "a Turkish name is found in another case, and prints as it was written" wit
     }
   })
 }
+
+const expected_fact = "expected female, male, born YEAR, child of NAMES or married to NAMES"
+
+test "a mistake shows an escape by its code, and doesn't turn the terminal red" with scenarios {
+  with_tool(() => {
+    scenarios.write_file("year", "Ann: born \u{1b}[31m\n")
+    expect run_command("year", input: "people\n")
+      == CommandResult { exit_code: 1, stderr: "kin: year:1: \"U+001B[31m\" isn't a year\n" }
+
+    scenarios.write_file("fact", "Ann: \u{1b}[31mfemale\n")
+    expect run_command("fact").stderr == "kin: fact:1: {expected_fact}, not \"U+001B[31mfemale\"\n"
+  })
+}
+
+test "nor does the name of a file, whether it has a mistake or is missing" with scenarios {
+  with_tool(() => {
+    scenarios.write_file("\u{1b}[31m", "?")
+    expect run_command("'\u{1b}[31m'").stderr == "kin: \\x1b[31m:1: expected a name\n"
+    expect run_command("'\u{1b}[32m'").stderr == "kin: \"\\x1b[32m\": no such file or folder\n"
+  })
+}
