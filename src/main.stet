@@ -28,6 +28,9 @@ Options is cli.Cli {
 
 data FileMistake { file: Text, mistake: LineMistake }
 
+// No message sends a control character to the terminal. `io.report` and `cli.report` escape theirs.
+claim before io.print_error(message) { source.is_printable(message) }
+
 fn main() -> u8 {
   options = cli.read<Options>("kin") catch e { return cli.report(e) }
   is_answered = run(options) catch e {

@@ -1179,3 +1179,40 @@ test "nor does the name of a file, whether it has a mistake or is missing" with 
     expect run_command("'\u{1b}[32m'").stderr == "kin: \"\\x1b[32m\": no such file or folder\n"
   })
 }
+
+// Returns what's printed for a tree, a file of terms and questions that each have `stray` at `at`.
+fn mistakes_with(stray: Char, at: Int) -> List<Text> {
+  damaged = [
+    "Ann: female, born 1970, child of ? and ?, married to Bob # a note\nBob",
+    "kid = (child or self)\{1..2}[male, generation -1] except spouse",
+    "child[male] of Ada\nbetween Ada and Cy\nkid = child+",
+  ].map(text => "{text[..at % text.size]}{stray}{text[at % text.size..]}")
+
+  scenarios.write_file("people", damaged[0])
+  scenarios.write_file("terms", damaged[1])
+  [
+    run_command("people").stderr,
+    run_command("tree terms").stderr,
+    run_command("tree", input: damaged[2]).stderr,
+  ]
+}
+
+test "wherever a control character is, a message shows it by its code or leaves it out" (
+  choice: u8,
+  at: u8,
+) with scenarios {
+  controls = List
+    .filled_by(0x2100, code => Char.of(u32(code)) else panic("it's a character"))
+    .filter(c => c.is_unsafe_to_print() and not c.is_space())
+  stray = controls[Int(choice) % controls.size]
+  with_tool(() => {
+    for message in mistakes_with(stray, at) {
+      expect not message.trim_suffix("\n").chars.any(c => c.is_unsafe_to_print())
+      expect message.is_empty()
+        or message.contains("U+{Int(stray).hex(4).upper_ascii()}")
+        or message.contains("a name can't have a control character in it")
+        or message.contains("expected a question")
+        or message.contains("expected two names")
+    }
+  })
+}

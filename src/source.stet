@@ -7,6 +7,11 @@ pub data Mistake { message: Text }
 // A mistake in a file. Lines are counted from 1.
 pub data LineMistake { line: Int, message: Text }
 
+// The text has none of the control characters that a name can't have.
+pub spec fn is_printable(text: Str) -> Bool {
+  every c in text.char_list() { not c.is_unsafe_to_print() }
+}
+
 fn is_line_break(c: Char) -> Bool {
   c is '\n' | '\u{b}' | '\u{c}' | '\r' | '\u{85}' | '\u{2028}' | '\u{2029}'
 }
