@@ -32,6 +32,7 @@
 13. Without `--by-generation`, no answer is grouped or otherwise changed by it.
 14. `--by-generation` never changes who is in an answer, or which paths are shown.
 15. A line break never joins two lines.
+16. No message sends my text's control characters to the terminal.
 
 ## Other rules
 - A path that branches more than once, such as a sibling's spouse's sibling, is half if any branching
@@ -67,4 +68,7 @@
 - A line ends with LF, CR LF, CR, U+000B, U+000C, U+0085, U+2028 or U+2029, and so does a comment. Each
   counts in a message's line number. A `-q` with several lines is read a line at a time, like standard
   input.
+- Where a message quotes a file's text or a question, each control character that a name can't have is
+  shown by its code, as in `U+001B`. That includes the marks that change the direction of text. In a
+  file's name, it's escaped as in `\x1b`.
 - The first mistake in a file stops the program. A wrong question doesn't stop those after it.

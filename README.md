@@ -212,6 +212,8 @@ Proved, for every tree and expression once they've been parsed, and every questi
 - The check on where `[full]`, `[half]` and `[uncertain]` may go never refuses one that could find a
   path, in any tree.
 
+It's also proved that no message about a mistake in a file or a question has a control character in it.
+
 The proofs about an answer (src/answers.stet, src/generations.stet) start from the parsed expression
 and the people whom the names were matched to, and stop at the list that's handed over to be put into
 words.
@@ -224,6 +226,7 @@ Only tested:
   when it only goes up or only goes down. The claims and the code share those one-line definitions.
 - That terms are listed in the order of their definitions, and keep their meaning through a session.
 - The printed text, including its headings, counts, paths, labels and bracketed notes, and the prompt.
+- That a message shows a control character by its code, and that a missing file's name is escaped.
 - That questions finish, repetitions included, and without a panic. Indexes are checked at run time.
 - Which questions are refused for too many paths, and that a search holds no more than it has counted.
 - Which term a refused `between` names.

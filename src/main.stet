@@ -36,7 +36,8 @@ fn main() -> u8 {
   is_answered = run(options) catch e {
     return match e {
       FileMistake(found) => {
-        io.print_error("kin: {found.file}:{found.mistake.line}: {found.mistake.message}")
+        file = system.unquoted_line(found.file)  // This escapes it as `io.report` would.
+        print_message("kin: {file}:{found.mistake.line}: {found.mistake.message}")
         1
       }
       io.Error(reason) => io.report(2, "kin: {reason}")
@@ -99,7 +100,7 @@ fn answer_input(edit session: Session) -> Bool {
 
 // Asks for questions at a prompt that has line editing and a history.
 fn converse(edit session: Session) {
-  io.print_error("Type a question such as \"parent of NAME\", or \"help\".")
+  print_message("Type a question such as \"parent of NAME\", or \"help\".")
   var editor = prompt.Input.new("> ", [])
   loop {
     match terminal.prompt(screen => with screen_io.ScreenIo = screen { editor.read() }) {
@@ -116,10 +117,12 @@ fn converse(edit session: Session) {
 // Prints the answer, or else the mistake after `prefix`, and returns whether it was answered.
 fn answer(edit session: Session, question: Str, prefix: Str) -> Bool {
   text = session.answer(question) catch mistake {
-    io.print_error("{prefix}{mistake.message}")
+    print_message("{prefix}{mistake.message}")
     return false
   }
 
   for line in text.lines() { Console.print(line) }
   true
 }
+
+fn print_message(message: Str) { io.print_error(source.printable(message)) }

@@ -1213,6 +1213,7 @@ test "wherever a control character is, a message shows it by its code or leaves 
         or message.contains("a name can't have a control character in it")
         or message.contains("expected a question")
         or message.contains("expected two names")
+        or message == "kin: terms:1: an expression can't have \"-\" in it\n"  // It split "-1".
     }
   })
 }

@@ -1,7 +1,7 @@
 // What trees, definitions and questions have in common: a statement on each line, and # comments.
 import unicode
 
-// Something wrong in what the user wrote.
+// Something wrong in what the user wrote. The message may quote that, so print it by `printable`.
 pub data Mistake { message: Text }
 
 // A mistake in a file. Lines are counted from 1.
@@ -11,6 +11,20 @@ pub data LineMistake { line: Int, message: Text }
 pub spec fn is_printable(text: Str) -> Bool {
   every c in text.char_list() { not c.is_unsafe_to_print() }
 }
+
+// Shows each control character by its code, so that a terminal doesn't act on it.
+pub fn printable(text: Str) -> Text {
+  claim is_printable(result)
+
+  var shown = ""
+  for c in text.chars {
+    if c.is_unsafe_to_print() { shown += code_of(c) } else { shown.push_char(c) }
+  }
+
+  shown
+}
+
+pub fn code_of(c: Char) -> Text { "U+{Int(c).hex(4).upper_ascii()}" }
 
 fn is_line_break(c: Char) -> Bool {
   c is '\n' | '\u{b}' | '\u{c}' | '\r' | '\u{85}' | '\u{2028}' | '\u{2029}'

@@ -47,7 +47,7 @@ pub fn is_word_part(c: Char) -> Bool {
 }
 
 fn describe_char(c: Char) -> Text {
-  if unicode.is_printable(c) { "\"{c}\"" } else { "U+{Int(c).hex(4).upper_ascii()}" }
+  if unicode.is_printable(c) { "\"{c}\"" } else { source.code_of(c) }
 }
 
 // Reads the next token if it's `token`, and returns whether it was.
