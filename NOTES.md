@@ -1,12 +1,6 @@
 # Notes
 
 ## Open questions about the spec
-- **With `--by-generation`, where does a relative go whose paths reach different generations,** such as
-  a half brother who is also a cousin's son? The ticket speaks of one path. Listing him under each
-  would break rule 3, and leaving a path out would break rule 14. So he's listed once, with his usual
-  label and all his paths, under the generation of his shortest path, branching or not. If several are
-  equally short, it's the highest of theirs. So a heading may have fewer people than `[generation N]`
-  finds, and a path under it may reach another generation.
 - **In the Omaha example, does "no relatives marry" cover in-laws?** It's taken to. If two men marry each
   other's sisters, their daughters are each other's `mother` by one line and `daughter` by the other.
   Nobody may get two terms or lose one, and there they can't have both, so each line keeps its term.
@@ -27,7 +21,8 @@
 8. An answer is whole or is refused. It's never cut short.
 9. A repetition finds exactly the paths that writing it out would, however deep the tree is.
 10. Every repetition ends. Whatever is repeated, the limit on paths bounds its time and memory.
-11. `[shortest]` never drops a person.
+11. `A[shortest]` alone never drops a person whom A finds. Beside a dot it may, since a dot never turns
+    back.
 12. A new form never changes what an existing definition means, and reserves no word.
 13. Without `--by-generation`, no answer is grouped or otherwise changed by it.
 14. `--by-generation` never changes who is in an answer, or which paths are shown.
@@ -65,6 +60,10 @@
 - Relatives are listed in the order of the tree file, under each heading if there are headings, and
   linking terms in the order of their definitions. One relative's paths come shortest first, with ties
   in no set order. `between` needs two different people.
+- With `--by-generation`, a relative whose paths reach several generations is listed once, with their
+  usual label and all their paths, under the generation of their shortest path, branching or not. If
+  several are equally short, it's the highest of theirs. So a heading may have fewer people than
+  `[generation N]` finds, and a path under it may reach another generation.
 - A line ends with LF, CR LF, CR, U+000B, U+000C, U+0085, U+2028 or U+2029, and so does a comment. Each
   counts in a message's line number. A `-q` with several lines is read a line at a time, like standard
   input.

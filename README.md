@@ -118,8 +118,8 @@ A repetition has the paths, labels and notes of its written-out form. Counts run
 zero times is `self`. Filters and `except` inside A are judged afresh each time, from the person reached
 by then.
 
-**`(parent or child or spouse)+` may be refused in a large family, even with `[shortest]`,** since the
-paths that a filter drops are built first, and count towards the limit below.
+**`(parent or child or spouse)+` can be refused with 25 intermarried people, even with `[shortest]`,**
+since the paths that a filter drops are built first, and count towards the limit below.
 
 ### A dot never turns back
 A path never passes through anyone twice, so `A.B` can find fewer people than "A's B" means in
@@ -164,7 +164,7 @@ own paths, from the person whom A starts from.
 Every path to a relative is shown, so time and memory grow with their number. A million paths take
 about 4 seconds and 900 MB, and a tree of a million people loads in about 4 seconds.
 
-Paths to other people aren't built, so `between` only pays for those between its two people. But a
+Paths to other people aren't built, so `between` only builds those between its two people. But a
 path does count if `except` or a degree, `generation` or `shortest` filter has to look at it, or if it's
 only dropped for passing through someone twice. So a term that spans a dozen inbred generations, or a
 repetition that can turn back, can be slow or be refused even where the answer is short.
@@ -174,7 +174,8 @@ answer is printed, and later questions are still answered. Each path that's buil
 counts as its steps and 10 more. The search's notes on whom it may reach count too (src/budget.stet),
 which matters for a term such as `sibling.sibling` among many thousands of siblings. `between` has the
 whole limit for each of its two ways, shared among all the terms, and names the term at which it
-reached the limit.
+reached the limit. Because of those notes, **`between` can be refused even for a father, in a very large
+tree,** as it was with hawaiian.kin and 12 generations of 10,000 people.
 
 That's enough for two million paths of 21 `parent` steps. Reaching the limit takes about 4 seconds and
 2.5 GB. An answer's text is also held in memory and isn't counted, so very long names take more.

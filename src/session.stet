@@ -42,7 +42,7 @@ const help = """
     full, half, uncertain    the siblings from whom A's closest lines branch
     generation 2             parent steps less child steps, or a range: -1..1, 2.., ..-2
     shortest                 A's paths to each person that have the fewest steps
-  In a large family, (parent or child or spouse)+ may be refused, even with [shortest].
+  (parent or child or spouse)+ can be refused with 25 intermarried people, even with [shortest].
 
   """
 

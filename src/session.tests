@@ -317,6 +317,7 @@ test "people, terms and help say what can be asked" {
   expect session.answer("terms") == "{basic_terms}\nwife = spouse[female]\n"
   expect session.answer("help").contains(each(one_word_filters).word())
   expect session.answer("help").contains("generation")
+  expect session.answer("help").contains("can be refused with 25 intermarried people")
 }
 
 // Returns the whole answer with each entry's paths sorted, since ties may come in any order. It
