@@ -15,7 +15,7 @@ birth-sibling = parent.child
 near-sibling = birth-sibling or parent.birth-sibling[same-sex].child
 lineage = parent[male]*[male].child[male]*.(self or child)
 
-# These two answer each other: I'm an aunts-child to those who are in my mothers-line.
+# These two answer each other: I'm an aunts-child to each cousin in my mothers-line.
 mothers-line = parent[female].(parent[male] or near-sibling[male]).child[male]*.child
 aunts-child = parent[male]+.near-sibling[female].child
 
