@@ -1,5 +1,6 @@
 // These tests run the real main on a simulated machine.
 import server/scenarios { CommandResult, becomes_true, run_command, start_command }
+import ./families { abes_family, twice_married_dan }
 
 fn with_tool(scene: fn()) {
   scenarios.run(
@@ -318,18 +319,7 @@ test "a reader that goes away ends the tool with 141" with scenarios {
 
 test "ancestors and descendants are printed with their paths, to any depth" with scenarios {
   with_tool(() => {
-    scenarios.write_file(
-      "f.tree",
-      """
-        Abe: male
-        Gus: male, child of Abe
-        Gwen: female
-        Otto: male
-        Dan: male, child of Gus and Gwen
-        Cora: female, child of Otto
-        Ann: female, child of Cora and Dan
-        """,
-    )
+    scenarios.write_file("f.tree", abes_family)
     scenarios.write_file(
       "t.kin",
       """
@@ -563,19 +553,7 @@ test "a filter inside a repetition is judged afresh each time" with scenarios {
 
 test "a label goes by the paths that a generation leaves" with scenarios {
   with_tool(() => {
-    scenarios.write_file(
-      "f.tree",
-      """
-        Gus: male
-        Gwen: female
-        Cora: female, child of Gus and Gwen
-        Edith: female, child of Gus and Gwen
-        Kate: female, child of Edith
-        Dan: male, married to Cora and Kate
-        Ann: female, child of Cora and Dan
-        Bob: male, child of Kate and Dan
-        """,
-    )
+    scenarios.write_file("f.tree", twice_married_dan)
     scenarios.write_file(
       "t.kin",
       """
@@ -621,19 +599,7 @@ test "a label goes by the paths that a generation leaves" with scenarios {
 
 test "the shortest paths are those of what earlier filters kept" with scenarios {
   with_tool(() => {
-    scenarios.write_file(
-      "f.tree",
-      """
-        Gus: male
-        Gwen: female
-        Cora: female, child of Gus and Gwen
-        Edith: female, child of Gus and Gwen
-        Kate: female, child of Edith
-        Dan: male, married to Cora and Kate
-        Ann: female, child of Cora and Dan
-        Bob: male, child of Kate and Dan
-        """,
-    )
+    scenarios.write_file("f.tree", twice_married_dan)
     scenarios.write_file(
       "t.kin",
       """
@@ -680,18 +646,7 @@ test "the shortest paths are those of what earlier filters kept" with scenarios 
 
 test "terms called 2, generation and shortest work beside the new forms" with scenarios {
   with_tool(() => {
-    scenarios.write_file(
-      "f.tree",
-      """
-        Abe: male
-        Gus: male, child of Abe
-        Gwen: female
-        Otto: male
-        Dan: male, child of Gus and Gwen
-        Cora: female, child of Otto
-        Ann: female, child of Cora and Dan
-        """,
-    )
+    scenarios.write_file("f.tree", abes_family)
     scenarios.write_file(
       "t.kin",
       """
@@ -727,18 +682,7 @@ test "terms called 2, generation and shortest work beside the new forms" with sc
 
 test "each wrong number is reported, and the next question is still answered" with scenarios {
   with_tool(() => {
-    scenarios.write_file(
-      "f.tree",
-      """
-        Abe: male
-        Gus: male, child of Abe
-        Gwen: female
-        Otto: male
-        Dan: male, child of Gus and Gwen
-        Cora: female, child of Otto
-        Ann: female, child of Cora and Dan
-        """,
-    )
+    scenarios.write_file("f.tree", abes_family)
 
     ran = run_command("f.tree", input: """
       parent\{3..2} of Ann

@@ -1,4 +1,5 @@
 import random
+import ./families { abes_family, inbred_line, twice_married_dan, two_sisters }
 import ./filters { one_word_filters }
 import ./model { Pattern, World }
 
@@ -8,6 +9,12 @@ const basic_terms = """
   second-cousin = parent.cousin.child
   third-cousin = parent.second-cousin.child
   """
+
+fn session_over(tree: Str, definitions: Str = "") -> Session {
+  var terms = Terms()
+  terms.load(definitions)
+  Session(family.parse(tree), terms)
+}
 
 // Each of `families` is a line such as "Mother + Father: Ann Bob".
 fn session_with(families: Str) -> Session {
@@ -19,9 +26,7 @@ fn session_with(families: Str) -> Session {
     for name in (children else "").words() { facts[name] = "child of {parents.join(" and ")}" }
   }
 
-  var terms = Terms()
-  terms.load(basic_terms)
-  Session(family.parse(facts.map((name, fact) => "{name}: {fact}").join("\n")), terms)
+  session_over(facts.map((name, fact) => "{name}: {fact}").join("\n"), basic_terms)
 }
 
 // Returns an answer's entries, without their paths.
@@ -90,23 +95,9 @@ test "a cousin may be full on one side and half on the other" {
   expect session.listed("cousin[half] of Ann") == ["Bob (half)"]
 }
 
-// Cora and Edith are full sisters, and `people` are the tree's other lines.
-fn session_with_sisters(people: Str, definitions: Str) -> Session {
-  sisters = """
-    Gus: male
-    Gwen: female
-    Cora: female, child of Gus and Gwen
-    Edith: female, child of Gus and Gwen
-    """
-
-  var terms = Terms()
-  terms.load(definitions)
-  Session(family.parse("{sisters}\n{people}"), terms)
-}
-
 test "a half brother is half, though the same term reaches him as a full cousin" {
-  var session = session_with_sisters(
-    """
+  var session = session_over(
+    two_sisters + """
       Dan: male
       Ann: female, child of Cora and Dan
       Bob: male, child of Edith and Dan
@@ -148,8 +139,8 @@ test "a half brother is half, though the same term reaches him as a full cousin"
 }
 
 test "a half or uncertain sibling stays so, though my parents are cousins" {
-  var session = session_with_sisters(
-    """
+  var session = session_over(
+    two_sisters + """
       Dan: male, child of Cora
       Kate: female, child of Edith
       Rosa: female
@@ -171,8 +162,8 @@ test "a half or uncertain sibling stays so, though my parents are cousins" {
 }
 
 test "equally close lines each count, and a shorter path that doesn't branch hides neither" {
-  var session = session_with_sisters(
-    """
+  var session = session_over(
+    two_sisters + """
       Otto: male
       Pia: female
       Rosa: female
@@ -197,17 +188,9 @@ test "equally close lines each count, and a shorter path that doesn't branch hid
   }
 }
 
-// Bob is Ann's half brother, and also her full cousin Kate's son.
-const twice_married = """
-  Kate: female, child of Edith
-  Dan: male, married to Cora and Kate
-  Ann: female, child of Cora and Dan
-  Bob: male, child of Kate and Dan
-  """
-
 test "one person may be in two generations, and each filter sees just what those before it kept" {
-  var session = session_with_sisters(
-    twice_married,
+  var session = session_over(
+    twice_married_dan,
     "kin = (parent or parent.parent)[male].child.(self or child or child.child)",
   )
 
@@ -219,7 +202,7 @@ test "one person may be in two generations, and each filter sees just what those
 }
 
 test "someone in two generations is under one heading, with their usual label and every path" {
-  var session = session_with_sisters(twice_married, "kin = (parent or parent.parent)[male].child+")
+  var session = session_over(twice_married_dan, "kin = (parent or parent.parent)[male].child+")
   session.is_by_generation = true
   expect session.answer("kin[male] of Ann") == """
     kin[male] of Ann: 1 person
@@ -232,24 +215,14 @@ test "someone in two generations is under one heading, with their usual label an
 }
 
 test "the shortest paths needn't branch, and ties are all kept" {
-  var session = session_with_sisters(twice_married, "cousin = parent.parent.child.child")
+  var session = session_over(twice_married_dan, "cousin = parent.parent.child.child")
   expect session.listed("cousin or parent.spouse[female] of Ann") == ["Cora", "Kate (full)"]
   expect session.listed("(cousin or parent.spouse[female])[shortest] of Ann") == ["Cora", "Kate"]
   expect session.answer("cousin[shortest] of Ann").count("> daughter Kate") == 2
 }
 
 test "a repetition takes its part as often as its counts allow, and a filter inside it each time" {
-  tree = """
-    Abe: male
-    Gus: male, child of Abe
-    Gwen: female
-    Otto: male
-    Dan: male, child of Gus and Gwen
-    Cora: female, child of Otto
-    Ann: female, child of Cora and Dan
-    """
-
-  var session = Session(family.parse(tree), Terms())
+  var session = session_over(abes_family)
   expect session.listed("parent[male]+ of Ann") == ["Abe", "Gus", "Dan"]
   expect session.listed("parent+[male] of Ann") == ["Abe", "Gus", "Otto", "Dan"]
   expect session.listed(`parent{0} of Ann`).is_empty()
@@ -342,7 +315,7 @@ test "prints the same relatives, degrees, paths and notes as the model" (seed: u
   var rng = random.new(seed)
   world = World.draw(edit rng)
   pattern = Pattern.draw(edit rng, 2)
-  var session = Session(family.parse(world.tree_file()), Terms())
+  var session = session_over(world.tree_file())
   for subject in 0..model.population {
     expect session.sorted_answer("{pattern.written()} of P{subject}")
       == world.relatives_answer(pattern, subject)
@@ -353,7 +326,7 @@ test "prints the same linking terms, paths and notes as the model, both ways" (s
   var rng = random.new(seed)
   world = World.draw(edit rng)
   patterns = List.filled_by(4, _ => Pattern.draw(edit rng, 1))
-  var session = Session(family.parse(world.tree_file()), Terms())
+  var session = session_over(world.tree_file())
   for i, pattern in patterns { _ = session.answer("t{i} = {pattern.written()}") }
 
   subject = rng.below(model.population)
@@ -368,7 +341,7 @@ test "distant cousins are the model's, in a tree where cousins marry" (seed: u32
   var rng = random.new(seed)
   world = World.draw_generations(edit rng)
   cousin = Pattern.collateral(rng.between(2, 4), rng.between(2, 4))
-  var session = Session(family.parse(world.tree_file()), Terms())
+  var session = session_over(world.tree_file())
   subject = world.draw_youngest(edit rng)
   for pattern in [cousin, :only(cousin, model.degrees[rng.below(3)])] {
     expect session.sorted_answer("{pattern.written()} of P{subject}")
@@ -391,7 +364,7 @@ test "terms that group near and far relatives are the model's, wherever a degree
   subject = world.draw_youngest(edit rng)
   grouping = Pattern.draw_grouping(edit rng)
   filtered: Pattern = :only(grouping, model.degrees[rng.below(3)])
-  var session = Session(family.parse(world.tree_file()), Terms())
+  var session = session_over(world.tree_file())
   for pattern in [
     grouping,
     filtered,
@@ -412,7 +385,7 @@ test "terms that have direct lines too are the model's, wherever a degree is ask
   line: Pattern = :repeat(:move(each("parent", "child")), rng.between(1, 2), none)
   grouping: Pattern = :either(line, Pattern.collateral(rng.between(1, 3), rng.between(1, 3)))
   filtered: Pattern = :only(grouping, model.degrees[rng.below(3)])
-  var session = Session(family.parse(world.tree_file()), Terms())
+  var session = session_over(world.tree_file())
   for pattern in [
     grouping,
     filtered,
@@ -431,7 +404,7 @@ test "the shortest paths are the model's, wherever they're asked for, and drop n
   subject = world.draw_youngest(edit rng)
   grouping = Pattern.draw_grouping(edit rng)
   shortest: Pattern = :only(grouping, "shortest")
-  var session = Session(family.parse(world.tree_file()), Terms())
+  var session = session_over(world.tree_file())
   for pattern in [shortest, :then(:move("parent"), shortest), :then(shortest, :move("parent"))] {
     expect session.sorted_answer("{pattern.written()} of P{subject}")
       == world.relatives_answer(pattern, subject)
@@ -447,7 +420,7 @@ test "a generation's paths are the model's, wherever it's asked for" (seed: u32)
   wide: Pattern = :either(Pattern.draw(edit rng, 1), Pattern.draw(edit rng, 1))
   filtered = wide.draw_generation(edit rng)
   pattern = each(filtered, :then(:move("parent"), filtered))
-  var session = Session(family.parse(world.tree_file()), Terms())
+  var session = session_over(world.tree_file())
   for subject in 0..model.population {
     expect session.sorted_answer("{pattern.written()} of P{subject}")
       == world.relatives_answer(pattern, subject)
@@ -476,7 +449,7 @@ test "grouping adds headings, and never adds, drops or repeats another line" (se
   var rng = random.new(seed)
   world = World.draw(edit rng)
   question = "{draw_wide_pattern(edit rng).written()} of P{rng.below(model.population)}"
-  var session = Session(family.parse(world.tree_file()), Terms())
+  var session = session_over(world.tree_file())
   plain = session.answer(question)
   session.is_by_generation = true
   grouped = session.answer(question)
@@ -489,9 +462,10 @@ test "grouping adds headings, and never adds, drops or repeats another line" (se
 test "however else we're related, a sibling is as full or half as our parents make us" (seed: u32) {
   var rng = random.new(seed)
   world = World.draw_generations(edit rng)
-  var terms = Terms()
-  terms.load("{basic_terms}\nkin = third-cousin or cousin or sibling or second-cousin or spouse")
-  var session = Session(family.parse(world.tree_file()), terms)
+  var session = session_over(
+    world.tree_file(),
+    "{basic_terms}\nkin = third-cousin or cousin or sibling or second-cousin or spouse",
+  )
   subject = world.draw_youngest(edit rng)
   for other, theirs in world.parents {
     mine = world.parents[subject]
@@ -521,7 +495,7 @@ test "however else we're related, a sibling is as full or half as our parents ma
 test "however else we're related, my parents and children have no degree" (seed: u32) {
   var rng = random.new(seed)
   world = World.draw(edit rng)
-  var session = Session(family.parse(world.tree_file()), Terms())
+  var session = session_over(world.tree_file())
   _ = session.answer("kin = parent*.child* or {Pattern.draw(edit rng, 1).written()}")
   for child, parents in world.parents {
     for parent in parents {
@@ -539,7 +513,7 @@ test "however else we're related, my parents and children have no degree" (seed:
 test "a cousin is only full or half if two of our ancestors are that kind of sibling" (seed: u32) {
   var rng = random.new(seed)
   world = World.draw_generations(edit rng)
-  var session = Session(family.parse(world.tree_file()), Terms())
+  var session = session_over(world.tree_file())
   subject = world.draw_youngest(edit rng)
   for up in 0..4 {
     for entry in session.listed("{Pattern.collateral(up + 1, up + 1).written()} of P{subject}") {
@@ -564,9 +538,7 @@ test "a cousin is only full or half if two of our ancestors are that kind of sib
 test "everyone who shares an ancestor with me is a sibling or a cousin" (seed: u32) {
   var rng = random.new(seed)
   world = World.draw_generations(edit rng)
-  var terms = Terms()
-  terms.load(basic_terms)
-  var session = Session(family.parse(world.tree_file()), terms)
+  var session = session_over(world.tree_file(), basic_terms)
   subject = world.draw_youngest(edit rng)
   var expected = List<Text>()
   for other in 0..world.parents.size {
@@ -620,21 +592,8 @@ test "the model's groupings have closest lines of each degree, with farther ones
   expect model.degrees.all(near => model.degrees.all(far => pairs.has((near, far))))
 }
 
-// Returns the lines of a tree in which siblings have children together for 40 generations, from
-// NAME0a and NAME0b down to NAME40a and NAME40b. A trillion paths lead from either end to the
-// other.
-fn inbred_line(name: Str, first_parents: Str) -> Text {
-  var text = "", parents = "{first_parents}"
-  for n in 0..=40 {
-    text += "{name}{n}a: child of {parents}\n{name}{n}b: child of {parents}\n"
-    parents = "{name}{n}a and {name}{n}b"
-  }
-
-  text
-}
-
 test "a term for ancestors doesn't hold up a question about a parent" {
-  var session = Session(family.parse(inbred_line("G", "?")), Terms())
+  var session = session_over(inbred_line("G", "?"))
   _ = session.answer("up1 = parent")
   for n in 2..=40 { _ = session.answer("up{n} = parent or parent.up{n - 1}") }
 
@@ -670,7 +629,7 @@ test "countless paths to people who aren't in an answer neither change it nor st
     + inbred_line("Old", "?")
     + inbred_line("Young", "P6")
 
-  var sessions = [small, large].map(text => Session(family.parse(text), Terms()))
+  var sessions = [small, large].map(text => session_over(text))
   step = each("parent", "child")
   for edit session in sessions {
     var same_rng = random.new(seed)
@@ -702,7 +661,7 @@ test "whatever the limit, an answer is the model's whole answer or is refused" (
   var rng = random.new(seed)
   world = World.draw(edit rng)
   pattern = Pattern.draw(edit rng, 2)
-  var session = Session(family.parse(world.tree_file()), Terms())
+  var session = session_over(world.tree_file())
   _ = session.answer("t0 = {pattern.written()}")
   for (question, whole) in [
     ("{pattern.written()} of P5", world.relatives_answer(pattern, 5)),
@@ -720,7 +679,7 @@ test "whatever the limit, an answer is the model's whole answer or is refused" (
 }
 
 test "paths count toward the limit, shown or not" {
-  var session = Session(family.parse("{inbred_line("G", "?")}Ann: child of G8a\n"), Terms())
+  var session = session_over("{inbred_line("G", "?")}Ann: child of G8a\n")
   _ = session.answer("up = parent{".parent".repeat(8)}")
   _ = session.answer("down = child{".child".repeat(7)}")
   expect session.answer_within(100_000, "up of Ann") is not none
@@ -736,7 +695,7 @@ test "paths count toward the limit, shown or not" {
 
 test "paths count toward the limit each time that they're tried on a turn that leads nowhere" {
   children = List.filled_by(200, i => "C{i}: female, child of G8a\n").join("")
-  var session = Session(family.parse(inbred_line("G", "?") + children), Terms())
+  var session = session_over(inbred_line("G", "?") + children)
   question = "(child except child[female])+[female] of G0a"
 
   // Each of the 200 tries 128 paths of 8 steps.
@@ -745,7 +704,7 @@ test "paths count toward the limit each time that they're tried on a turn that l
 }
 
 test "the terms of between share a limit, and either way can have the whole question refused" {
-  var session = Session(family.parse(inbred_line("G", "?")), Terms())
+  var session = session_over(inbred_line("G", "?"))
   question = each("between G12a and G0a", "between G0a and G12a")
   _ = session.answer("elder = parent{".parent".repeat(11)}")
   expect session.answer_within(250_000, question) is not none
@@ -754,9 +713,7 @@ test "the terms of between share a limit, and either way can have the whole ques
 }
 
 test "between names the term at which it reached the limit" {
-  var terms = Terms()
-  terms.load("near = parent\nwide = parent+\nlast = spouse")
-  var session = Session(family.parse(inbred_line("G", "?")), terms)
+  var session = session_over(inbred_line("G", "?"), "near = parent\nwide = parent+\nlast = spouse")
   session.limit = 100_000
   expect session.answer(each("between G40a and G0a", "between G0a and G40a")) fails Mistake {
     message: "the question needs too many paths (the limit is 100,000 steps), and reached it at the term \"wide\"",
@@ -771,7 +728,7 @@ test "whatever the limit, a repetition's answer is the model's whole answer or i
   pattern = Pattern.draw_spanning(edit rng)
   subject = rng.below(model.population)
   other = (subject + rng.between(1, model.population - 1)) % model.population
-  var session = Session(family.parse(world.tree_file()), Terms())
+  var session = session_over(world.tree_file())
   _ = session.answer("t0 = {pattern.written()}")
   for (question, whole) in [
     ("{pattern.written()} of P{subject}", world.relatives_answer(pattern, subject)),
@@ -789,7 +746,7 @@ test "whatever the limit, a repetition's answer is the model's whole answer or i
 // This needs no model, so it can afford larger counts.
 test "a repetition prints just what writing it out does" (seed: u32) {
   var rng = random.new(seed)
-  var session = Session(family.parse(World.draw(edit rng).tree_file()), Terms())
+  var session = session_over(World.draw(edit rng).tree_file())
   low = rng.below(if rng.chance(0.8) { 3 } else { 12 })
   is_endless = rng.chance(0.5)
   high = low + if is_endless { model.population } else { rng.below(4) }
@@ -807,7 +764,7 @@ test "a repetition prints just what writing it out does" (seed: u32) {
 
 test "a repetition ends, though it stays where it is or goes round a ring" {
   tree = "Ann: married to Bob\nBob: married to Cat\nCat: married to Ann\nTom: child of Ann"
-  var session = Session(family.parse(tree), Terms())
+  var session = session_over(tree)
   expect session.answer("spouse+ of Ann").count("    Ann > ") == 4
   for nobody in ["self+", `spouse{3}`, `spouse{1000..}`, `child{1000}{1000}{1000}`] {
     expect session.listed("{nobody} of Ann").is_empty()
@@ -819,7 +776,7 @@ test "a repetition ends, though it stays where it is or goes round a ring" {
 }
 
 test "a repetition builds no paths that its counts or the person who's wanted rule out" {
-  var session = Session(family.parse(inbred_line("G", "?")), Terms())
+  var session = session_over(inbred_line("G", "?"))
   for definition in ["up = parent+", "down = child+", `far = parent{30..}`] {
     _ = session.answer(definition)
   }
