@@ -1,6 +1,7 @@
 // These tests run the real main on a simulated machine.
 import server/scenarios { CommandResult, becomes_true, run_command, start_command }
 import ./families { abes_family, twice_married_dan }
+import ./helpers { listed }
 
 fn with_tool(scene: fn()) {
   scenarios.run(
@@ -201,46 +202,43 @@ test "input that can't be read, or a wrong command line, exits with 2" with scen
 
 const examples: [(Str, [u8])] = embed "../examples/"
 
-// Returns an answer about the example family, without its heading and paths.
-fn listed(terms_file: Str, question: Str) -> Text {
+// Returns whom a question finds in the example family, on one line.
+fn ask_reeds(terms_file: Str, question: Str) -> Text {
   ran = run_command("reed.tree {terms_file} -q '{question}'")
   expect ran.exit_code == 0
-  ran.stdout.lines()[1..]
-    .filter(line => not line.starts_with("    "))
-    .map(line => line.trim())
-    .join(", ")
+  listed(ran.stdout).join(", ")
 }
 
 test "the example cultures group the same family differently" with scenarios {
   scenarios.run(main, autostart: false, files: examples, () => {
-    expect listed("english.kin", "cousin of Ann") == "Kate (full), Leo (full), Max (half)"
-    expect listed("english.kin", "second-cousin of Tess") == "Una (half)"
-    expect listed("english.kin", "step-parent of Hugh") == "Gwen"
-    expect listed("iroquois.kin", "cousin of Ann") == "Leo (full), Max (half)"
-    expect listed("iroquois.kin", "mother of Ann") == "Cora, Edith (full)"
-    expect listed("iroquois.kin", "younger-sister of Ann") == "Kate (full)"
+    expect ask_reeds("english.kin", "cousin of Ann") == "Kate (full), Leo (full), Max (half)"
+    expect ask_reeds("english.kin", "second-cousin of Tess") == "Una (half)"
+    expect ask_reeds("english.kin", "step-parent of Hugh") == "Gwen"
+    expect ask_reeds("iroquois.kin", "cousin of Ann") == "Leo (full), Max (half)"
+    expect ask_reeds("iroquois.kin", "mother of Ann") == "Cora, Edith (full)"
+    expect ask_reeds("iroquois.kin", "younger-sister of Ann") == "Kate (full)"
   })
 }
 
 test "the example terms span any number of generations" with scenarios {
   scenarios.run(main, autostart: false, files: examples, () => {
-    expect listed("english.kin", "between Tess and Gus")
+    expect ask_reeds("english.kin", "between Tess and Gus")
       == "ancestor, what Tess is to Gus: 1 term, descendant"
-    expect listed("hawaiian.kin", "brother of Ann") == "Bob (full), Leo (full), Max (half)"
-    expect listed("hawaiian.kin", "father of Ann") == "Frank (full), Hugh (half), Dan"
-    expect listed("hawaiian.kin", "grandchild of Hazel") == "Max, Una"
-    expect listed("omaha.kin", "uncle of Bob")
+    expect ask_reeds("hawaiian.kin", "brother of Ann") == "Bob (full), Leo (full), Max (half)"
+    expect ask_reeds("hawaiian.kin", "father of Ann") == "Frank (full), Hugh (half), Dan"
+    expect ask_reeds("hawaiian.kin", "grandchild of Hazel") == "Max, Una"
+    expect ask_reeds("omaha.kin", "uncle of Bob")
       == "Frank (full), Hugh (half), Leo (full), Max (half)"
-    expect listed("omaha.kin", "mother of Bob") == "Cora, Edith (full), Tess (full), Una (half)"
-    expect listed("omaha.kin", "nephew of Max") == "Bob (half)"
-    expect listed("omaha.kin", "lineage of Ann") == "Dan, Bob (full)"
+    expect ask_reeds("omaha.kin", "mother of Bob") == "Cora, Edith (full), Tess (full), Una (half)"
+    expect ask_reeds("omaha.kin", "nephew of Max") == "Bob (half)"
+    expect ask_reeds("omaha.kin", "lineage of Ann") == "Dan, Bob (full)"
   })
 }
 
 test "in the Omaha example, Tess is Kate's daughter, and Kate is her mother" with scenarios {
   scenarios.run(main, autostart: false, files: examples, () => {
-    expect listed("omaha.kin", "daughter of Kate").contains("Tess (full)")
-    expect listed("omaha.kin", "mother of Tess").contains("Kate (full)")
+    expect ask_reeds("omaha.kin", "daughter of Kate").contains("Tess (full)")
+    expect ask_reeds("omaha.kin", "mother of Tess").contains("Kate (full)")
   })
 }
 
@@ -249,10 +247,10 @@ test "a half brother by my mother's sister is a half sibling and a full cousin i
   scenarios.run(main, autostart: false, files: examples, () => {
     reeds = scenarios.read_file("reed.tree") else panic("it's one of the examples")
     scenarios.write_file("reed.tree", "{reeds}Ned: male, child of Edith and Dan\n")
-    expect listed("iroquois.kin", "sibling of Ann")
+    expect ask_reeds("iroquois.kin", "sibling of Ann")
       == "Ivy (uncertain), Bob (full), Kate (full), Ned (half)"
-    expect listed("iroquois.kin", "sibling[full] of Ann") == "Bob (full), Kate (full)"
-    expect listed("english.kin", "cousin of Ann")
+    expect ask_reeds("iroquois.kin", "sibling[full] of Ann") == "Bob (full), Kate (full)"
+    expect ask_reeds("english.kin", "cousin of Ann")
       == "Kate (full), Leo (full), Max (half), Ned (full)"
   })
 }
@@ -260,17 +258,17 @@ test "a half brother by my mother's sister is a half sibling and a full cousin i
 test "A.B leaves out whom it could only reach by passing through someone twice" with scenarios {
   scenarios.run(main, autostart: false, files: examples, () => {
     // Each of these would have to pass through Cora again.
-    expect listed("english.kin", "sibling.mother of Ivy") == ""
-    expect listed("english.kin", "cousin.sibling of Max") == "Ann (half), Bob (half)"
-    expect listed("english.kin", "grandparent.grandchild of Ann")
+    expect ask_reeds("english.kin", "sibling.mother of Ivy") == ""
+    expect ask_reeds("english.kin", "cousin.sibling of Max") == "Ann (half), Bob (half)"
+    expect ask_reeds("english.kin", "grandparent.grandchild of Ann")
       == "Kate (full), Leo (full), Max (half)"
-    expect listed("english.kin", "mother except sibling.mother of Ivy") == "Cora"
+    expect ask_reeds("english.kin", "mother except sibling.mother of Ivy") == "Cora"
 
     // Naming the shorter way brings them back, with everyone else whom that reaches.
-    expect listed("english.kin", "mother or sibling.mother of Ivy") == "Cora"
-    expect listed("english.kin", "cousin or cousin.sibling of Max")
+    expect ask_reeds("english.kin", "mother or sibling.mother of Ivy") == "Cora"
+    expect ask_reeds("english.kin", "cousin or cousin.sibling of Max")
       == "Ivy (half), Ann (half), Bob (half), Kate (half), Leo (half)"
-    expect listed("english.kin", "sibling or grandparent.grandchild of Ann")
+    expect ask_reeds("english.kin", "sibling or grandparent.grandchild of Ann")
       == "Ivy (uncertain), Bob (full), Kate (full), Leo (full), Max (half)"
   })
 }

@@ -1,39 +1,8 @@
 import random
 import ./families { abes_family, inbred_line, twice_married_dan, two_sisters }
 import ./filters { one_word_filters }
+import ./helpers { basic_terms, listed, session_over, session_with, sorted_answer }
 import ./model { Pattern, World }
-
-const basic_terms = """
-  sibling = parent.child
-  cousin = parent.sibling.child
-  second-cousin = parent.cousin.child
-  third-cousin = parent.second-cousin.child
-  """
-
-fn session_over(tree: Str, definitions: Str = "") -> Session {
-  var terms = Terms()
-  terms.load(definitions)
-  Session(family.parse(tree), terms)
-}
-
-// Each of `families` is a line such as "Mother + Father: Ann Bob".
-fn session_with(families: Str) -> Session {
-  var facts = Map<Text, Text>()
-  for line in families.lines() {
-    (couple, children) = line.cut(':')
-    parents = couple.split('+').map(name => "{name.trim()}")
-    for name in parents { _ = facts.get_or_insert(name, "") }
-    for name in (children else "").words() { facts[name] = "child of {parents.join(" and ")}" }
-  }
-
-  session_over(facts.map((name, fact) => "{name}: {fact}").join("\n"), basic_terms)
-}
-
-// Returns an answer's entries, without their paths.
-fn Session.listed(edit self, question: Str) -> List<Text> {
-  answer = @answer(question)
-  answer.lines()[1..].filter(line => not line.starts_with("    ")).map(line => "{line.trim()}")
-}
 
 test "siblings are listed once each, with every path and why it's full or half" {
   var session = session_with("M + F: Ann Bob\nM + G: Cy\nF: Di")
@@ -53,46 +22,46 @@ test "siblings are listed once each, with every path and why it's full or half" 
 test "nobody is their own sibling, even by a term that asks for it" {
   var session = session_with("M + F: Ann")
   expect session.answer("sibling of Ann") == "sibling of Ann: nobody\n"
-  expect session.listed("self or sibling or sibling.sibling of Ann").is_empty()
+  expect listed(session.answer("self or sibling or sibling.sibling of Ann")).is_empty()
 }
 
 test "a child of siblings isn't their own cousin" {
   var session = session_with("G + H: M F\nM + F: Ann Bob")
-  expect session.listed("cousin of Ann") == ["Bob (full)"]
+  expect listed(session.answer("cousin of Ann")) == ["Bob (full)"]
 }
 
 test "two half paths through two ancestors don't make a full cousin" {
   var session =
     session_with("G + A: M\nG + B: Aunt\nH + C: F\nH + D: Uncle\nM + F: Ann\nAunt + Uncle: Bob")
-  expect session.listed("cousin of Ann") == ["Bob (half)"]
-  expect session.listed("cousin[full] of Ann").is_empty()
+  expect listed(session.answer("cousin of Ann")) == ["Bob (half)"]
+  expect listed(session.answer("cousin[full] of Ann")).is_empty()
 }
 
 test "two paths to the same ancestor, after cousins marry, don't make a full second cousin" {
   // Ann's parents, M and F, are cousins. Their parents and Z are half siblings through G.
   var session =
     session_with("G + A: X Y\nG + B: Z\nX + P: M\nY + Q: F\nZ + R: W\nM + F: Ann\nW + S: Bob")
-  expect session.listed("second-cousin of Ann") == ["Bob (half)"]
+  expect listed(session.answer("second-cousin of Ann")) == ["Bob (half)"]
   expect session.answer("second-cousin of Ann").count("parent G > child Z") == 2
 }
 
 test "half siblings whose shared parent is a child of cousins aren't full anything" {
   var session =
     session_with("G + H: X Y\nX + P: M\nY + Q: F\nM + F: Dad\nDad + A: Ann\nDad + B: Bob")
-  expect session.listed("sibling or cousin or second-cousin or third-cousin of Ann")
+  expect listed(session.answer("sibling or cousin or second-cousin or third-cousin of Ann"))
     == ["Bob (half)"]
 }
 
 test "half siblings whose other parents are sisters are full cousins, but still half siblings" {
   var session = session_with("G + H: A B\nDad + A: Ann\nDad + B: Bob")
-  expect session.listed("sibling of Ann") == ["Bob (half)"]
-  expect session.listed("cousin of Ann") == ["Bob (full)"]
+  expect listed(session.answer("sibling of Ann")) == ["Bob (half)"]
+  expect listed(session.answer("cousin of Ann")) == ["Bob (full)"]
 }
 
 test "a cousin may be full on one side and half on the other" {
   var session = session_with("G + A: M Aunt\nH + C: F\nH + D: Uncle\nM + F: Ann\nAunt + Uncle: Bob")
-  expect session.listed("cousin of Ann") == ["Bob (full and half)"]
-  expect session.listed("cousin[half] of Ann") == ["Bob (half)"]
+  expect listed(session.answer("cousin of Ann")) == ["Bob (full and half)"]
+  expect listed(session.answer("cousin[half] of Ann")) == ["Bob (half)"]
 }
 
 test "a half brother is half, though the same term reaches him as a full cousin" {
@@ -129,7 +98,7 @@ test "a half brother is half, though the same term reaches him as a full cousin"
     expect session.answer(question) == "{question}: nobody\n"
   }
 
-  expect session.listed("between Ann and Bob") == [
+  expect listed(session.answer("between Ann and Bob")) == [
     "cousin (full)",
     "sibling (half)",
     "what Ann is to Bob: 2 terms",
@@ -151,8 +120,8 @@ test "a half or uncertain sibling stays so, though my parents are cousins" {
     "second-cousin = parent.parent.parent[male].child.child.child\nsibling = second-cousin or parent.child",
   )
 
-  expect session.listed("sibling of Ann") == ["Bob (half)", "Ivy (uncertain)"]
-  expect session.listed("sibling[full] of Ann").is_empty()
+  expect listed(session.answer("sibling of Ann")) == ["Bob (half)", "Ivy (uncertain)"]
+  expect listed(session.answer("sibling[full] of Ann")).is_empty()
   expect session.answer("sibling[uncertain] of Ann") == """
     sibling[uncertain] of Ann: 1 person
       Ivy (uncertain)
@@ -194,11 +163,12 @@ test "one person may be in two generations, and each filter sees just what those
     "kin = (parent or parent.parent)[male].child.(self or child or child.child)",
   )
 
-  expect session.listed("kin[generation 0] of Ann") == ["Kate (full)", "Bob (half)"]
-  expect session.listed("kin[generation -1] of Ann") == ["Bob (full)"]
-  expect session.listed("kin[generation -1, {each("full", "shortest")}] of Ann") == ["Bob (full)"]
-  expect session.listed("kin[{each("full", "shortest")}, generation -1] of Ann").is_empty()
-  expect session.listed("(parent[male].spouse)[generation 1] of Ann") == ["Cora", "Kate"]
+  expect listed(session.answer("kin[generation 0] of Ann")) == ["Kate (full)", "Bob (half)"]
+  expect listed(session.answer("kin[generation -1] of Ann")) == ["Bob (full)"]
+  expect listed(session.answer("kin[generation -1, {each("full", "shortest")}] of Ann"))
+    == ["Bob (full)"]
+  expect listed(session.answer("kin[{each("full", "shortest")}, generation -1] of Ann")).is_empty()
+  expect listed(session.answer("(parent[male].spouse)[generation 1] of Ann")) == ["Cora", "Kate"]
 }
 
 test "someone in two generations is under one heading, with their usual label and every path" {
@@ -216,19 +186,20 @@ test "someone in two generations is under one heading, with their usual label an
 
 test "the shortest paths needn't branch, and ties are all kept" {
   var session = session_over(twice_married_dan, "cousin = parent.parent.child.child")
-  expect session.listed("cousin or parent.spouse[female] of Ann") == ["Cora", "Kate (full)"]
-  expect session.listed("(cousin or parent.spouse[female])[shortest] of Ann") == ["Cora", "Kate"]
+  expect listed(session.answer("cousin or parent.spouse[female] of Ann")) == ["Cora", "Kate (full)"]
+  expect listed(session.answer("(cousin or parent.spouse[female])[shortest] of Ann"))
+    == ["Cora", "Kate"]
   expect session.answer("cousin[shortest] of Ann").count("> daughter Kate") == 2
 }
 
 test "a repetition takes its part as often as its counts allow, and a filter inside it each time" {
   var session = session_over(abes_family)
-  expect session.listed("parent[male]+ of Ann") == ["Abe", "Gus", "Dan"]
-  expect session.listed("parent+[male] of Ann") == ["Abe", "Gus", "Otto", "Dan"]
-  expect session.listed(`parent{0} of Ann`).is_empty()
-  expect session.listed(`parent{0..1} of Ann`) == ["Dan", "Cora"]
-  expect session.listed(`parent{3} of Ann`) == ["Abe"]
-  expect session.listed(`child{2..} of Abe`) == ["Dan", "Ann"]
+  expect listed(session.answer("parent[male]+ of Ann")) == ["Abe", "Gus", "Dan"]
+  expect listed(session.answer("parent+[male] of Ann")) == ["Abe", "Gus", "Otto", "Dan"]
+  expect listed(session.answer(`parent{0} of Ann`)).is_empty()
+  expect listed(session.answer(`parent{0..1} of Ann`)) == ["Dan", "Cora"]
+  expect listed(session.answer(`parent{3} of Ann`)) == ["Abe"]
+  expect listed(session.answer(`child{2..} of Abe`)) == ["Dan", "Ann"]
 }
 
 test "a term can be defined between questions, and a wrong definition defines nothing" {
@@ -239,7 +210,7 @@ test "a term can be defined between questions, and a wrong definition defines no
   }
 
   expect session.answer("kid=child") == "" and session.answer(" # nothing") == ""
-  expect session.listed("kid of Joan of Arc") == ["Ann"]
+  expect listed(session.answer("kid of Joan of Arc")) == ["Ann"]
   expect session.answer("kid of Zed") fails Mistake { message: "nobody in the tree is named Zed" }
   expect session.answer("kid of") fails Mistake { message: "expected a name" }
   expect session.answer("kid") fails Mistake { .. }
@@ -253,7 +224,7 @@ test "a term keeps its meaning through later questions, definitions and mistakes
     ""
   }
 
-  expect session.listed("cousin of Ann") == ["Bob (full)"]
+  expect listed(session.answer("cousin of Ann")) == ["Bob (full)"]
 }
 
 test "the terms that link two people are given both ways, with their paths" {
@@ -293,31 +264,13 @@ test "people, terms and help say what can be asked" {
   expect session.answer("help").contains("can be refused with 25 intermarried people")
 }
 
-// Returns the whole answer with each entry's paths sorted, since ties may come in any order. It
-// first checks that they came shortest first.
-fn Session.sorted_answer(edit self, question: Str) -> Text {
-  answer = @answer(question)
-  var text = "", paths = List<Text>()
-  for line in answer.split('\n') {
-    if line.starts_with(if @is_by_generation { "      " } else { "    " }) {
-      paths.push("\n{line}")
-    } else {
-      expect paths.map(path => path.count(" > ")).is_sorted()
-      text += "{paths.sorted().join("")}\n{line}"
-      paths.clear()
-    }
-  }
-
-  (text + paths.join(""))[1..]
-}
-
 test "prints the same relatives, degrees, paths and notes as the model" (seed: u32) {
   var rng = random.new(seed)
   world = World.draw(edit rng)
   pattern = Pattern.draw(edit rng, 2)
   var session = session_over(world.tree_file())
   for subject in 0..model.population {
-    expect session.sorted_answer("{pattern.written()} of P{subject}")
+    expect sorted_answer(edit session, "{pattern.written()} of P{subject}")
       == world.relatives_answer(pattern, subject)
   }
 }
@@ -332,7 +285,7 @@ test "prints the same linking terms, paths and notes as the model, both ways" (s
   subject = rng.below(model.population)
   for other in 0..model.population {
     if other == subject { continue }
-    expect session.sorted_answer("between P{subject} and P{other}")
+    expect sorted_answer(edit session, "between P{subject} and P{other}")
       == world.links_answer(patterns, subject, other) + world.links_answer(patterns, other, subject)
   }
 }
@@ -344,7 +297,7 @@ test "distant cousins are the model's, in a tree where cousins marry" (seed: u32
   var session = session_over(world.tree_file())
   subject = world.draw_youngest(edit rng)
   for pattern in [cousin, :only(cousin, model.degrees[rng.below(3)])] {
-    expect session.sorted_answer("{pattern.written()} of P{subject}")
+    expect sorted_answer(edit session, "{pattern.written()} of P{subject}")
       == world.relatives_answer(pattern, subject)
   }
 
@@ -352,7 +305,7 @@ test "distant cousins are the model's, in a tree where cousins marry" (seed: u32
   if other == subject { return }
   cousins = List.filled_by(4, i => Pattern.collateral(i + 1, i + 1))
   for i, pattern in cousins { _ = session.answer("t{i} = {pattern.written()}") }
-  expect session.sorted_answer("between P{subject} and P{other}")
+  expect sorted_answer(edit session, "between P{subject} and P{other}")
     == world.links_answer(cousins, subject, other) + world.links_answer(cousins, other, subject)
 }
 
@@ -371,7 +324,7 @@ test "terms that group near and far relatives are the model's, wherever a degree
     :then(:move("parent"), filtered),
     :then(filtered, :move("parent")),
   ] {
-    expect session.sorted_answer("{pattern.written()} of P{subject}")
+    expect sorted_answer(edit session, "{pattern.written()} of P{subject}")
       == world.relatives_answer(pattern, subject)
   }
 }
@@ -393,7 +346,7 @@ test "terms that have direct lines too are the model's, wherever a degree is ask
     :then(:move("parent"), filtered),
     :then(filtered, :move("parent")),
   ] {
-    expect session.sorted_answer("{pattern.written()} of P{subject}")
+    expect sorted_answer(edit session, "{pattern.written()} of P{subject}")
       == world.relatives_answer(pattern, subject)
   }
 }
@@ -406,12 +359,12 @@ test "the shortest paths are the model's, wherever they're asked for, and drop n
   shortest: Pattern = :only(grouping, "shortest")
   var session = session_over(world.tree_file())
   for pattern in [shortest, :then(:move("parent"), shortest), :then(shortest, :move("parent"))] {
-    expect session.sorted_answer("{pattern.written()} of P{subject}")
+    expect sorted_answer(edit session, "{pattern.written()} of P{subject}")
       == world.relatives_answer(pattern, subject)
   }
 
-  expect session.listed("{shortest.written()} of P{subject}").size
-    == session.listed("{grouping.written()} of P{subject}").size
+  expect listed(session.answer("{shortest.written()} of P{subject}")).size
+    == listed(session.answer("{grouping.written()} of P{subject}")).size
 }
 
 test "a generation's paths are the model's, wherever it's asked for" (seed: u32) {
@@ -422,7 +375,7 @@ test "a generation's paths are the model's, wherever it's asked for" (seed: u32)
   pattern = each(filtered, :then(:move("parent"), filtered))
   var session = session_over(world.tree_file())
   for subject in 0..model.population {
-    expect session.sorted_answer("{pattern.written()} of P{subject}")
+    expect sorted_answer(edit session, "{pattern.written()} of P{subject}")
       == world.relatives_answer(pattern, subject)
   }
 }
@@ -437,9 +390,9 @@ test "prints the same headings as the model, with the same relatives under each"
   var rng = random.new(seed)
   world = World.draw(edit rng)
   subject = rng.below(model.population)
-  var session = Session(family.parse(world.tree_file()), Terms(), is_by_generation: true)
+  var session = session_over(world.tree_file(), is_by_generation: true)
   for pattern in [Pattern.draw(edit rng, 2), draw_wide_pattern(edit rng)] {
-    expect session.sorted_answer("{pattern.written()} of P{subject}")
+    expect sorted_answer(edit session, "{pattern.written()} of P{subject}")
       == world.grouped_answer(pattern, subject)
   }
 }
@@ -480,12 +433,12 @@ test "however else we're related, a sibling is as full or half as our parents ma
       "uncertain"
     }
 
-    expect session.listed("kin of P{subject}").has("P{other} ({degree})")
-    expect session.listed("between P{subject} and P{other}")
+    expect listed(session.answer("kin of P{subject}")).has("P{other} ({degree})")
+    expect listed(session.answer("between P{subject} and P{other}"))
         .count(entry => entry == "kin ({degree})")
       == 2
     for asked in model.degrees {
-      kept = session.listed("kin[{asked}] of P{subject}")
+      kept = listed(session.answer("kin[{asked}] of P{subject}"))
       expect kept.any(entry => entry.starts_with("P{other} ")) == (asked == degree)
     }
   }
@@ -500,9 +453,9 @@ test "however else we're related, my parents and children have no degree" (seed:
   for child, parents in world.parents {
     for parent in parents {
       for (subject, other) in [("P{child}", "P{parent}"), ("P{parent}", "P{child}")] {
-        expect session.listed("kin of {subject}").has(other)
-        expect session.listed("between {subject} and {other}")[0] == "kin"
-        kept = session.listed("kin[full] or kin[half] or kin[uncertain] of {subject}")
+        expect listed(session.answer("kin of {subject}")).has(other)
+        expect listed(session.answer("between {subject} and {other}"))[0] == "kin"
+        kept = listed(session.answer("kin[full] or kin[half] or kin[uncertain] of {subject}"))
         expect not kept.any(entry => entry.starts_with(other))
       }
     }
@@ -516,7 +469,9 @@ test "a cousin is only full or half if two of our ancestors are that kind of sib
   var session = session_over(world.tree_file())
   subject = world.draw_youngest(edit rng)
   for up in 0..4 {
-    for entry in session.listed("{Pattern.collateral(up + 1, up + 1).written()} of P{subject}") {
+    for entry in listed(
+      session.answer("{Pattern.collateral(up + 1, up + 1).written()} of P{subject}")
+    ) {
       other = entry.cut(' ').0[1..].to_int() else panic("everyone is called P and a number")
       var shared_counts = Set<Int>()
       for mine in world.ancestors(subject, up) {
@@ -548,7 +503,8 @@ test "everyone who shares an ancestor with me is a sibling or a cousin" (seed: u
     if is_related and other != subject { expected.push("P{other}") }
   }
 
-  entries = session.listed("sibling or cousin or second-cousin or third-cousin of P{subject}")
+  entries =
+    listed(session.answer("sibling or cousin or second-cousin or third-cousin of P{subject}"))
   expect entries.map(entry => "{entry.cut(' ').0}") == expected
 }
 
@@ -644,14 +600,14 @@ test "countless paths to people who aren't in an answer neither change it nor st
     "t40.spouse of {people[0]}",
     "{near}[female] except t40 of {people[0]}",
   ] {
-    expect sessions[1].sorted_answer(question) == sessions[0].sorted_answer(question)
+    expect sorted_answer(edit sessions[1], question) == sorted_answer(edit sessions[0], question)
   }
 }
 
 // Returns the answer, or none if the question needs too many paths.
 fn Session.answer_within(edit self, limit: Int, question: Str) -> Text? {
   @limit = limit
-  @sorted_answer(question) catch e {
+  sorted_answer(edit self, question) catch e {
     expect e.message.contains("too many paths")
     return none
   }
@@ -757,8 +713,8 @@ test "a repetition prints just what writing it out does" (seed: u32) {
   short = if is_endless { "a\{{low}..}" } else { "a\{{low}..{high}}" }
   long = List.filled_by(high - low + 1, i => "a{low + i}").join(" or ")
   for subject in 0..model.population {
-    expect session.sorted_answer("{short} of P{subject}").trim_prefix(short)
-      == session.sorted_answer("{long} of P{subject}").trim_prefix(long)
+    expect sorted_answer(edit session, "{short} of P{subject}").trim_prefix(short)
+      == sorted_answer(edit session, "{long} of P{subject}").trim_prefix(long)
   }
 }
 
@@ -767,11 +723,11 @@ test "a repetition ends, though it stays where it is or goes round a ring" {
   var session = session_over(tree)
   expect session.answer("spouse+ of Ann").count("    Ann > ") == 4
   for nobody in ["self+", `spouse{3}`, `spouse{1000..}`, `child{1000}{1000}{1000}`] {
-    expect session.listed("{nobody} of Ann").is_empty()
+    expect listed(session.answer("{nobody} of Ann")).is_empty()
   }
 
   for parent in ["(parent*)*", `(self or parent){1000}{1000}{1000}`, "parent{"+".repeat(5000)}"] {
-    expect session.listed("{parent} of Tom") == ["Ann"]
+    expect listed(session.answer("{parent} of Tom")) == ["Ann"]
   }
 }
 
@@ -782,6 +738,8 @@ test "a repetition builds no paths that its counts or the person who's wanted ru
   }
 
   session.limit = 100_000
-  expect session.listed("between G40a and G37a") == ["up", "what G40a is to G37a: 1 term", "down"]
-  expect session.listed("{each(`parent{41}`, `parent{41..}`, "parent+[male]")} of G40a").is_empty()
+  expect listed(session.answer("between G40a and G37a"))
+    == ["up", "what G40a is to G37a: 1 term", "down"]
+  expect listed(session.answer("{each(`parent{41}`, `parent{41..}`, "parent+[male]")} of G40a"))
+    .is_empty()
 }
