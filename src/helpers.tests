@@ -1,5 +1,6 @@
 // What the tests use to ask a question without running main, and to read its answer.
 import ./family
+import ./model { Pattern, World }
 import ./session { Session }
 import ./terms { Terms }
 
@@ -50,4 +51,37 @@ pub fn sorted_answer(edit session: Session, question: Str) -> Text {
   }
 
   (text + paths.join(""))[1..]
+}
+
+// Returns a session on the model's tree, in which the patterns are named t0, t1 and so on.
+pub fn session_in(world: World, patterns: [Pattern] = []) -> Session {
+  var session = session_over(world.tree_file())
+  for i, pattern in patterns { _ = session.answer("t{i} = {pattern.written()}") }
+  session
+}
+
+// Asks for each pattern of each subject, and expects the model's whole answer.
+pub fn expect_relatives_as_in_model(world: World, patterns: [Pattern], subjects: [Int]) {
+  var session = session_in(world)
+  for pattern in patterns {
+    for subject in subjects {
+      expect sorted_answer(edit session, "{pattern.written()} of P{subject}")
+        == world.relatives_answer(pattern, subject)
+    }
+  }
+}
+
+// Asks which of the patterns link `subject` to each of `others`, apart from themselves, and expects
+// the model's whole answer.
+pub fn expect_links_as_in_model(world: World, patterns: [Pattern], subject: Int, others: [Int]) {
+  var session = session_in(world, patterns)
+  for other in others.filter(person => person != subject) {
+    expect sorted_answer(edit session, "between P{subject} and P{other}")
+      == world.between_answer(patterns, subject, other)
+  }
+}
+
+// Returns the pattern alone, after a parent step and before one.
+pub fn in_each_place(pattern: Pattern) -> List<Pattern> {
+  [pattern, :then(:move("parent"), pattern), :then(pattern, :move("parent"))]
 }

@@ -69,11 +69,11 @@ pub fn World.draw_generations(edit rng: Rng) -> World {
   world
 }
 
+pub fn World.everyone(self) -> List<Int> { List.filled_by(@parents.size, i => Int(i)) }
+
 // Returns someone in the last generation.
 pub fn World.draw_youngest(self, edit rng: Rng) -> Int {
-  youngest = List
-    .filled_by(@parents.size, i => Int(i))
-    .filter(person => @ancestors(person, generations - 1).size > 0)
+  youngest = @everyone().filter(person => @ancestors(person, generations - 1).size > 0)
   youngest[rng.below(youngest.size)]
 }
 
@@ -433,8 +433,12 @@ fn how_many(people: Int) -> Text {
   }
 }
 
-// Returns the first half of what "between" prints, if the patterns are named t0, t1 and so on.
-pub fn World.links_answer(self, patterns: [Pattern], subject: Int, other: Int) -> Text {
+// Returns what "between" prints, if the patterns are named t0, t1 and so on.
+pub fn World.between_answer(self, patterns: [Pattern], first: Int, second: Int) -> Text {
+  @links_answer(patterns, first, second) + @links_answer(patterns, second, first)
+}
+
+fn World.links_answer(self, patterns: [Pattern], subject: Int, other: Int) -> Text {
   var entries = List<Text>()
   for i, pattern in patterns {
     reaching = @walks_between(pattern, subject, other)

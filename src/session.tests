@@ -1,7 +1,10 @@
 import random
 import ./families { abes_family, inbred_line, twice_married_dan, two_sisters }
 import ./filters { one_word_filters }
-import ./helpers { basic_terms, listed, session_over, session_with, sorted_answer }
+import ./helpers {
+  basic_terms, expect_links_as_in_model, expect_relatives_as_in_model, in_each_place, listed,
+  session_in, session_over, session_with, sorted_answer,
+}
 import ./model { Pattern, World }
 
 test "siblings are listed once each, with every path and why it's full or half" {
@@ -268,45 +271,26 @@ test "prints the same relatives, degrees, paths and notes as the model" (seed: u
   var rng = random.new(seed)
   world = World.draw(edit rng)
   pattern = Pattern.draw(edit rng, 2)
-  var session = session_over(world.tree_file())
-  for subject in 0..model.population {
-    expect sorted_answer(edit session, "{pattern.written()} of P{subject}")
-      == world.relatives_answer(pattern, subject)
-  }
+  expect_relatives_as_in_model(world, [pattern], world.everyone())
 }
 
 test "prints the same linking terms, paths and notes as the model, both ways" (seed: u32) {
   var rng = random.new(seed)
   world = World.draw(edit rng)
   patterns = List.filled_by(4, _ => Pattern.draw(edit rng, 1))
-  var session = session_over(world.tree_file())
-  for i, pattern in patterns { _ = session.answer("t{i} = {pattern.written()}") }
-
-  subject = rng.below(model.population)
-  for other in 0..model.population {
-    if other == subject { continue }
-    expect sorted_answer(edit session, "between P{subject} and P{other}")
-      == world.links_answer(patterns, subject, other) + world.links_answer(patterns, other, subject)
-  }
+  expect_links_as_in_model(world, patterns, rng.below(model.population), world.everyone())
 }
 
 test "distant cousins are the model's, in a tree where cousins marry" (seed: u32) {
   var rng = random.new(seed)
   world = World.draw_generations(edit rng)
   cousin = Pattern.collateral(rng.between(2, 4), rng.between(2, 4))
-  var session = session_over(world.tree_file())
   subject = world.draw_youngest(edit rng)
-  for pattern in [cousin, :only(cousin, model.degrees[rng.below(3)])] {
-    expect sorted_answer(edit session, "{pattern.written()} of P{subject}")
-      == world.relatives_answer(pattern, subject)
-  }
+  filtered: Pattern = :only(cousin, model.degrees[rng.below(3)])
+  expect_relatives_as_in_model(world, [cousin, filtered], [subject])
 
-  other = world.draw_youngest(edit rng)
-  if other == subject { return }
   cousins = List.filled_by(4, i => Pattern.collateral(i + 1, i + 1))
-  for i, pattern in cousins { _ = session.answer("t{i} = {pattern.written()}") }
-  expect sorted_answer(edit session, "between P{subject} and P{other}")
-    == world.links_answer(cousins, subject, other) + world.links_answer(cousins, other, subject)
+  expect_links_as_in_model(world, cousins, subject, [world.draw_youngest(edit rng)])
 }
 
 test "terms that group near and far relatives are the model's, wherever a degree is asked for" (
@@ -317,16 +301,7 @@ test "terms that group near and far relatives are the model's, wherever a degree
   subject = world.draw_youngest(edit rng)
   grouping = Pattern.draw_grouping(edit rng)
   filtered: Pattern = :only(grouping, model.degrees[rng.below(3)])
-  var session = session_over(world.tree_file())
-  for pattern in [
-    grouping,
-    filtered,
-    :then(:move("parent"), filtered),
-    :then(filtered, :move("parent")),
-  ] {
-    expect sorted_answer(edit session, "{pattern.written()} of P{subject}")
-      == world.relatives_answer(pattern, subject)
-  }
+  expect_relatives_as_in_model(world, [grouping] + in_each_place(filtered), [subject])
 }
 
 test "terms that have direct lines too are the model's, wherever a degree is asked for" (
@@ -338,17 +313,8 @@ test "terms that have direct lines too are the model's, wherever a degree is ask
   line: Pattern = :repeat(:move(each("parent", "child")), rng.between(1, 2), none)
   grouping: Pattern = :either(line, Pattern.collateral(rng.between(1, 3), rng.between(1, 3)))
   filtered: Pattern = :only(grouping, model.degrees[rng.below(3)])
-  var session = session_over(world.tree_file())
-  for pattern in [
-    grouping,
-    filtered,
-    grouping.draw_generation(edit rng),
-    :then(:move("parent"), filtered),
-    :then(filtered, :move("parent")),
-  ] {
-    expect sorted_answer(edit session, "{pattern.written()} of P{subject}")
-      == world.relatives_answer(pattern, subject)
-  }
+  patterns = [grouping, grouping.draw_generation(edit rng)] + in_each_place(filtered)
+  expect_relatives_as_in_model(world, patterns, [subject])
 }
 
 test "the shortest paths are the model's, wherever they're asked for, and drop nobody" (seed: u32) {
@@ -357,12 +323,9 @@ test "the shortest paths are the model's, wherever they're asked for, and drop n
   subject = world.draw_youngest(edit rng)
   grouping = Pattern.draw_grouping(edit rng)
   shortest: Pattern = :only(grouping, "shortest")
-  var session = session_over(world.tree_file())
-  for pattern in [shortest, :then(:move("parent"), shortest), :then(shortest, :move("parent"))] {
-    expect sorted_answer(edit session, "{pattern.written()} of P{subject}")
-      == world.relatives_answer(pattern, subject)
-  }
+  expect_relatives_as_in_model(world, in_each_place(shortest), [subject])
 
+  var session = session_in(world)
   expect listed(session.answer("{shortest.written()} of P{subject}")).size
     == listed(session.answer("{grouping.written()} of P{subject}")).size
 }
@@ -373,11 +336,7 @@ test "a generation's paths are the model's, wherever it's asked for" (seed: u32)
   wide: Pattern = :either(Pattern.draw(edit rng, 1), Pattern.draw(edit rng, 1))
   filtered = wide.draw_generation(edit rng)
   pattern = each(filtered, :then(:move("parent"), filtered))
-  var session = session_over(world.tree_file())
-  for subject in 0..model.population {
-    expect sorted_answer(edit session, "{pattern.written()} of P{subject}")
-      == world.relatives_answer(pattern, subject)
-  }
+  expect_relatives_as_in_model(world, [pattern], world.everyone())
 }
 
 // Reaches most people by several paths, which often differ in their generation.
@@ -402,7 +361,7 @@ test "grouping adds headings, and never adds, drops or repeats another line" (se
   var rng = random.new(seed)
   world = World.draw(edit rng)
   question = "{draw_wide_pattern(edit rng).written()} of P{rng.below(model.population)}"
-  var session = session_over(world.tree_file())
+  var session = session_in(world)
   plain = session.answer(question)
   session.is_by_generation = true
   grouped = session.answer(question)
@@ -448,7 +407,7 @@ test "however else we're related, a sibling is as full or half as our parents ma
 test "however else we're related, my parents and children have no degree" (seed: u32) {
   var rng = random.new(seed)
   world = World.draw(edit rng)
-  var session = session_over(world.tree_file())
+  var session = session_in(world)
   _ = session.answer("kin = parent*.child* or {Pattern.draw(edit rng, 1).written()}")
   for child, parents in world.parents {
     for parent in parents {
@@ -466,7 +425,7 @@ test "however else we're related, my parents and children have no degree" (seed:
 test "a cousin is only full or half if two of our ancestors are that kind of sibling" (seed: u32) {
   var rng = random.new(seed)
   world = World.draw_generations(edit rng)
-  var session = session_over(world.tree_file())
+  var session = session_in(world)
   subject = world.draw_youngest(edit rng)
   for up in 0..4 {
     for entry in listed(
@@ -613,25 +572,38 @@ fn Session.answer_within(edit self, limit: Int, question: Str) -> Text? {
   }
 }
 
-test "whatever the limit, an answer is the model's whole answer or is refused" (seed: u32) {
-  var rng = random.new(seed)
-  world = World.draw(edit rng)
-  pattern = Pattern.draw(edit rng, 2)
-  var session = session_over(world.tree_file())
-  _ = session.answer("t0 = {pattern.written()}")
+// Raises the limit from nothing, by one part in `parts` each time, until each kind of question is
+// answered. That first answer has to be the model's.
+fn expect_whole_or_refused(world: World, pattern: Pattern, subject: Int, other: Int, parts: Int) {
+  var session = session_in(world, [pattern])
   for (question, whole) in [
-    ("{pattern.written()} of P5", world.relatives_answer(pattern, 5)),
-    (
-      "between P5 and P4",
-      world.links_answer([pattern], 5, 4) + world.links_answer([pattern], 4, 5),
-    ),
+    ("{pattern.written()} of P{subject}", world.relatives_answer(pattern, subject)),
+    ("between P{subject} and P{other}", world.between_answer([pattern], subject, other)),
   ] {
     var limit = 0
-    while session.answer_within(limit, question) is none { limit += 1 + limit / 10 }
+    while session.answer_within(limit, question) is none { limit += 1 + limit / parts }
 
     // Neither the refusals nor the first answer have used up any of this question's budget.
     expect limit > 0 and session.answer_within(limit, question) == whole
   }
+}
+
+test "whatever the limit, an answer is the model's whole answer or is refused" (seed: u32) {
+  var rng = random.new(seed)
+  world = World.draw(edit rng)
+  pattern = Pattern.draw(edit rng, 2)
+  expect_whole_or_refused(world, pattern, 5, 4, parts: 10)
+}
+
+test "whatever the limit, a repetition's answer is the model's whole answer or is refused" (
+  seed: u32,
+) {
+  var rng = random.new(seed)
+  world = World.draw(edit rng)
+  pattern = Pattern.draw_spanning(edit rng)
+  subject = rng.below(model.population)
+  other = (subject + rng.between(1, model.population - 1)) % model.population
+  expect_whole_or_refused(world, pattern, subject, other, parts: 2)
 }
 
 test "paths count toward the limit, shown or not" {
@@ -673,29 +645,6 @@ test "between names the term at which it reached the limit" {
   session.limit = 100_000
   expect session.answer(each("between G40a and G0a", "between G0a and G40a")) fails Mistake {
     message: "the question needs too many paths (the limit is 100,000 steps), and reached it at the term \"wide\"",
-  }
-}
-
-test "whatever the limit, a repetition's answer is the model's whole answer or is refused" (
-  seed: u32,
-) {
-  var rng = random.new(seed)
-  world = World.draw(edit rng)
-  pattern = Pattern.draw_spanning(edit rng)
-  subject = rng.below(model.population)
-  other = (subject + rng.between(1, model.population - 1)) % model.population
-  var session = session_over(world.tree_file())
-  _ = session.answer("t0 = {pattern.written()}")
-  for (question, whole) in [
-    ("{pattern.written()} of P{subject}", world.relatives_answer(pattern, subject)),
-    (
-      "between P{subject} and P{other}",
-      world.links_answer([pattern], subject, other) + world.links_answer([pattern], other, subject),
-    ),
-  ] {
-    var limit = 0
-    while session.answer_within(limit, question) is none { limit += 1 + limit / 2 }
-    expect limit > 0 and session.answer_within(limit, question) == whole
   }
 }
 
