@@ -21,6 +21,16 @@ fn with_tool(scene: fn()) {
   )
 }
 
+// Runs main on the files f.tree and t.kin, with `input` as its standard input.
+pub fn run_on(tree: Str, terms: Str = "", input: Str = "", options: Str = "") -> CommandResult {
+  var ran = CommandResult {}
+  scenarios.run(main, autostart: false, files: [("f.tree", tree), ("t.kin", terms)], () => {
+    ran = run_command("f.tree t.kin {options}", input)
+  })
+
+  ran
+}
+
 const mother_of_cy = "mother of Cy: 1 person\n  Ada\n    Cy > mother Ada\n"
 
 test "questions come from the command line, or else from standard input" with scenarios {
@@ -316,394 +326,341 @@ test "a reader that goes away ends the tool with 141" with scenarios {
 }
 
 test "ancestors and descendants are printed with their paths, to any depth" with scenarios {
-  with_tool(() => {
-    scenarios.write_file("f.tree", abes_family)
-    scenarios.write_file(
-      "t.kin",
-      """
-        ancestor = parent+
-        descendant = child+
-        """,
-    )
+  terms = """
+    ancestor = parent+
+    descendant = child+
+    """
 
-    ran = run_command("f.tree t.kin", input: """
-      parent[male]+ of Ann
-      parent+[male] of Ann
-      parent\{3} of Ann
-      parent\{0..1} of Ann
-      child\{2..} of Abe
-      parent\{0} of Ann
-      between Ann and Abe
-      """)
+  ran = run_on(abes_family, terms, input: """
+    parent[male]+ of Ann
+    parent+[male] of Ann
+    parent\{3} of Ann
+    parent\{0..1} of Ann
+    child\{2..} of Abe
+    parent\{0} of Ann
+    between Ann and Abe
+    """)
 
-    expect ran.stdout == """
-      parent[male]+ of Ann: 3 people
-        Abe
-          Ann > father Dan > father Gus > father Abe
-        Gus
-          Ann > father Dan > father Gus
-        Dan
-          Ann > father Dan
-      parent+[male] of Ann: 4 people
-        Abe
-          Ann > father Dan > father Gus > father Abe
-        Gus
-          Ann > father Dan > father Gus
-        Otto
-          Ann > mother Cora > father Otto
-        Dan
-          Ann > father Dan
-      parent\{3} of Ann: 1 person
-        Abe
-          Ann > father Dan > father Gus > father Abe
-      parent\{0..1} of Ann: 2 people
-        Dan
-          Ann > father Dan
-        Cora
-          Ann > mother Cora
-      child\{2..} of Abe: 2 people
-        Dan
-          Abe > son Gus > son Dan
-        Ann
-          Abe > son Gus > son Dan > daughter Ann
-      parent\{0} of Ann: nobody
-      what Abe is to Ann: 1 term
-        ancestor
-          Ann > father Dan > father Gus > father Abe
-      what Ann is to Abe: 1 term
-        descendant
-          Abe > son Gus > son Dan > daughter Ann
+  expect ran.stdout == """
+    parent[male]+ of Ann: 3 people
+      Abe
+        Ann > father Dan > father Gus > father Abe
+      Gus
+        Ann > father Dan > father Gus
+      Dan
+        Ann > father Dan
+    parent+[male] of Ann: 4 people
+      Abe
+        Ann > father Dan > father Gus > father Abe
+      Gus
+        Ann > father Dan > father Gus
+      Otto
+        Ann > mother Cora > father Otto
+      Dan
+        Ann > father Dan
+    parent\{3} of Ann: 1 person
+      Abe
+        Ann > father Dan > father Gus > father Abe
+    parent\{0..1} of Ann: 2 people
+      Dan
+        Ann > father Dan
+      Cora
+        Ann > mother Cora
+    child\{2..} of Abe: 2 people
+      Dan
+        Abe > son Gus > son Dan
+      Ann
+        Abe > son Gus > son Dan > daughter Ann
+    parent\{0} of Ann: nobody
+    what Abe is to Ann: 1 term
+      ancestor
+        Ann > father Dan > father Gus > father Abe
+    what Ann is to Abe: 1 term
+      descendant
+        Abe > son Gus > son Dan > daughter Ann
 
-      """
-    expect ran.exit_code == 0 and ran.stderr == ""
-  })
+    """
+  expect ran.exit_code == 0 and ran.stderr == ""
 }
 
 test "a line of sons is printed with the degree of its branching" with scenarios {
-  with_tool(() => {
-    scenarios.write_file(
-      "f.tree",
-      """
-        Otto: male
-        Pia: female
-        Cora: female, child of Otto and Pia
-        Hugh: male, child of Otto and Pia
-        Dan: male
-        Bob: male, child of Cora and Dan
-        Max: male, child of Hugh
-        Kate: female, child of Hugh
-        Tim: male, child of Max
-        Ned: male, child of Kate
-        """,
-    )
-    scenarios.write_file(
-      "t.kin",
-      """
-        father = parent[male]
-        son = child[male]
-        uncle = parent[female].father.son+
-        agnate = father*.son*.(self or child)
-        """,
-    )
+  tree = """
+    Otto: male
+    Pia: female
+    Cora: female, child of Otto and Pia
+    Hugh: male, child of Otto and Pia
+    Dan: male
+    Bob: male, child of Cora and Dan
+    Max: male, child of Hugh
+    Kate: female, child of Hugh
+    Tim: male, child of Max
+    Ned: male, child of Kate
+    """
 
-    ran = run_command("f.tree t.kin", input: """
-      uncle of Bob
-      agnate of Kate
-      between Bob and Tim
-      """)
+  terms = """
+    father = parent[male]
+    son = child[male]
+    uncle = parent[female].father.son+
+    agnate = father*.son*.(self or child)
+    """
 
-    expect ran.stdout == """
-      uncle of Bob: 3 people
-        Hugh (full)
-          Bob > mother Cora > father Otto > son Hugh  [Cora and Hugh are full siblings]
-        Max (full)
-          Bob > mother Cora > father Otto > son Hugh > son Max  [Cora and Hugh are full siblings]
-        Tim (full)
-          Bob > mother Cora > father Otto > son Hugh > son Max > son Tim  [Cora and Hugh are full siblings]
-      agnate of Kate: 6 people
-        Otto
-          Kate > father Hugh > father Otto
-        Cora (full)
-          Kate > father Hugh > father Otto > daughter Cora  [Hugh and Cora are full siblings]
-        Hugh
-          Kate > father Hugh
-        Max (uncertain)
-          Kate > father Hugh > son Max  [Kate and Max may be full or half siblings]
-        Tim (uncertain)
-          Kate > father Hugh > son Max > son Tim  [Kate and Max may be full or half siblings]
-        Ned
-          Kate > son Ned
-      what Tim is to Bob: 1 term
-        uncle (full)
-          Bob > mother Cora > father Otto > son Hugh > son Max > son Tim  [Cora and Hugh are full siblings]
-      what Bob is to Tim: no terms
+  ran = run_on(tree, terms, input: """
+    uncle of Bob
+    agnate of Kate
+    between Bob and Tim
+    """)
 
-      """
-    expect ran.exit_code == 0 and ran.stderr == ""
-  })
+  expect ran.stdout == """
+    uncle of Bob: 3 people
+      Hugh (full)
+        Bob > mother Cora > father Otto > son Hugh  [Cora and Hugh are full siblings]
+      Max (full)
+        Bob > mother Cora > father Otto > son Hugh > son Max  [Cora and Hugh are full siblings]
+      Tim (full)
+        Bob > mother Cora > father Otto > son Hugh > son Max > son Tim  [Cora and Hugh are full siblings]
+    agnate of Kate: 6 people
+      Otto
+        Kate > father Hugh > father Otto
+      Cora (full)
+        Kate > father Hugh > father Otto > daughter Cora  [Hugh and Cora are full siblings]
+      Hugh
+        Kate > father Hugh
+      Max (uncertain)
+        Kate > father Hugh > son Max  [Kate and Max may be full or half siblings]
+      Tim (uncertain)
+        Kate > father Hugh > son Max > son Tim  [Kate and Max may be full or half siblings]
+      Ned
+        Kate > son Ned
+    what Tim is to Bob: 1 term
+      uncle (full)
+        Bob > mother Cora > father Otto > son Hugh > son Max > son Tim  [Cora and Hugh are full siblings]
+    what Bob is to Tim: no terms
+
+    """
+  expect ran.exit_code == 0 and ran.stderr == ""
 }
 
 test "a ring of marriages is followed both ways, and every repetition ends" with scenarios {
-  with_tool(() => {
-    scenarios.write_file(
-      "f.tree",
-      """
-        Ann: female, married to Bob
-        Bob: male, married to Cat
-        Cat: female, married to Dov
-        Dov: male, married to Eli
-        Eli: married to Ann
-        Tom: male, child of Ann
-        """,
-    )
+  tree = """
+    Ann: female, married to Bob
+    Bob: male, married to Cat
+    Cat: female, married to Dov
+    Dov: male, married to Eli
+    Eli: married to Ann
+    Tom: male, child of Ann
+    """
 
-    ran = run_command("f.tree", input: """
-      spouse+ of Ann
-      spouse\{5} of Ann
-      self+ of Ann
-      (parent*)* of Tom
-      (self or parent)\{1000} of Tom
-      parent\{1000}\{1000}\{1000} of Tom
-      """)
+  ran = run_on(tree, input: """
+    spouse+ of Ann
+    spouse\{5} of Ann
+    self+ of Ann
+    (parent*)* of Tom
+    (self or parent)\{1000} of Tom
+    parent\{1000}\{1000}\{1000} of Tom
+    """)
 
-    expect ran.stdout == """
-      spouse+ of Ann: 4 people
-        Bob
-          Ann > husband Bob
-          Ann > spouse Eli > husband Dov > wife Cat > husband Bob
-        Cat
-          Ann > husband Bob > wife Cat
-          Ann > spouse Eli > husband Dov > wife Cat
-        Dov
-          Ann > spouse Eli > husband Dov
-          Ann > husband Bob > wife Cat > husband Dov
-        Eli
-          Ann > spouse Eli
-          Ann > husband Bob > wife Cat > husband Dov > spouse Eli
-      spouse\{5} of Ann: nobody
-      self+ of Ann: nobody
-      (parent*)* of Tom: 1 person
-        Ann
-          Tom > mother Ann
-      (self or parent)\{1000} of Tom: 1 person
-        Ann
-          Tom > mother Ann
-      parent\{1000}\{1000}\{1000} of Tom: nobody
+  expect ran.stdout == """
+    spouse+ of Ann: 4 people
+      Bob
+        Ann > husband Bob
+        Ann > spouse Eli > husband Dov > wife Cat > husband Bob
+      Cat
+        Ann > husband Bob > wife Cat
+        Ann > spouse Eli > husband Dov > wife Cat
+      Dov
+        Ann > spouse Eli > husband Dov
+        Ann > husband Bob > wife Cat > husband Dov
+      Eli
+        Ann > spouse Eli
+        Ann > husband Bob > wife Cat > husband Dov > spouse Eli
+    spouse\{5} of Ann: nobody
+    self+ of Ann: nobody
+    (parent*)* of Tom: 1 person
+      Ann
+        Tom > mother Ann
+    (self or parent)\{1000} of Tom: 1 person
+      Ann
+        Tom > mother Ann
+    parent\{1000}\{1000}\{1000} of Tom: nobody
 
-      """
-    expect ran.exit_code == 0 and ran.stderr == ""
-  })
+    """
+  expect ran.exit_code == 0 and ran.stderr == ""
 }
 
 test "a filter inside a repetition is judged afresh each time" with scenarios {
-  with_tool(() => {
-    scenarios.write_file(
-      "f.tree",
-      """
-        Cora: female
-        Dan: male
-        Rosa: female
-        Otto: male
-        Ann: female, born 1970, child of Cora and Dan
-        Bob: male, born 1980, child of Rosa and Dan
-        Kit: male, born 1975, child of Rosa and Otto
-        """,
-    )
-    scenarios.write_file(
-      "t.kin",
-      """
-        sibling = parent.child
-        """,
-    )
+  tree = """
+    Cora: female
+    Dan: male
+    Rosa: female
+    Otto: male
+    Ann: female, born 1970, child of Cora and Dan
+    Bob: male, born 1980, child of Rosa and Dan
+    Kit: male, born 1975, child of Rosa and Otto
+    """
 
-    ran = run_command("f.tree t.kin", input: """
-      sibling+ of Ann
-      sibling[younger]+ of Ann
-      sibling+[younger] of Ann
-      (parent or child)\{2}[half] of Ann
-      parent+[half] of Ann
-      sibling+[full] of Ann
-      """)
+  terms = "sibling = parent.child"
 
-    expect ran.stdout == """
-      sibling+ of Ann: 2 people
-        Bob (half)
-          Ann > father Dan > son Bob  [Ann and Bob are half siblings]
-        Kit (half)
-          Ann > father Dan > son Bob > mother Rosa > son Kit  [Ann and Bob are half siblings]  [Bob and Kit are half siblings]
-      sibling[younger]+ of Ann: 1 person
-        Bob (half)
-          Ann > father Dan > son Bob  [Ann and Bob are half siblings]
-      sibling+[younger] of Ann: 2 people
-        Bob (half)
-          Ann > father Dan > son Bob  [Ann and Bob are half siblings]
-        Kit (half)
-          Ann > father Dan > son Bob > mother Rosa > son Kit  [Ann and Bob are half siblings]  [Bob and Kit are half siblings]
-      (parent or child)\{2}[half] of Ann: 1 person
-        Bob (half)
-          Ann > father Dan > son Bob  [Ann and Bob are half siblings]
-      sibling+[full] of Ann: nobody
+  ran = run_on(tree, terms, input: """
+    sibling+ of Ann
+    sibling[younger]+ of Ann
+    sibling+[younger] of Ann
+    (parent or child)\{2}[half] of Ann
+    parent+[half] of Ann
+    sibling+[full] of Ann
+    """)
 
-      """
-    expect ran.exit_code == 1 and ran.stderr.contains("half") and ran.stderr.lines().size == 1
-  })
+  expect ran.stdout == """
+    sibling+ of Ann: 2 people
+      Bob (half)
+        Ann > father Dan > son Bob  [Ann and Bob are half siblings]
+      Kit (half)
+        Ann > father Dan > son Bob > mother Rosa > son Kit  [Ann and Bob are half siblings]  [Bob and Kit are half siblings]
+    sibling[younger]+ of Ann: 1 person
+      Bob (half)
+        Ann > father Dan > son Bob  [Ann and Bob are half siblings]
+    sibling+[younger] of Ann: 2 people
+      Bob (half)
+        Ann > father Dan > son Bob  [Ann and Bob are half siblings]
+      Kit (half)
+        Ann > father Dan > son Bob > mother Rosa > son Kit  [Ann and Bob are half siblings]  [Bob and Kit are half siblings]
+    (parent or child)\{2}[half] of Ann: 1 person
+      Bob (half)
+        Ann > father Dan > son Bob  [Ann and Bob are half siblings]
+    sibling+[full] of Ann: nobody
+
+    """
+  expect ran.exit_code == 1 and ran.stderr.contains("half") and ran.stderr.lines().size == 1
 }
 
 test "a label goes by the paths that a generation leaves" with scenarios {
-  with_tool(() => {
-    scenarios.write_file("f.tree", twice_married_dan)
-    scenarios.write_file(
-      "t.kin",
-      """
-        kin = parent+[male].child*
-        """,
-    )
+  terms = "kin = parent+[male].child*"
 
-    ran = run_command("f.tree t.kin", input: """
-      kin[generation 0] of Ann
-      kin[generation -1] of Ann
-      kin[generation +1.., female] of Ann
-      kin[generation ..-1, full] of Ann
-      kin[full, generation ..-1] of Ann
-      (parent[male].spouse)[generation 1..2] of Ann
-      """)
+  ran = run_on(twice_married_dan, terms, input: """
+    kin[generation 0] of Ann
+    kin[generation -1] of Ann
+    kin[generation +1.., female] of Ann
+    kin[generation ..-1, full] of Ann
+    kin[full, generation ..-1] of Ann
+    (parent[male].spouse)[generation 1..2] of Ann
+    """)
 
-    expect ran.stdout == """
-      kin[generation 0] of Ann: 2 people
-        Kate (full)
-          Ann > mother Cora > father Gus > daughter Edith > daughter Kate  [Cora and Edith are full siblings]
-        Bob (half)
-          Ann > father Dan > son Bob  [Ann and Bob are half siblings]
-      kin[generation -1] of Ann: 1 person
-        Bob (full)
-          Ann > mother Cora > father Gus > daughter Edith > daughter Kate > son Bob  [Cora and Edith are full siblings]
-      kin[generation +1.., female] of Ann: 1 person
-        Edith (full)
-          Ann > mother Cora > father Gus > daughter Edith  [Cora and Edith are full siblings]
-      kin[generation ..-1, full] of Ann: 1 person
-        Bob (full)
-          Ann > mother Cora > father Gus > daughter Edith > daughter Kate > son Bob  [Cora and Edith are full siblings]
-      kin[full, generation ..-1] of Ann: nobody
-      (parent[male].spouse)[generation 1..2] of Ann: 2 people
-        Cora
-          Ann > father Dan > wife Cora
-        Kate
-          Ann > father Dan > wife Kate
+  expect ran.stdout == """
+    kin[generation 0] of Ann: 2 people
+      Kate (full)
+        Ann > mother Cora > father Gus > daughter Edith > daughter Kate  [Cora and Edith are full siblings]
+      Bob (half)
+        Ann > father Dan > son Bob  [Ann and Bob are half siblings]
+    kin[generation -1] of Ann: 1 person
+      Bob (full)
+        Ann > mother Cora > father Gus > daughter Edith > daughter Kate > son Bob  [Cora and Edith are full siblings]
+    kin[generation +1.., female] of Ann: 1 person
+      Edith (full)
+        Ann > mother Cora > father Gus > daughter Edith  [Cora and Edith are full siblings]
+    kin[generation ..-1, full] of Ann: 1 person
+      Bob (full)
+        Ann > mother Cora > father Gus > daughter Edith > daughter Kate > son Bob  [Cora and Edith are full siblings]
+    kin[full, generation ..-1] of Ann: nobody
+    (parent[male].spouse)[generation 1..2] of Ann: 2 people
+      Cora
+        Ann > father Dan > wife Cora
+      Kate
+        Ann > father Dan > wife Kate
 
-      """
-    expect ran.exit_code == 0 and ran.stderr == ""
-  })
+    """
+  expect ran.exit_code == 0 and ran.stderr == ""
 }
 
 test "the shortest paths are those of what earlier filters kept" with scenarios {
-  with_tool(() => {
-    scenarios.write_file("f.tree", twice_married_dan)
-    scenarios.write_file(
-      "t.kin",
-      """
-        kin = parent+[male].child+
-        """,
-    )
+  terms = "kin = parent+[male].child+"
 
-    ran = run_command("f.tree t.kin", input: """
-      kin[male] of Ann
-      kin[shortest] of Ann
-      kin[shortest, generation -1] of Ann
-      kin[generation -1, shortest] of Ann
-      (kin or parent.spouse)[shortest, female] of Ann
-      """)
+  ran = run_on(twice_married_dan, terms, input: """
+    kin[male] of Ann
+    kin[shortest] of Ann
+    kin[shortest, generation -1] of Ann
+    kin[generation -1, shortest] of Ann
+    (kin or parent.spouse)[shortest, female] of Ann
+    """)
 
-    expect ran.stdout == """
-      kin[male] of Ann: 1 person
-        Bob (half)
-          Ann > father Dan > son Bob  [Ann and Bob are half siblings]
-          Ann > mother Cora > father Gus > daughter Edith > daughter Kate > son Bob  [Cora and Edith are full siblings]
-      kin[shortest] of Ann: 3 people
-        Edith (full)
-          Ann > mother Cora > father Gus > daughter Edith  [Cora and Edith are full siblings]
-        Kate (full)
-          Ann > mother Cora > father Gus > daughter Edith > daughter Kate  [Cora and Edith are full siblings]
-        Bob (half)
-          Ann > father Dan > son Bob  [Ann and Bob are half siblings]
-      kin[shortest, generation -1] of Ann: nobody
-      kin[generation -1, shortest] of Ann: 1 person
-        Bob (full)
-          Ann > mother Cora > father Gus > daughter Edith > daughter Kate > son Bob  [Cora and Edith are full siblings]
-      (kin or parent.spouse)[shortest, female] of Ann: 3 people
-        Cora
-          Ann > father Dan > wife Cora
-        Edith (full)
-          Ann > mother Cora > father Gus > daughter Edith  [Cora and Edith are full siblings]
-        Kate
-          Ann > father Dan > wife Kate
+  expect ran.stdout == """
+    kin[male] of Ann: 1 person
+      Bob (half)
+        Ann > father Dan > son Bob  [Ann and Bob are half siblings]
+        Ann > mother Cora > father Gus > daughter Edith > daughter Kate > son Bob  [Cora and Edith are full siblings]
+    kin[shortest] of Ann: 3 people
+      Edith (full)
+        Ann > mother Cora > father Gus > daughter Edith  [Cora and Edith are full siblings]
+      Kate (full)
+        Ann > mother Cora > father Gus > daughter Edith > daughter Kate  [Cora and Edith are full siblings]
+      Bob (half)
+        Ann > father Dan > son Bob  [Ann and Bob are half siblings]
+    kin[shortest, generation -1] of Ann: nobody
+    kin[generation -1, shortest] of Ann: 1 person
+      Bob (full)
+        Ann > mother Cora > father Gus > daughter Edith > daughter Kate > son Bob  [Cora and Edith are full siblings]
+    (kin or parent.spouse)[shortest, female] of Ann: 3 people
+      Cora
+        Ann > father Dan > wife Cora
+      Edith (full)
+        Ann > mother Cora > father Gus > daughter Edith  [Cora and Edith are full siblings]
+      Kate
+        Ann > father Dan > wife Kate
 
-      """
-    expect ran.exit_code == 0 and ran.stderr == ""
-  })
+    """
+  expect ran.exit_code == 0 and ran.stderr == ""
 }
 
 test "terms called 2, generation and shortest work beside the new forms" with scenarios {
-  with_tool(() => {
-    scenarios.write_file("f.tree", abes_family)
-    scenarios.write_file(
-      "t.kin",
-      """
-        2 = parent[male]
-        generation = 2\{2}
-        shortest = 2.2.2
-        """,
-    )
+  terms = """
+    2 = parent[male]
+    generation = 2\{2}
+    shortest = 2.2.2
+    """
 
-    ran = run_command("f.tree t.kin", input: """
-      generation[generation 2] of Ann
-      shortest[shortest] of Ann
-      2 \{ 1 .. 2 } of Ann
-      """)
+  ran = run_on(abes_family, terms, input: """
+    generation[generation 2] of Ann
+    shortest[shortest] of Ann
+    2 \{ 1 .. 2 } of Ann
+    """)
 
-    expect ran.stdout == """
-      generation[generation 2] of Ann: 1 person
-        Gus
-          Ann > father Dan > father Gus
-      shortest[shortest] of Ann: 1 person
-        Abe
-          Ann > father Dan > father Gus > father Abe
-      2 \{ 1 .. 2 } of Ann: 2 people
-        Gus
-          Ann > father Dan > father Gus
-        Dan
-          Ann > father Dan
+  expect ran.stdout == """
+    generation[generation 2] of Ann: 1 person
+      Gus
+        Ann > father Dan > father Gus
+    shortest[shortest] of Ann: 1 person
+      Abe
+        Ann > father Dan > father Gus > father Abe
+    2 \{ 1 .. 2 } of Ann: 2 people
+      Gus
+        Ann > father Dan > father Gus
+      Dan
+        Ann > father Dan
 
-      """
-    expect ran.exit_code == 0 and ran.stderr == ""
-  })
+    """
+  expect ran.exit_code == 0 and ran.stderr == ""
 }
 
 test "each wrong number is reported, and the next question is still answered" with scenarios {
-  with_tool(() => {
-    scenarios.write_file("f.tree", abes_family)
+  ran = run_on(abes_family, input: """
+    parent\{3..2} of Ann
+    parent\{1001} of Ann
+    parent\{} of Ann
+    parent\{-1} of Ann
+    parent\{..2} of Ann
+    +parent of Ann
+    parent[generation] of Ann
+    parent[generation ..] of Ann
+    parent[generation 1..-1] of Ann
+    parent[generation 99999999999999999999] of Ann
+    parent\{1..1000} of Gus
+    """)
 
-    ran = run_command("f.tree", input: """
-      parent\{3..2} of Ann
-      parent\{1001} of Ann
-      parent\{} of Ann
-      parent\{-1} of Ann
-      parent\{..2} of Ann
-      +parent of Ann
-      parent[generation] of Ann
-      parent[generation ..] of Ann
-      parent[generation 1..-1] of Ann
-      parent[generation 99999999999999999999] of Ann
-      parent\{1..1000} of Gus
-      """)
+  expect ran.stdout == """
+    parent\{1..1000} of Gus: 1 person
+      Abe
+        Gus > father Abe
 
-    expect ran.stdout == """
-      parent\{1..1000} of Gus: 1 person
-        Abe
-          Gus > father Abe
-
-      """
-    expect ran.exit_code == 1 and ran.stderr.contains("line 10") and ran.stderr.lines().size == 10
-  })
+    """
+  expect ran.exit_code == 1 and ran.stderr.contains("line 10") and ran.stderr.lines().size == 10
 }
 
 const four_generations = """
@@ -800,87 +757,79 @@ test "under a heading, relatives keep their order, labels and notes" with scenar
 
 test "a spouse step counts nothing, a lone generation has a heading, and nobody has none"
     with scenarios {
-  with_tool(() => {
-    scenarios.write_file(
-      "f.tree",
-      """
-        Ann: female, married to Leo
-        Kim: child of Leo
-        Leo: male, child of Pia
-        Pia: female, married to Sam
-        Sam: male
-        """,
-    )
+  tree = """
+    Ann: female, married to Leo
+    Kim: child of Leo
+    Leo: male, child of Pia
+    Pia: female, married to Sam
+    Sam: male
+    """
 
-    questions = """
-      spouse.(self or parent.spouse\{0..1} or child) of Ann
-      spouse of Ann
-      parent of Ann
-      """
+  questions = """
+    spouse.(self or parent.spouse\{0..1} or child) of Ann
+    spouse of Ann
+    parent of Ann
+    """
 
-    expect run_command("f.tree --by-generation", input: questions) == CommandResult {
-      stdout: """
-        spouse.(self or parent.spouse\{0..1} or child) of Ann: 4 people
-          generation 1: 2 people
-            Pia
-              Ann > husband Leo > mother Pia
-            Sam
-              Ann > husband Leo > mother Pia > husband Sam
-          generation 0: 1 person
-            Leo
-              Ann > husband Leo
-          generation -1: 1 person
-            Kim
-              Ann > husband Leo > child Kim
-        spouse of Ann: 1 person
-          generation 0: 1 person
-            Leo
-              Ann > husband Leo
-        parent of Ann: nobody
+  expect run_on(tree, input: questions, options: "--by-generation") == CommandResult {
+    stdout: """
+      spouse.(self or parent.spouse\{0..1} or child) of Ann: 4 people
+        generation 1: 2 people
+          Pia
+            Ann > husband Leo > mother Pia
+          Sam
+            Ann > husband Leo > mother Pia > husband Sam
+        generation 0: 1 person
+          Leo
+            Ann > husband Leo
+        generation -1: 1 person
+          Kim
+            Ann > husband Leo > child Kim
+      spouse of Ann: 1 person
+        generation 0: 1 person
+          Leo
+            Ann > husband Leo
+      parent of Ann: nobody
 
-        """,
-    }
-  })
+      """,
+  }
 }
 
 test "generations are in the order of their numbers, not of their digits" with scenarios {
-  with_tool(() => {
-    descendants = List.filled_by(20, i => "P{i + 1}: child of P{i}\n").join("")
-    scenarios.write_file("f.tree", "P0\n{descendants}")
-    question = "parent\{9..10} or parent\{2} or child\{2} or child\{9..10} of P10"
-    expect run_command("f.tree --by-generation -q '{question}'") == CommandResult {
-      stdout: """
-        parent\{9..10} or parent\{2} or child\{2} or child\{9..10} of P10: 6 people
-          generation 10: 1 person
-            P0
-              P10 > parent P9 > parent P8 > parent P7 > parent P6 > parent P5 > parent P4 > parent P3 > parent P2 > parent P1 > parent P0
-          generation 9: 1 person
-            P1
-              P10 > parent P9 > parent P8 > parent P7 > parent P6 > parent P5 > parent P4 > parent P3 > parent P2 > parent P1
-          generation 2: 1 person
-            P8
-              P10 > parent P9 > parent P8
-          generation -2: 1 person
-            P12
-              P10 > child P11 > child P12
-          generation -9: 1 person
-            P19
-              P10 > child P11 > child P12 > child P13 > child P14 > child P15 > child P16 > child P17 > child P18 > child P19
-          generation -10: 1 person
-            P20
-              P10 > child P11 > child P12 > child P13 > child P14 > child P15 > child P16 > child P17 > child P18 > child P19 > child P20
+  descendants = List.filled_by(20, i => "P{i + 1}: child of P{i}\n").join("")
+  tree = "P0\n{descendants}"
+  question = "parent\{9..10} or parent\{2} or child\{2} or child\{9..10} of P10"
+  expect run_on(tree, options: "--by-generation -q '{question}'") == CommandResult {
+    stdout: """
+      parent\{9..10} or parent\{2} or child\{2} or child\{9..10} of P10: 6 people
+        generation 10: 1 person
+          P0
+            P10 > parent P9 > parent P8 > parent P7 > parent P6 > parent P5 > parent P4 > parent P3 > parent P2 > parent P1 > parent P0
+        generation 9: 1 person
+          P1
+            P10 > parent P9 > parent P8 > parent P7 > parent P6 > parent P5 > parent P4 > parent P3 > parent P2 > parent P1
+        generation 2: 1 person
+          P8
+            P10 > parent P9 > parent P8
+        generation -2: 1 person
+          P12
+            P10 > child P11 > child P12
+        generation -9: 1 person
+          P19
+            P10 > child P11 > child P12 > child P13 > child P14 > child P15 > child P16 > child P17 > child P18 > child P19
+        generation -10: 1 person
+          P20
+            P10 > child P11 > child P12 > child P13 > child P14 > child P15 > child P16 > child P17 > child P18 > child P19 > child P20
 
-        """,
-    }
-  })
+      """,
+  }
 }
 
 test "only a list of relatives is grouped" with scenarios {
-  with_tool(() => {
-    scenarios.write_file("f.tree", four_generations)
-    scenarios.write_file("t.kin", "ancestor = parent+\ndescendant = child+\n")
-    questions = "between Tess and Gus\nancestor of Zed\nancestor of Ann\n"
-    expect run_command("f.tree t.kin --by-generation", input: questions) == CommandResult {
+  terms = "ancestor = parent+\ndescendant = child+\n"
+  questions = "between Tess and Gus\nancestor of Zed\nancestor of Ann\n"
+  expect run_on(four_generations, terms, input: questions, options: "--by-generation")
+    == CommandResult {
       exit_code: 1,
       stdout: """
         what Gus is to Tess: 1 term
@@ -901,10 +850,9 @@ test "only a list of relatives is grouped" with scenarios {
       stderr: "kin: line 2: nobody in the tree is named Zed\n",
     }
 
-    others = "people\nterms\nhelp\n"
-    expect run_command("f.tree t.kin --by-generation", input: others)
-      == run_command("f.tree t.kin", input: others)
-  })
+  others = "people\nterms\nhelp\n"
+  expect run_on(four_generations, terms, input: others, options: "--by-generation")
+    == run_on(four_generations, terms, input: others)
 }
 
 test "answers at the prompt are grouped too" with scenarios {
@@ -931,174 +879,155 @@ const married_half_cousins = """
   """
 
 test "a farther line doesn't label my own mother or father" with scenarios {
-  with_tool(() => {
-    scenarios.write_file("f.tree", married_half_cousins)
-    scenarios.write_file("t.kin", "blood-relative = parent*.child*\n")
-    questions = """
-      blood-relative[generation 1] of Tess
-      blood-relative[half] of Tess
-      between Tess and Ann
-      """
+  terms = "blood-relative = parent*.child*\n"
+  questions = """
+    blood-relative[generation 1] of Tess
+    blood-relative[half] of Tess
+    between Tess and Ann
+    """
 
-    expect run_command("f.tree t.kin", input: questions) == CommandResult {
-      stdout: """
-        blood-relative[generation 1] of Tess: 2 people
-          Ann
-            Tess > mother Ann
-            Tess > father Max > father Hugh > father Gus > daughter Cora > daughter Ann  [Hugh and Cora are half siblings]
-          Max
-            Tess > father Max
-            Tess > mother Ann > mother Cora > father Gus > son Hugh > son Max  [Cora and Hugh are half siblings]
-        blood-relative[half] of Tess: nobody
-        what Ann is to Tess: 1 term
-          blood-relative
-            Tess > mother Ann
-            Tess > father Max > father Hugh > father Gus > daughter Cora > daughter Ann  [Hugh and Cora are half siblings]
-        what Tess is to Ann: 1 term
-          blood-relative
-            Ann > daughter Tess
-            Ann > mother Cora > father Gus > son Hugh > son Max > daughter Tess  [Cora and Hugh are half siblings]
+  expect run_on(married_half_cousins, terms, input: questions) == CommandResult {
+    stdout: """
+      blood-relative[generation 1] of Tess: 2 people
+        Ann
+          Tess > mother Ann
+          Tess > father Max > father Hugh > father Gus > daughter Cora > daughter Ann  [Hugh and Cora are half siblings]
+        Max
+          Tess > father Max
+          Tess > mother Ann > mother Cora > father Gus > son Hugh > son Max  [Cora and Hugh are half siblings]
+      blood-relative[half] of Tess: nobody
+      what Ann is to Tess: 1 term
+        blood-relative
+          Tess > mother Ann
+          Tess > father Max > father Hugh > father Gus > daughter Cora > daughter Ann  [Hugh and Cora are half siblings]
+      what Tess is to Ann: 1 term
+        blood-relative
+          Ann > daughter Tess
+          Ann > mother Cora > father Gus > son Hugh > son Max > daughter Tess  [Cora and Hugh are half siblings]
 
-        """,
-    }
-  })
+      """,
+  }
 }
 
 test "a direct line only counts among an expression's own paths, and a marriage isn't one"
     with scenarios {
-  with_tool(() => {
-    scenarios.write_file("f.tree", married_half_cousins)
-    scenarios.write_file("t.kin", "cousin = parent.parent.child.child\n")
-    questions = """
-      parent.cousin[female] of Tess
-      (parent or parent.cousin)[half] of Tess
-      (parent or (parent.cousin)[half])[female] of Tess
-      spouse or cousin of Ann
-      (child.parent or cousin)[half] of Ann
-      """
+  terms = "cousin = parent.parent.child.child\n"
+  questions = """
+    parent.cousin[female] of Tess
+    (parent or parent.cousin)[half] of Tess
+    (parent or (parent.cousin)[half])[female] of Tess
+    spouse or cousin of Ann
+    (child.parent or cousin)[half] of Ann
+    """
 
-    expect run_command("f.tree t.kin", input: questions) == CommandResult {
-      stdout: """
-        parent.cousin[female] of Tess: 1 person
-          Ann (half)
-            Tess > father Max > father Hugh > father Gus > daughter Cora > daughter Ann  [Hugh and Cora are half siblings]
-        (parent or parent.cousin)[half] of Tess: nobody
-        (parent or (parent.cousin)[half])[female] of Tess: 1 person
-          Ann
-            Tess > mother Ann
-            Tess > father Max > father Hugh > father Gus > daughter Cora > daughter Ann  [Hugh and Cora are half siblings]
-        spouse or cousin of Ann: 1 person
-          Max (half)
-            Ann > husband Max
-            Ann > mother Cora > father Gus > son Hugh > son Max  [Cora and Hugh are half siblings]
-        (child.parent or cousin)[half] of Ann: 1 person
-          Max (half)
-            Ann > mother Cora > father Gus > son Hugh > son Max  [Cora and Hugh are half siblings]
+  expect run_on(married_half_cousins, terms, input: questions) == CommandResult {
+    stdout: """
+      parent.cousin[female] of Tess: 1 person
+        Ann (half)
+          Tess > father Max > father Hugh > father Gus > daughter Cora > daughter Ann  [Hugh and Cora are half siblings]
+      (parent or parent.cousin)[half] of Tess: nobody
+      (parent or (parent.cousin)[half])[female] of Tess: 1 person
+        Ann
+          Tess > mother Ann
+          Tess > father Max > father Hugh > father Gus > daughter Cora > daughter Ann  [Hugh and Cora are half siblings]
+      spouse or cousin of Ann: 1 person
+        Max (half)
+          Ann > husband Max
+          Ann > mother Cora > father Gus > son Hugh > son Max  [Cora and Hugh are half siblings]
+      (child.parent or cousin)[half] of Ann: 1 person
+        Max (half)
+          Ann > mother Cora > father Gus > son Hugh > son Max  [Cora and Hugh are half siblings]
 
-        """,
-    }
-  })
+      """,
+  }
 }
 
 test "a branching path decides if it ties with a direct line, but not if it's longer"
     with scenarios {
-  with_tool(() => {
-    scenarios.write_file(
-      "f.tree",
-      """
-        Gus: male
-        Gwen: female
-        Hazel: female
-        Otto: male, child of Gus and Gwen
-        Dan: male, child of Gus and Hazel
-        Pia: female, child of Otto
-        Cora: female, child of Pia
-        Ann: female, child of Cora and Dan
-        Bob: male, child of Pia and Dan
-        """,
-    )
-    scenarios.write_file("t.kin", "elder = parent+ or parent.parent.child\n")
-    questions = """
-      elder[half, male] of Ann
-      elder[half, male] of Bob
-      """
+  tree = """
+    Gus: male
+    Gwen: female
+    Hazel: female
+    Otto: male, child of Gus and Gwen
+    Dan: male, child of Gus and Hazel
+    Pia: female, child of Otto
+    Cora: female, child of Pia
+    Ann: female, child of Cora and Dan
+    Bob: male, child of Pia and Dan
+    """
 
-    expect run_command("f.tree t.kin", input: questions) == CommandResult {
-      stdout: """
-        elder[half, male] of Ann: 1 person
-          Otto (half)
-            Ann > father Dan > father Gus > son Otto  [Dan and Otto are half siblings]
-        elder[half, male] of Bob: nobody
+  terms = "elder = parent+ or parent.parent.child\n"
+  questions = """
+    elder[half, male] of Ann
+    elder[half, male] of Bob
+    """
 
-        """,
-    }
-  })
+  expect run_on(tree, terms, input: questions) == CommandResult {
+    stdout: """
+      elder[half, male] of Ann: 1 person
+        Otto (half)
+          Ann > father Dan > father Gus > son Otto  [Dan and Otto are half siblings]
+      elder[half, male] of Bob: nobody
+
+      """,
+  }
 }
 
 test "a soft line break ends a line and its comment" with scenarios {
-  with_tool(() => {
-    scenarios.write_file(
-      "f.tree",
-      "Cora: female # the eldest\u{2028}Ann: child of Cora\nDan\u{b}Ivy: child of Cora\u{2029}"
-        + "Eve: child of Cora\u{c}Bob: child of Cora\u{85}Max\n",
-    )
-    scenarios.write_file("t.kin", "# terms\u{2028}kid = child\u{b}mum = parent[female]\n")
-    questions = "kid of Cora # all\u{2028}mum of Ivy\u{b}people\n"
-    expect run_command("f.tree t.kin", input: questions) == CommandResult {
-      stdout: """
-        kid of Cora: 4 people
-          Ann
-            Cora > child Ann
-          Ivy
-            Cora > child Ivy
-          Eve
-            Cora > child Eve
-          Bob
-            Cora > child Bob
-        mum of Ivy: 1 person
-          Cora
-            Ivy > mother Cora
-        Cora
+  tree = "Cora: female # the eldest\u{2028}Ann: child of Cora\nDan\u{b}Ivy: child of Cora\u{2029}"
+    + "Eve: child of Cora\u{c}Bob: child of Cora\u{85}Max\n"
+  terms = "# terms\u{2028}kid = child\u{b}mum = parent[female]\n"
+  questions = "kid of Cora # all\u{2028}mum of Ivy\u{b}people\n"
+  expect run_on(tree, terms, input: questions) == CommandResult {
+    stdout: """
+      kid of Cora: 4 people
         Ann
-        Dan
+          Cora > child Ann
         Ivy
+          Cora > child Ivy
         Eve
+          Cora > child Eve
         Bob
-        Max
+          Cora > child Bob
+      mum of Ivy: 1 person
+        Cora
+          Ivy > mother Cora
+      Cora
+      Ann
+      Dan
+      Ivy
+      Eve
+      Bob
+      Max
 
-        """,
-    }
-  })
+      """,
+  }
 }
 
 test "a soft line break counts in a message's line number" with scenarios {
-  with_tool(() => {
-    scenarios.write_file("f.tree", "Cora\r\nDan\u{2028}Ivy: child of Zed\n")
-    expect run_command("f.tree", input: "people\n")
-      == CommandResult { exit_code: 1, stderr: "kin: f.tree:3: nobody in the tree is named Zed\n" }
-  })
+  tree = "Cora\r\nDan\u{2028}Ivy: child of Zed\n"
+  expect run_on(tree, input: "people\n")
+    == CommandResult { exit_code: 1, stderr: "kin: f.tree:3: nobody in the tree is named Zed\n" }
 }
 
 test "a Turkish name is found in another case, and prints as it was written" with scenarios {
-  with_tool(() => {
-    scenarios.write_file("f.tree", "Ayşe Yıldız: female\nİpek: child of AYŞE YILDIZ\nÍpek\n")
-    questions = "child of Ayşe YILDIZ\nparent of ipek\nparent of I\u{307}PEK\nparent of ípek\n"
-    expect run_command("f.tree", input: questions) == CommandResult {
-      stdout: """
-        child of Ayşe Yıldız: 1 person
-          İpek
-            Ayşe Yıldız > child İpek
-        parent of İpek: 1 person
-          Ayşe Yıldız
-            İpek > mother Ayşe Yıldız
-        parent of İpek: 1 person
-          Ayşe Yıldız
-            İpek > mother Ayşe Yıldız
-        parent of Ípek: nobody
+  tree = "Ayşe Yıldız: female\nİpek: child of AYŞE YILDIZ\nÍpek\n"
+  questions = "child of Ayşe YILDIZ\nparent of ipek\nparent of I\u{307}PEK\nparent of ípek\n"
+  expect run_on(tree, input: questions) == CommandResult {
+    stdout: """
+      child of Ayşe Yıldız: 1 person
+        İpek
+          Ayşe Yıldız > child İpek
+      parent of İpek: 1 person
+        Ayşe Yıldız
+          İpek > mother Ayşe Yıldız
+      parent of İpek: 1 person
+        Ayşe Yıldız
+          İpek > mother Ayşe Yıldız
+      parent of Ípek: nobody
 
-        """,
-    }
-  })
+      """,
+  }
 }
 
 const expected_fact = "expected female, male, born YEAR, child of NAMES or married to NAMES"
