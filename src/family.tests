@@ -1,5 +1,6 @@
 import random
-import unicode
+import server/scenarios { CommandResult, run_command }
+import ./main { run_on, with_tool }
 
 fn mistake_in(text: Str) -> Text {
   _ = parse(text) catch e { return "{e.line}: {e.message}" }
@@ -83,6 +84,26 @@ test "each kind of i is one letter, however it's typed, and every other accent c
   }
 }
 
+test "a Turkish name is found in another case, and prints as it was written" with scenarios {
+  tree = "Ayşe Yıldız: female\nİpek: child of AYŞE YILDIZ\nÍpek\n"
+  questions = "child of Ayşe YILDIZ\nparent of ipek\nparent of I\u{307}PEK\nparent of ípek\n"
+  expect run_on(tree, input: questions) == CommandResult {
+    stdout: """
+      child of Ayşe Yıldız: 1 person
+        İpek
+          Ayşe Yıldız > child İpek
+      parent of İpek: 1 person
+        Ayşe Yıldız
+          İpek > mother Ayşe Yıldız
+      parent of İpek: 1 person
+        Ayşe Yıldız
+          İpek > mother Ayşe Yıldız
+      parent of Ípek: nobody
+
+      """,
+  }
+}
+
 test "two names that only differ in case, or in the dot on an i, are the same name" {
   expect mistake_in("Yıldız: female\nYILDIZ: female\n") == "2: YILDIZ is already on line 1"
   expect mistake_in("Sıla\nSila") == "2: Sila is already on line 1"
@@ -93,6 +114,15 @@ test "a tree that makes someone their own ancestor is rejected, with the line th
   expect mistake_in("A: child of A") == "1: A is their own ancestor: A is a child of A"
   expect mistake_in("Z: child of A\n\nA: child of B\nB: child of Y and A\nY")
     == "3: A is their own ancestor: A is a child of B, who is a child of A"
+}
+
+test "a tree with a cycle is rejected before anything is answered" with scenarios {
+  with_tool(() => {
+    expect run_command("loop -q 'parent of A'") == CommandResult {
+      exit_code: 1,
+      stderr: "kin: loop:1: A is their own ancestor: A is a child of B, who is a child of A\n",
+    }
+  })
 }
 
 test "each mistake is reported with its line" {
@@ -120,6 +150,34 @@ const missing_colon = "put a colon after the name, as in \"Ivy: female, child of
 
 test "a forgotten colon is a mistake, and doesn't turn a child into a name" {
   expect mistake_in("Cora: female\nAnn: child of Cora\nIvy child of Cora\n") == "3: {missing_colon}"
+}
+
+test "a line that has a fact's words needs a colon, even if they're part of the name"
+    with scenarios {
+  with_tool(() => {
+    scenarios.write_file("slip", "Cora: female\nAnn: child of Cora\nIvy child of Cora\n")
+    expect run_command("slip", input: "child of Cora\n") == CommandResult {
+      exit_code: 1,
+      stderr: "kin: slip:3: put a colon after the name, as in \"Ivy: female, child of Cora\"\n",
+    }
+
+    scenarios.write_file(
+      "names",
+      "Cora Osborn\nTom Male\nFirst child of Cora:\nZed: child of First child of Cora\n",
+    )
+    expect run_command("names", input: "people\nparent of Zed\n") == CommandResult {
+      stdout: """
+        Cora Osborn
+        Tom Male
+        First child of Cora
+        Zed
+        parent of Zed: 1 person
+          First child of Cora
+            Zed > parent First child of Cora
+
+        """,
+    }
+  })
 }
 
 test "no facts are taken for part of a name, whatever stands in for the colon" (seed: u32) {
@@ -188,6 +246,45 @@ test "invisible characters never change whom a name means, and it prints as on i
   expect family.tree.neighbors(1, :spouse) == [2] and family.find(other) == 2
   expect family.find(disguised("ZoëOsborn", edit rng)) fails Mistake { .. }
   expect mistake_in("A\n{own}\n{other}").ends_with(" is already on line 2")
+}
+
+test "a term may have a joiner in it, and a name matches without its invisible characters"
+    with scenarios {
+  with_tool(() => {
+    cousin = "عمه\u{200c}زاده"
+    scenarios.write_file("persian", "{cousin} = parent[male].parent.child[female].child\n")
+    scenarios.write_file(
+      "people",
+      """
+        Gus: male
+        Dan: male, child of Gus
+        Cora: female, child of Gus
+        Ann: female, child of Dan
+        Ali\u{200c}reza: male, child of Co\u{ad}ra
+        """,
+    )
+
+    expect run_command("people persian", input: "{cousin} of An\u{200b}n\nparent of Alireza\n")
+      == CommandResult {
+        stdout: """
+          {cousin} of Ann: 1 person
+            Ali\u{200c}reza (uncertain)
+              Ann > father Dan > father Gus > daughter Cora > son Ali\u{200c}reza  [Dan and Cora may be full or half siblings]
+          parent of Ali\u{200c}reza: 1 person
+            Cora
+              Ali\u{200c}reza > mother Cora
+
+          """,
+      }
+  })
+}
+
+test "two names that only differ invisibly are the same name" with scenarios {
+  with_tool(() => {
+    scenarios.write_file("twice", "Ann: female\n\u{feff}Ann: female\n")
+    expect run_command("twice", input: "people\n")
+      == CommandResult { exit_code: 1, stderr: "kin: twice:2: \u{feff}Ann is already on line 1\n" }
+  })
 }
 
 test "invisible characters don't make a name, or hide a forgotten colon" (seed: u32) {

@@ -57,82 +57,6 @@ test "a file of terms can build on an earlier one, but not a later one" with sce
   })
 }
 
-test "a tree with a cycle is rejected before anything is answered" with scenarios {
-  with_tool(() => {
-    expect run_command("loop -q 'parent of A'") == CommandResult {
-      exit_code: 1,
-      stderr: "kin: loop:1: A is their own ancestor: A is a child of B, who is a child of A\n",
-    }
-  })
-}
-
-test "a line that has a fact's words needs a colon, even if they're part of the name"
-    with scenarios {
-  with_tool(() => {
-    scenarios.write_file("slip", "Cora: female\nAnn: child of Cora\nIvy child of Cora\n")
-    expect run_command("slip", input: "child of Cora\n") == CommandResult {
-      exit_code: 1,
-      stderr: "kin: slip:3: put a colon after the name, as in \"Ivy: female, child of Cora\"\n",
-    }
-
-    scenarios.write_file(
-      "names",
-      "Cora Osborn\nTom Male\nFirst child of Cora:\nZed: child of First child of Cora\n",
-    )
-    expect run_command("names", input: "people\nparent of Zed\n") == CommandResult {
-      stdout: """
-        Cora Osborn
-        Tom Male
-        First child of Cora
-        Zed
-        parent of Zed: 1 person
-          First child of Cora
-            Zed > parent First child of Cora
-
-        """,
-    }
-  })
-}
-
-test "a term may have a joiner in it, and a name matches without its invisible characters"
-    with scenarios {
-  with_tool(() => {
-    cousin = "عمه\u{200c}زاده"
-    scenarios.write_file("persian", "{cousin} = parent[male].parent.child[female].child\n")
-    scenarios.write_file(
-      "people",
-      """
-        Gus: male
-        Dan: male, child of Gus
-        Cora: female, child of Gus
-        Ann: female, child of Dan
-        Ali\u{200c}reza: male, child of Co\u{ad}ra
-        """,
-    )
-
-    expect run_command("people persian", input: "{cousin} of An\u{200b}n\nparent of Alireza\n")
-      == CommandResult {
-        stdout: """
-          {cousin} of Ann: 1 person
-            Ali\u{200c}reza (uncertain)
-              Ann > father Dan > father Gus > daughter Cora > son Ali\u{200c}reza  [Dan and Cora may be full or half siblings]
-          parent of Ali\u{200c}reza: 1 person
-            Cora
-              Ali\u{200c}reza > mother Cora
-
-          """,
-      }
-  })
-}
-
-test "two names that only differ invisibly are the same name" with scenarios {
-  with_tool(() => {
-    scenarios.write_file("twice", "Ann: female\n\u{feff}Ann: female\n")
-    expect run_command("twice", input: "people\n")
-      == CommandResult { exit_code: 1, stderr: "kin: twice:2: \u{feff}Ann is already on line 1\n" }
-  })
-}
-
 test "a wrong question is reported, and the next is still answered" with scenarios {
   with_tool(() => {
     mistake = "nobody in the tree is named Zed\n"
@@ -479,60 +403,6 @@ test "the shortest paths are those of what earlier filters kept" with scenarios 
   expect ran.exit_code == 0 and ran.stderr == ""
 }
 
-test "terms called 2, generation and shortest work beside the new forms" with scenarios {
-  terms = """
-    2 = parent[male]
-    generation = 2\{2}
-    shortest = 2.2.2
-    """
-
-  ran = run_on(abes_family, terms, input: """
-    generation[generation 2] of Ann
-    shortest[shortest] of Ann
-    2 \{ 1 .. 2 } of Ann
-    """)
-
-  expect ran.stdout == """
-    generation[generation 2] of Ann: 1 person
-      Gus
-        Ann > father Dan > father Gus
-    shortest[shortest] of Ann: 1 person
-      Abe
-        Ann > father Dan > father Gus > father Abe
-    2 \{ 1 .. 2 } of Ann: 2 people
-      Gus
-        Ann > father Dan > father Gus
-      Dan
-        Ann > father Dan
-
-    """
-  expect ran.exit_code == 0 and ran.stderr == ""
-}
-
-test "each wrong number is reported, and the next question is still answered" with scenarios {
-  ran = run_on(abes_family, input: """
-    parent\{3..2} of Ann
-    parent\{1001} of Ann
-    parent\{} of Ann
-    parent\{-1} of Ann
-    parent\{..2} of Ann
-    +parent of Ann
-    parent[generation] of Ann
-    parent[generation ..] of Ann
-    parent[generation 1..-1] of Ann
-    parent[generation 99999999999999999999] of Ann
-    parent\{1..1000} of Gus
-    """)
-
-  expect ran.stdout == """
-    parent\{1..1000} of Gus: 1 person
-      Abe
-        Gus > father Abe
-
-    """
-  expect ran.exit_code == 1 and ran.stderr.contains("line 10") and ran.stderr.lines().size == 10
-}
-
 const four_generations = """
   Tess: female, child of Ann
   Cora: female, child of Gus
@@ -838,26 +708,6 @@ test "a branching path decides if it ties with a direct line, but not if it's lo
         Otto (half)
           Ann > father Dan > father Gus > son Otto  [Dan and Otto are half siblings]
       elder[half, male] of Bob: nobody
-
-      """,
-  }
-}
-
-test "a Turkish name is found in another case, and prints as it was written" with scenarios {
-  tree = "Ayşe Yıldız: female\nİpek: child of AYŞE YILDIZ\nÍpek\n"
-  questions = "child of Ayşe YILDIZ\nparent of ipek\nparent of I\u{307}PEK\nparent of ípek\n"
-  expect run_on(tree, input: questions) == CommandResult {
-    stdout: """
-      child of Ayşe Yıldız: 1 person
-        İpek
-          Ayşe Yıldız > child İpek
-      parent of İpek: 1 person
-        Ayşe Yıldız
-          İpek > mother Ayşe Yıldız
-      parent of İpek: 1 person
-        Ayşe Yıldız
-          İpek > mother Ayşe Yıldız
-      parent of Ípek: nobody
 
       """,
   }

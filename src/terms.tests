@@ -1,3 +1,6 @@
+import server/scenarios
+import ./families { abes_family }
+import ./main { run_on }
 import ./model { Pattern }
 
 fn Terms.bracketed(self, id: NodeId) -> Text {
@@ -95,12 +98,67 @@ test "a wrong generation's message says what's wrong" {
   }
 }
 
+test "each wrong number is reported, and the next question is still answered" with scenarios {
+  ran = run_on(abes_family, input: """
+    parent\{3..2} of Ann
+    parent\{1001} of Ann
+    parent\{} of Ann
+    parent\{-1} of Ann
+    parent\{..2} of Ann
+    +parent of Ann
+    parent[generation] of Ann
+    parent[generation ..] of Ann
+    parent[generation 1..-1] of Ann
+    parent[generation 99999999999999999999] of Ann
+    parent\{1..1000} of Gus
+    """)
+
+  expect ran.stdout == """
+    parent\{1..1000} of Gus: 1 person
+      Abe
+        Gus > father Abe
+
+    """
+  expect ran.exit_code == 1 and ran.stderr.contains("line 10") and ran.stderr.lines().size == 10
+}
+
 test "a number or a filter's word can name a term, but a signed number can't" {
   name = each("2", "generation", "shortest")
   expect parsed("{name} = child\na = {name}.{name}[generation 2, shortest]")
     == "(child.child[generation 2..2][shortest])"
   token = each("-1", "+1", "..")
   expect parsed("{token} = child") == "1: expected the name of a term, but found \"{token}\""
+}
+
+test "terms called 2, generation and shortest aren't mistaken for a count or a filter"
+    with scenarios {
+  terms = """
+    2 = parent[male]
+    generation = 2\{2}
+    shortest = 2.2.2
+    """
+
+  ran = run_on(abes_family, terms, input: """
+    generation[generation 2] of Ann
+    shortest[shortest] of Ann
+    2 \{ 1 .. 2 } of Ann
+    """)
+
+  expect ran.stdout == """
+    generation[generation 2] of Ann: 1 person
+      Gus
+        Ann > father Dan > father Gus
+    shortest[shortest] of Ann: 1 person
+      Abe
+        Ann > father Dan > father Gus > father Abe
+    2 \{ 1 .. 2 } of Ann: 2 people
+      Gus
+        Ann > father Dan > father Gus
+      Dan
+        Ann > father Dan
+
+    """
+  expect ran.exit_code == 0 and ran.stderr == ""
 }
 
 test "asking whether something is half is a mistake if it never branches" {
