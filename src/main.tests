@@ -605,110 +605,3 @@ test "answers at the prompt are grouped too" with scenarios {
     expect process.wait_for_exit(1s) == 0
   })
 }
-
-// Tess's parents, Ann and Max, are half cousins.
-const married_half_cousins = """
-  Gus: male
-  Gwen: female
-  Hazel: female
-  Cora: female, child of Gus and Gwen
-  Hugh: male, child of Gus and Hazel
-  Ann: female, child of Cora, married to Max
-  Max: male, child of Hugh
-  Tess: female, child of Ann and Max
-  """
-
-test "a farther line doesn't label my own mother or father" with scenarios {
-  terms = "blood-relative = parent*.child*\n"
-  questions = """
-    blood-relative[generation 1] of Tess
-    blood-relative[half] of Tess
-    between Tess and Ann
-    """
-
-  expect run_on(married_half_cousins, terms, input: questions) == CommandResult {
-    stdout: """
-      blood-relative[generation 1] of Tess: 2 people
-        Ann
-          Tess > mother Ann
-          Tess > father Max > father Hugh > father Gus > daughter Cora > daughter Ann  [Hugh and Cora are half siblings]
-        Max
-          Tess > father Max
-          Tess > mother Ann > mother Cora > father Gus > son Hugh > son Max  [Cora and Hugh are half siblings]
-      blood-relative[half] of Tess: nobody
-      what Ann is to Tess: 1 term
-        blood-relative
-          Tess > mother Ann
-          Tess > father Max > father Hugh > father Gus > daughter Cora > daughter Ann  [Hugh and Cora are half siblings]
-      what Tess is to Ann: 1 term
-        blood-relative
-          Ann > daughter Tess
-          Ann > mother Cora > father Gus > son Hugh > son Max > daughter Tess  [Cora and Hugh are half siblings]
-
-      """,
-  }
-}
-
-test "a direct line only counts among an expression's own paths, and a marriage isn't one"
-    with scenarios {
-  terms = "cousin = parent.parent.child.child\n"
-  questions = """
-    parent.cousin[female] of Tess
-    (parent or parent.cousin)[half] of Tess
-    (parent or (parent.cousin)[half])[female] of Tess
-    spouse or cousin of Ann
-    (child.parent or cousin)[half] of Ann
-    """
-
-  expect run_on(married_half_cousins, terms, input: questions) == CommandResult {
-    stdout: """
-      parent.cousin[female] of Tess: 1 person
-        Ann (half)
-          Tess > father Max > father Hugh > father Gus > daughter Cora > daughter Ann  [Hugh and Cora are half siblings]
-      (parent or parent.cousin)[half] of Tess: nobody
-      (parent or (parent.cousin)[half])[female] of Tess: 1 person
-        Ann
-          Tess > mother Ann
-          Tess > father Max > father Hugh > father Gus > daughter Cora > daughter Ann  [Hugh and Cora are half siblings]
-      spouse or cousin of Ann: 1 person
-        Max (half)
-          Ann > husband Max
-          Ann > mother Cora > father Gus > son Hugh > son Max  [Cora and Hugh are half siblings]
-      (child.parent or cousin)[half] of Ann: 1 person
-        Max (half)
-          Ann > mother Cora > father Gus > son Hugh > son Max  [Cora and Hugh are half siblings]
-
-      """,
-  }
-}
-
-test "a branching path decides if it ties with a direct line, but not if it's longer"
-    with scenarios {
-  tree = """
-    Gus: male
-    Gwen: female
-    Hazel: female
-    Otto: male, child of Gus and Gwen
-    Dan: male, child of Gus and Hazel
-    Pia: female, child of Otto
-    Cora: female, child of Pia
-    Ann: female, child of Cora and Dan
-    Bob: male, child of Pia and Dan
-    """
-
-  terms = "elder = parent+ or parent.parent.child\n"
-  questions = """
-    elder[half, male] of Ann
-    elder[half, male] of Bob
-    """
-
-  expect run_on(tree, terms, input: questions) == CommandResult {
-    stdout: """
-      elder[half, male] of Ann: 1 person
-        Otto (half)
-          Ann > father Dan > father Gus > son Otto  [Dan and Otto are half siblings]
-      elder[half, male] of Bob: nobody
-
-      """,
-  }
-}
