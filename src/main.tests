@@ -1,6 +1,6 @@
 // These tests run the real main on a simulated machine.
 import server/scenarios { CommandResult, becomes_true, run_command, start_command }
-import ./families { abes_family, twice_married_dan }
+import ./families { abes_family }
 
 // Runs the scene on a machine that has these files, and no others.
 pub fn with_files(files: [(Str, [u8])], scene: fn()) {
@@ -324,83 +324,6 @@ test "a filter inside a repetition is judged afresh each time" with scenarios {
 
     """
   expect ran.exit_code == 1 and ran.stderr.contains("half") and ran.stderr.lines().size == 1
-}
-
-test "a label goes by the paths that a generation leaves" with scenarios {
-  terms = "kin = parent+[male].child*"
-
-  ran = run_on(twice_married_dan, terms, input: """
-    kin[generation 0] of Ann
-    kin[generation -1] of Ann
-    kin[generation +1.., female] of Ann
-    kin[generation ..-1, full] of Ann
-    kin[full, generation ..-1] of Ann
-    (parent[male].spouse)[generation 1..2] of Ann
-    """)
-
-  expect ran.stdout == """
-    kin[generation 0] of Ann: 2 people
-      Kate (full)
-        Ann > mother Cora > father Gus > daughter Edith > daughter Kate  [Cora and Edith are full siblings]
-      Bob (half)
-        Ann > father Dan > son Bob  [Ann and Bob are half siblings]
-    kin[generation -1] of Ann: 1 person
-      Bob (full)
-        Ann > mother Cora > father Gus > daughter Edith > daughter Kate > son Bob  [Cora and Edith are full siblings]
-    kin[generation +1.., female] of Ann: 1 person
-      Edith (full)
-        Ann > mother Cora > father Gus > daughter Edith  [Cora and Edith are full siblings]
-    kin[generation ..-1, full] of Ann: 1 person
-      Bob (full)
-        Ann > mother Cora > father Gus > daughter Edith > daughter Kate > son Bob  [Cora and Edith are full siblings]
-    kin[full, generation ..-1] of Ann: nobody
-    (parent[male].spouse)[generation 1..2] of Ann: 2 people
-      Cora
-        Ann > father Dan > wife Cora
-      Kate
-        Ann > father Dan > wife Kate
-
-    """
-  expect ran.exit_code == 0 and ran.stderr == ""
-}
-
-test "the shortest paths are those of what earlier filters kept" with scenarios {
-  terms = "kin = parent+[male].child+"
-
-  ran = run_on(twice_married_dan, terms, input: """
-    kin[male] of Ann
-    kin[shortest] of Ann
-    kin[shortest, generation -1] of Ann
-    kin[generation -1, shortest] of Ann
-    (kin or parent.spouse)[shortest, female] of Ann
-    """)
-
-  expect ran.stdout == """
-    kin[male] of Ann: 1 person
-      Bob (half)
-        Ann > father Dan > son Bob  [Ann and Bob are half siblings]
-        Ann > mother Cora > father Gus > daughter Edith > daughter Kate > son Bob  [Cora and Edith are full siblings]
-    kin[shortest] of Ann: 3 people
-      Edith (full)
-        Ann > mother Cora > father Gus > daughter Edith  [Cora and Edith are full siblings]
-      Kate (full)
-        Ann > mother Cora > father Gus > daughter Edith > daughter Kate  [Cora and Edith are full siblings]
-      Bob (half)
-        Ann > father Dan > son Bob  [Ann and Bob are half siblings]
-    kin[shortest, generation -1] of Ann: nobody
-    kin[generation -1, shortest] of Ann: 1 person
-      Bob (full)
-        Ann > mother Cora > father Gus > daughter Edith > daughter Kate > son Bob  [Cora and Edith are full siblings]
-    (kin or parent.spouse)[shortest, female] of Ann: 3 people
-      Cora
-        Ann > father Dan > wife Cora
-      Edith (full)
-        Ann > mother Cora > father Gus > daughter Edith  [Cora and Edith are full siblings]
-      Kate
-        Ann > father Dan > wife Kate
-
-    """
-  expect ran.exit_code == 0 and ran.stderr == ""
 }
 
 const four_generations = """

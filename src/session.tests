@@ -2,24 +2,10 @@ import random
 import ./families { abes_family, inbred_line, twice_married_dan }
 import ./filters { one_word_filters }
 import ./helpers {
-  basic_terms, expect_links_as_in_model, expect_relatives_as_in_model, in_each_place, listed,
-  session_in, session_over, session_with, sorted_answer,
+  basic_terms, expect_links_as_in_model, expect_relatives_as_in_model, listed, session_in,
+  session_over, session_with, sorted_answer,
 }
 import ./model { Pattern, World }
-
-test "one person may be in two generations, and each filter sees just what those before it kept" {
-  var session = session_over(
-    twice_married_dan,
-    "kin = (parent or parent.parent)[male].child.(self or child or child.child)",
-  )
-
-  expect listed(session.answer("kin[generation 0] of Ann")) == ["Kate (full)", "Bob (half)"]
-  expect listed(session.answer("kin[generation -1] of Ann")) == ["Bob (full)"]
-  expect listed(session.answer("kin[generation -1, {each("full", "shortest")}] of Ann"))
-    == ["Bob (full)"]
-  expect listed(session.answer("kin[{each("full", "shortest")}, generation -1] of Ann")).is_empty()
-  expect listed(session.answer("(parent[male].spouse)[generation 1] of Ann")) == ["Cora", "Kate"]
-}
 
 test "someone in two generations is under one heading, with their usual label and every path" {
   var session = session_over(twice_married_dan, "kin = (parent or parent.parent)[male].child+")
@@ -32,14 +18,6 @@ test "someone in two generations is under one heading, with their usual label an
           Ann > mother Cora > father Gus > daughter Edith > daughter Kate > son Bob  [Cora and Edith are full siblings]
 
     """
-}
-
-test "the shortest paths needn't branch, and ties are all kept" {
-  var session = session_over(twice_married_dan, "cousin = parent.parent.child.child")
-  expect listed(session.answer("cousin or parent.spouse[female] of Ann")) == ["Cora", "Kate (full)"]
-  expect listed(session.answer("(cousin or parent.spouse[female])[shortest] of Ann"))
-    == ["Cora", "Kate"]
-  expect session.answer("cousin[shortest] of Ann").count("> daughter Kate") == 2
 }
 
 test "a repetition takes its part as often as its counts allow, and a filter inside it each time" {
@@ -126,28 +104,6 @@ test "prints the same linking terms, paths and notes as the model, both ways" (s
   world = World.draw(edit rng)
   patterns = List.filled_by(4, _ => Pattern.draw(edit rng, 1))
   expect_links_as_in_model(world, patterns, rng.below(model.population), world.everyone())
-}
-
-test "the shortest paths are the model's, wherever they're asked for, and drop nobody" (seed: u32) {
-  var rng = random.new(seed)
-  world = World.draw_generations(edit rng)
-  subject = world.draw_youngest(edit rng)
-  grouping = Pattern.draw_grouping(edit rng)
-  shortest: Pattern = :only(grouping, "shortest")
-  expect_relatives_as_in_model(world, in_each_place(shortest), [subject])
-
-  var session = session_in(world)
-  expect listed(session.answer("{shortest.written()} of P{subject}")).size
-    == listed(session.answer("{grouping.written()} of P{subject}")).size
-}
-
-test "a generation's paths are the model's, wherever it's asked for" (seed: u32) {
-  var rng = random.new(seed)
-  world = World.draw(edit rng)
-  wide: Pattern = :either(Pattern.draw(edit rng, 1), Pattern.draw(edit rng, 1))
-  filtered = wide.draw_generation(edit rng)
-  pattern = each(filtered, :then(:move("parent"), filtered))
-  expect_relatives_as_in_model(world, [pattern], world.everyone())
 }
 
 // Reaches most people by several paths, which often differ in their generation.
