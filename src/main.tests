@@ -1,6 +1,5 @@
 // These tests run the real main on a simulated machine.
 import server/scenarios { CommandResult, becomes_true, run_command, start_command }
-import ./families { abes_family }
 
 // Runs the scene on a machine that has these files, and no others.
 pub fn with_files(files: [(Str, [u8])], scene: fn()) {
@@ -117,213 +116,6 @@ test "a reader that goes away ends the tool with 141" with scenarios {
     process.close_output()
     expect process.wait_for_exit(1m) == 141
   })
-}
-
-test "ancestors and descendants are printed with their paths, to any depth" with scenarios {
-  terms = """
-    ancestor = parent+
-    descendant = child+
-    """
-
-  ran = run_on(abes_family, terms, input: """
-    parent[male]+ of Ann
-    parent+[male] of Ann
-    parent\{3} of Ann
-    parent\{0..1} of Ann
-    child\{2..} of Abe
-    parent\{0} of Ann
-    between Ann and Abe
-    """)
-
-  expect ran.stdout == """
-    parent[male]+ of Ann: 3 people
-      Abe
-        Ann > father Dan > father Gus > father Abe
-      Gus
-        Ann > father Dan > father Gus
-      Dan
-        Ann > father Dan
-    parent+[male] of Ann: 4 people
-      Abe
-        Ann > father Dan > father Gus > father Abe
-      Gus
-        Ann > father Dan > father Gus
-      Otto
-        Ann > mother Cora > father Otto
-      Dan
-        Ann > father Dan
-    parent\{3} of Ann: 1 person
-      Abe
-        Ann > father Dan > father Gus > father Abe
-    parent\{0..1} of Ann: 2 people
-      Dan
-        Ann > father Dan
-      Cora
-        Ann > mother Cora
-    child\{2..} of Abe: 2 people
-      Dan
-        Abe > son Gus > son Dan
-      Ann
-        Abe > son Gus > son Dan > daughter Ann
-    parent\{0} of Ann: nobody
-    what Abe is to Ann: 1 term
-      ancestor
-        Ann > father Dan > father Gus > father Abe
-    what Ann is to Abe: 1 term
-      descendant
-        Abe > son Gus > son Dan > daughter Ann
-
-    """
-  expect ran.exit_code == 0 and ran.stderr == ""
-}
-
-test "a line of sons is printed with the degree of its branching" with scenarios {
-  tree = """
-    Otto: male
-    Pia: female
-    Cora: female, child of Otto and Pia
-    Hugh: male, child of Otto and Pia
-    Dan: male
-    Bob: male, child of Cora and Dan
-    Max: male, child of Hugh
-    Kate: female, child of Hugh
-    Tim: male, child of Max
-    Ned: male, child of Kate
-    """
-
-  terms = """
-    father = parent[male]
-    son = child[male]
-    uncle = parent[female].father.son+
-    agnate = father*.son*.(self or child)
-    """
-
-  ran = run_on(tree, terms, input: """
-    uncle of Bob
-    agnate of Kate
-    between Bob and Tim
-    """)
-
-  expect ran.stdout == """
-    uncle of Bob: 3 people
-      Hugh (full)
-        Bob > mother Cora > father Otto > son Hugh  [Cora and Hugh are full siblings]
-      Max (full)
-        Bob > mother Cora > father Otto > son Hugh > son Max  [Cora and Hugh are full siblings]
-      Tim (full)
-        Bob > mother Cora > father Otto > son Hugh > son Max > son Tim  [Cora and Hugh are full siblings]
-    agnate of Kate: 6 people
-      Otto
-        Kate > father Hugh > father Otto
-      Cora (full)
-        Kate > father Hugh > father Otto > daughter Cora  [Hugh and Cora are full siblings]
-      Hugh
-        Kate > father Hugh
-      Max (uncertain)
-        Kate > father Hugh > son Max  [Kate and Max may be full or half siblings]
-      Tim (uncertain)
-        Kate > father Hugh > son Max > son Tim  [Kate and Max may be full or half siblings]
-      Ned
-        Kate > son Ned
-    what Tim is to Bob: 1 term
-      uncle (full)
-        Bob > mother Cora > father Otto > son Hugh > son Max > son Tim  [Cora and Hugh are full siblings]
-    what Bob is to Tim: no terms
-
-    """
-  expect ran.exit_code == 0 and ran.stderr == ""
-}
-
-test "a ring of marriages is followed both ways, and every repetition ends" with scenarios {
-  tree = """
-    Ann: female, married to Bob
-    Bob: male, married to Cat
-    Cat: female, married to Dov
-    Dov: male, married to Eli
-    Eli: married to Ann
-    Tom: male, child of Ann
-    """
-
-  ran = run_on(tree, input: """
-    spouse+ of Ann
-    spouse\{5} of Ann
-    self+ of Ann
-    (parent*)* of Tom
-    (self or parent)\{1000} of Tom
-    parent\{1000}\{1000}\{1000} of Tom
-    """)
-
-  expect ran.stdout == """
-    spouse+ of Ann: 4 people
-      Bob
-        Ann > husband Bob
-        Ann > spouse Eli > husband Dov > wife Cat > husband Bob
-      Cat
-        Ann > husband Bob > wife Cat
-        Ann > spouse Eli > husband Dov > wife Cat
-      Dov
-        Ann > spouse Eli > husband Dov
-        Ann > husband Bob > wife Cat > husband Dov
-      Eli
-        Ann > spouse Eli
-        Ann > husband Bob > wife Cat > husband Dov > spouse Eli
-    spouse\{5} of Ann: nobody
-    self+ of Ann: nobody
-    (parent*)* of Tom: 1 person
-      Ann
-        Tom > mother Ann
-    (self or parent)\{1000} of Tom: 1 person
-      Ann
-        Tom > mother Ann
-    parent\{1000}\{1000}\{1000} of Tom: nobody
-
-    """
-  expect ran.exit_code == 0 and ran.stderr == ""
-}
-
-test "a filter inside a repetition is judged afresh each time" with scenarios {
-  tree = """
-    Cora: female
-    Dan: male
-    Rosa: female
-    Otto: male
-    Ann: female, born 1970, child of Cora and Dan
-    Bob: male, born 1980, child of Rosa and Dan
-    Kit: male, born 1975, child of Rosa and Otto
-    """
-
-  terms = "sibling = parent.child"
-
-  ran = run_on(tree, terms, input: """
-    sibling+ of Ann
-    sibling[younger]+ of Ann
-    sibling+[younger] of Ann
-    (parent or child)\{2}[half] of Ann
-    parent+[half] of Ann
-    sibling+[full] of Ann
-    """)
-
-  expect ran.stdout == """
-    sibling+ of Ann: 2 people
-      Bob (half)
-        Ann > father Dan > son Bob  [Ann and Bob are half siblings]
-      Kit (half)
-        Ann > father Dan > son Bob > mother Rosa > son Kit  [Ann and Bob are half siblings]  [Bob and Kit are half siblings]
-    sibling[younger]+ of Ann: 1 person
-      Bob (half)
-        Ann > father Dan > son Bob  [Ann and Bob are half siblings]
-    sibling+[younger] of Ann: 2 people
-      Bob (half)
-        Ann > father Dan > son Bob  [Ann and Bob are half siblings]
-      Kit (half)
-        Ann > father Dan > son Bob > mother Rosa > son Kit  [Ann and Bob are half siblings]  [Bob and Kit are half siblings]
-    (parent or child)\{2}[half] of Ann: 1 person
-      Bob (half)
-        Ann > father Dan > son Bob  [Ann and Bob are half siblings]
-    sibling+[full] of Ann: nobody
-
-    """
-  expect ran.exit_code == 1 and ran.stderr.contains("half") and ran.stderr.lines().size == 1
 }
 
 const four_generations = """

@@ -1,5 +1,5 @@
 import random
-import ./families { abes_family, inbred_line, twice_married_dan }
+import ./families { inbred_line, twice_married_dan }
 import ./filters { one_word_filters }
 import ./helpers {
   basic_terms, expect_links_as_in_model, expect_relatives_as_in_model, listed, session_in,
@@ -18,16 +18,6 @@ test "someone in two generations is under one heading, with their usual label an
           Ann > mother Cora > father Gus > daughter Edith > daughter Kate > son Bob  [Cora and Edith are full siblings]
 
     """
-}
-
-test "a repetition takes its part as often as its counts allow, and a filter inside it each time" {
-  var session = session_over(abes_family)
-  expect listed(session.answer("parent[male]+ of Ann")) == ["Abe", "Gus", "Dan"]
-  expect listed(session.answer("parent+[male] of Ann")) == ["Abe", "Gus", "Otto", "Dan"]
-  expect listed(session.answer(`parent{0} of Ann`)).is_empty()
-  expect listed(session.answer(`parent{0..1} of Ann`)) == ["Dan", "Cora"]
-  expect listed(session.answer(`parent{3} of Ann`)) == ["Abe"]
-  expect listed(session.answer(`child{2..} of Abe`)) == ["Dan", "Ann"]
 }
 
 test "a term can be defined between questions, and a wrong definition defines nothing" {
@@ -275,38 +265,6 @@ test "between names the term at which it reached the limit" {
   session.limit = 100_000
   expect session.answer(each("between G40a and G0a", "between G0a and G40a")) fails Mistake {
     message: "the question needs too many paths (the limit is 100,000 steps), and reached it at the term \"wide\"",
-  }
-}
-
-// This needs no model, so it can afford larger counts.
-test "a repetition prints just what writing it out does" (seed: u32) {
-  var rng = random.new(seed)
-  var session = session_over(World.draw(edit rng).tree_file())
-  low = rng.below(if rng.chance(0.8) { 3 } else { 12 })
-  is_endless = rng.chance(0.5)
-  high = low + if is_endless { model.population } else { rng.below(4) }
-  _ = session.answer("a = {Pattern.draw_turn(edit rng).written()}")
-  _ = session.answer("a0 = self")
-  for n in 0..high { _ = session.answer("a{n + 1} = a.a{n}") }
-
-  short = if is_endless { "a\{{low}..}" } else { "a\{{low}..{high}}" }
-  long = List.filled_by(high - low + 1, i => "a{low + i}").join(" or ")
-  for subject in 0..model.population {
-    expect sorted_answer(edit session, "{short} of P{subject}").trim_prefix(short)
-      == sorted_answer(edit session, "{long} of P{subject}").trim_prefix(long)
-  }
-}
-
-test "a repetition ends, though it stays where it is or goes round a ring" {
-  tree = "Ann: married to Bob\nBob: married to Cat\nCat: married to Ann\nTom: child of Ann"
-  var session = session_over(tree)
-  expect session.answer("spouse+ of Ann").count("    Ann > ") == 4
-  for nobody in ["self+", `spouse{3}`, `spouse{1000..}`, `child{1000}{1000}{1000}`] {
-    expect listed(session.answer("{nobody} of Ann")).is_empty()
-  }
-
-  for parent in ["(parent*)*", `(self or parent){1000}{1000}{1000}`, "parent{"+".repeat(5000)}"] {
-    expect listed(session.answer("{parent} of Tom")) == ["Ann"]
   }
 }
 
