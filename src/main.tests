@@ -117,206 +117,3 @@ test "a reader that goes away ends the tool with 141" with scenarios {
     expect process.wait_for_exit(1m) == 141
   })
 }
-
-const four_generations = """
-  Tess: female, child of Ann
-  Cora: female, child of Gus
-  Ann: female, child of Cora
-  Gus: male
-  """
-
-test "relatives are grouped by generation, but only with the option" with scenarios {
-  with_tool(() => {
-    scenarios.write_file("f.tree", four_generations)
-    expect run_command("f.tree --by-generation -q 'parent+ or child of Ann'") == CommandResult {
-      stdout: """
-        parent+ or child of Ann: 3 people
-          generation 2: 1 person
-            Gus
-              Ann > mother Cora > father Gus
-          generation 1: 1 person
-            Cora
-              Ann > mother Cora
-          generation -1: 1 person
-            Tess
-              Ann > daughter Tess
-
-        """,
-    }
-
-    expect run_command("f.tree -q 'parent+ or child of Ann'") == CommandResult {
-      stdout: """
-        parent+ or child of Ann: 3 people
-          Tess
-            Ann > daughter Tess
-          Cora
-            Ann > mother Cora
-          Gus
-            Ann > mother Cora > father Gus
-
-        """,
-    }
-
-    expect run_command("--help").stdout.contains("--by-generation")
-  })
-}
-
-test "under a heading, relatives keep their order, labels and notes" with scenarios {
-  with_tool(() => {
-    scenarios.write_file(
-      "f.tree",
-      """
-        Ivy: female, child of Cora and ?
-        Tess: female, child of Bob
-        Hugh: male, child of Gus and Hazel
-        Ann: female, child of Cora and Dan
-        Bob: male, child of Cora and Dan
-        Max: male, child of Hugh
-        Cora: female, child of Gus and Gwen
-        Dan: male
-        Gus: male
-        Gwen: female
-        Hazel: female
-        """,
-    )
-    scenarios.write_file("t.kin", "mothers-kin = parent[female].parent*.child*\n")
-
-    expect run_command("--by-generation f.tree t.kin -q 'mothers-kin of Ann'") == CommandResult {
-      stdout: """
-        mothers-kin of Ann: 8 people
-          generation 2: 2 people
-            Gus
-              Ann > mother Cora > father Gus
-            Gwen
-              Ann > mother Cora > mother Gwen
-          generation 1: 2 people
-            Hugh (half)
-              Ann > mother Cora > father Gus > son Hugh  [Cora and Hugh are half siblings]
-            Cora
-              Ann > mother Cora
-          generation 0: 3 people
-            Ivy (uncertain)
-              Ann > mother Cora > daughter Ivy  [Ann and Ivy may be full or half siblings]
-            Bob (full)
-              Ann > mother Cora > son Bob  [Ann and Bob are full siblings]
-            Max (half)
-              Ann > mother Cora > father Gus > son Hugh > son Max  [Cora and Hugh are half siblings]
-          generation -1: 1 person
-            Tess (full)
-              Ann > mother Cora > son Bob > daughter Tess  [Ann and Bob are full siblings]
-
-        """,
-    }
-  })
-}
-
-test "a spouse step counts nothing, a lone generation has a heading, and nobody has none"
-    with scenarios {
-  tree = """
-    Ann: female, married to Leo
-    Kim: child of Leo
-    Leo: male, child of Pia
-    Pia: female, married to Sam
-    Sam: male
-    """
-
-  questions = """
-    spouse.(self or parent.spouse\{0..1} or child) of Ann
-    spouse of Ann
-    parent of Ann
-    """
-
-  expect run_on(tree, input: questions, options: "--by-generation") == CommandResult {
-    stdout: """
-      spouse.(self or parent.spouse\{0..1} or child) of Ann: 4 people
-        generation 1: 2 people
-          Pia
-            Ann > husband Leo > mother Pia
-          Sam
-            Ann > husband Leo > mother Pia > husband Sam
-        generation 0: 1 person
-          Leo
-            Ann > husband Leo
-        generation -1: 1 person
-          Kim
-            Ann > husband Leo > child Kim
-      spouse of Ann: 1 person
-        generation 0: 1 person
-          Leo
-            Ann > husband Leo
-      parent of Ann: nobody
-
-      """,
-  }
-}
-
-test "generations are in the order of their numbers, not of their digits" with scenarios {
-  descendants = List.filled_by(20, i => "P{i + 1}: child of P{i}\n").join("")
-  tree = "P0\n{descendants}"
-  question = "parent\{9..10} or parent\{2} or child\{2} or child\{9..10} of P10"
-  expect run_on(tree, options: "--by-generation -q '{question}'") == CommandResult {
-    stdout: """
-      parent\{9..10} or parent\{2} or child\{2} or child\{9..10} of P10: 6 people
-        generation 10: 1 person
-          P0
-            P10 > parent P9 > parent P8 > parent P7 > parent P6 > parent P5 > parent P4 > parent P3 > parent P2 > parent P1 > parent P0
-        generation 9: 1 person
-          P1
-            P10 > parent P9 > parent P8 > parent P7 > parent P6 > parent P5 > parent P4 > parent P3 > parent P2 > parent P1
-        generation 2: 1 person
-          P8
-            P10 > parent P9 > parent P8
-        generation -2: 1 person
-          P12
-            P10 > child P11 > child P12
-        generation -9: 1 person
-          P19
-            P10 > child P11 > child P12 > child P13 > child P14 > child P15 > child P16 > child P17 > child P18 > child P19
-        generation -10: 1 person
-          P20
-            P10 > child P11 > child P12 > child P13 > child P14 > child P15 > child P16 > child P17 > child P18 > child P19 > child P20
-
-      """,
-  }
-}
-
-test "only a list of relatives is grouped" with scenarios {
-  terms = "ancestor = parent+\ndescendant = child+\n"
-  questions = "between Tess and Gus\nancestor of Zed\nancestor of Ann\n"
-  expect run_on(four_generations, terms, input: questions, options: "--by-generation")
-    == CommandResult {
-      exit_code: 1,
-      stdout: """
-        what Gus is to Tess: 1 term
-          ancestor
-            Tess > mother Ann > mother Cora > father Gus
-        what Tess is to Gus: 1 term
-          descendant
-            Gus > daughter Cora > daughter Ann > daughter Tess
-        ancestor of Ann: 2 people
-          generation 2: 1 person
-            Gus
-              Ann > mother Cora > father Gus
-          generation 1: 1 person
-            Cora
-              Ann > mother Cora
-
-        """,
-      stderr: "kin: line 2: nobody in the tree is named Zed\n",
-    }
-
-  others = "people\nterms\nhelp\n"
-  expect run_on(four_generations, terms, input: others, options: "--by-generation")
-    == run_on(four_generations, terms, input: others)
-}
-
-test "answers at the prompt are grouped too" with scenarios {
-  with_tool(() => {
-    process = start_command("tree base --by-generation", has_terminal: true)
-    expect becomes_true(1s, () => process.terminal_output().contains("> "))
-    process.type_text("mother of Cy\r")
-    expect becomes_true(1s, () => process.terminal_output().contains("  generation 1: 1 person"))
-    process.type_text("quit\r")
-    expect process.wait_for_exit(1s) == 0
-  })
-}

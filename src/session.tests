@@ -1,24 +1,11 @@
 import random
-import ./families { inbred_line, twice_married_dan }
+import ./families { inbred_line }
 import ./filters { one_word_filters }
 import ./helpers {
   basic_terms, expect_links_as_in_model, expect_relatives_as_in_model, listed, session_in,
   session_over, session_with, sorted_answer,
 }
 import ./model { Pattern, World }
-
-test "someone in two generations is under one heading, with their usual label and every path" {
-  var session = session_over(twice_married_dan, "kin = (parent or parent.parent)[male].child+")
-  session.is_by_generation = true
-  expect session.answer("kin[male] of Ann") == """
-    kin[male] of Ann: 1 person
-      generation 0: 1 person
-        Bob (half)
-          Ann > father Dan > son Bob  [Ann and Bob are half siblings]
-          Ann > mother Cora > father Gus > daughter Edith > daughter Kate > son Bob  [Cora and Edith are full siblings]
-
-    """
-}
 
 test "a term can be defined between questions, and a wrong definition defines nothing" {
   var session = session_with("Joan of Arc + F: Ann\nF + M: Bob")
@@ -94,37 +81,6 @@ test "prints the same linking terms, paths and notes as the model, both ways" (s
   world = World.draw(edit rng)
   patterns = List.filled_by(4, _ => Pattern.draw(edit rng, 1))
   expect_links_as_in_model(world, patterns, rng.below(model.population), world.everyone())
-}
-
-// Reaches most people by several paths, which often differ in their generation.
-fn draw_wide_pattern(edit rng: random.Rng) -> Pattern {
-  any_move: Pattern = :either(:move("parent"), :either(:move("child"), :move("spouse")))
-  :either(Pattern.draw(edit rng, 1), :repeat(any_move, rng.between(1, 2), rng.between(2, 3)))
-}
-
-test "prints the same headings as the model, with the same relatives under each" (seed: u32) {
-  var rng = random.new(seed)
-  world = World.draw(edit rng)
-  subject = rng.below(model.population)
-  var session = session_over(world.tree_file(), is_by_generation: true)
-  for pattern in [Pattern.draw(edit rng, 2), draw_wide_pattern(edit rng)] {
-    expect sorted_answer(edit session, "{pattern.written()} of P{subject}")
-      == world.grouped_answer(pattern, subject)
-  }
-}
-
-// This needs no model, and doesn't care which heading anyone is under.
-test "grouping adds headings, and never adds, drops or repeats another line" (seed: u32) {
-  var rng = random.new(seed)
-  world = World.draw(edit rng)
-  question = "{draw_wide_pattern(edit rng).written()} of P{rng.below(model.population)}"
-  var session = session_in(world)
-  plain = session.answer(question)
-  session.is_by_generation = true
-  grouped = session.answer(question)
-
-  kept = grouped.lines().filter(line => not line.starts_with("  generation "))
-  expect kept.map(line => line.trim_prefix("  ")).sorted() == plain.lines().sorted()
 }
 
 test "a term for ancestors doesn't hold up a question about a parent" {
