@@ -1,4 +1,5 @@
-// These tests run the real main on a simulated machine.
+// The command line, standard input, the prompt and the exit codes. These tests, and others that
+// use the helpers here, run the real main on a simulated machine.
 import server/scenarios { CommandResult, becomes_true, run_command, start_command }
 
 // Runs the scene on a machine that has these files, and no others.
@@ -66,6 +67,13 @@ test "a wrong question is reported, and the next is still answered" with scenari
   })
 }
 
+test "nothing is answered after quit" with scenarios {
+  with_tool(() => {
+    expect run_command("tree base", input: "quit\nmother of Cy\n") == CommandResult {}
+    expect run_command("tree base -q quit -q 'mother of Cy'") == CommandResult {}
+  })
+}
+
 test "input that can't be read, or a wrong command line, exits with 2" with scenarios {
   with_tool(() => {
     expect run_command(each("x", "tree x"))
@@ -73,13 +81,6 @@ test "input that can't be read, or a wrong command line, exits with 2" with scen
     expect run_command("latin").exit_code == 2
     expect run_command("tree", input: [0xe9]).exit_code == 2
     expect run_command("").exit_code == 2
-  })
-}
-
-test "nothing is answered after quit" with scenarios {
-  with_tool(() => {
-    expect run_command("tree base", input: "quit\nmother of Cy\n") == CommandResult {}
-    expect run_command("tree base -q quit -q 'mother of Cy'") == CommandResult {}
   })
 }
 
