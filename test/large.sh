@@ -1,6 +1,7 @@
 #!/bin/sh
 # Runs the built program, $PROGRAM, on input that is very large or very deep.
 set -eu
+. "$(dirname "$0")/helpers.sh"
 
 # 10 generations of 20,000 people. Each couple has a son and a daughter, and each marries a neighbor.
 awk 'BEGIN {
@@ -18,18 +19,11 @@ grep -v '^    ' out | diff expected -
 
 # A cycle through 200,000 generations.
 awk 'BEGIN { for (i = 0; i < 200000; i++) printf "P%d: child of P%d\n", i, (i + 1) % 200000 }' > loop
-code=0
-"$PROGRAM" loop < /dev/null 2> err || code=$?
-[ "$code" = 1 ]
+expect_exit 1 "$PROGRAM" loop < /dev/null
 grep -q '^kin: loop:1: P0 is their own ancestor' err
 
 # Siblings marry in every generation, so 65,536 paths lead to the same two ancestors.
-awk 'BEGIN {
-  print "A0\nB0"
-  for (g = 1; g <= 16; g++) {
-    printf "A%d: child of A%d and B%d\nB%d: child of A%d and B%d\n", g, g - 1, g - 1, g, g - 1, g - 1
-  }
-}' > inbred
+{ printf 'A0\nB0\n'; sibling_couples 16; } > inbred
 "$PROGRAM" inbred -q 'a = parent.parent.parent.parent' -q 'a.a.a.a of A16' > out
 [ "$(grep -v '^    ' out | tr -d '\n')" = 'a.a.a.a of A16: 2 people  A0  B0' ]
 [ "$(grep -c '^    ' out)" = 65536 ]

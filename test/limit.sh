@@ -1,15 +1,8 @@
 #!/bin/sh
 # Runs the built program, $PROGRAM, on questions that are on either side of the limit on paths.
+# After each refusal, the first thing printed is the next question's answer.
 set -eu
-
-# Takes a tree, a question that needs too many paths, and someone with two parents.
-expect_refused() {
-  code=0
-  timeout 30 "$PROGRAM" "$1" terms -q "$2" -q "parent of $3" > out 2> err || code=$?
-  [ "$code" = 1 ] || { echo "$2: expected exit code 1, but got $code"; exit 1; }
-  grep -q '^kin: question 1: .*too many paths' err
-  [ "$(head -n 1 out)" = "parent of $3: 2 people" ]
-}
+. "$(dirname "$0")/helpers.sh"
 
 parent_steps() {
   awk -v count="$1" 'BEGIN { while (--count) printf "parent."; print "parent" }'
@@ -20,14 +13,9 @@ awk 'BEGIN {
   for (n = 2; n <= 20; n++) printf "blood%d = blood1 or parent.blood%d.child\n", n, n - 1
 }' > terms
 
-# 40 generations below one couple, each a brother and a sister who have the next two together.
-awk 'BEGIN {
-  print "A0\nB0"
-  for (g = 1; g <= 40; g++) {
-    printf "A%d: child of A%d and B%d\nB%d: child of A%d and B%d\n", g, g - 1, g - 1, g, g - 1, g - 1
-  }
-}' > inbred
-expect_refused inbred "$(parent_steps 40) of A40" A40
+{ printf 'A0\nB0\n'; sibling_couples 40; } > inbred
+expect_refused 'question 1' inbred terms -q "$(parent_steps 40) of A40" -q 'parent of A40'
+[ "$(head -n 1 out)" = 'parent of A40: 2 people' ]
 
 "$PROGRAM" inbred -q "$(parent_steps 20) of A40" > out
 [ "$(grep -c '^    ' out)" = 1048576 ]
@@ -44,11 +32,13 @@ awk 'BEGIN {
     print ""
   }
 }' > village
-expect_refused village 'spouse except blood20 of M20-0' M20-0
+expect_refused 'question 1' village terms -q 'spouse except blood20 of M20-0' -q 'parent of M20-0'
+[ "$(head -n 1 out)" = 'parent of M20-0: 2 people' ]
 
 awk 'BEGIN { print "M\nF"; for (i = 0; i < 1000000; i++) printf "C%d: child of M and F\n", i }' > wide
 "$PROGRAM" wide -q 'child of M' > out
 [ "$(grep -c '^    ' out)" = 1000000 ]
 
 # Even finding out whom this may reach would take a trillion entries.
-expect_refused wide 'blood1.blood1 of C0' C0
+expect_refused 'question 1' wide terms -q 'blood1.blood1 of C0' -q 'parent of C0'
+[ "$(head -n 1 out)" = 'parent of C0: 2 people' ]
