@@ -1,10 +1,12 @@
 // Who counts as full, half or uncertain, however many paths lead to them. closest.tests has the
 // cases where those paths differ in length.
 import random
+import server/scenarios { CommandResult }
 import ./helpers {
   basic_terms, expect_links_as_in_model, expect_relatives_as_in_model, listed, session_in,
   session_over, session_with,
 }
+import ./main { run_on }
 import ./model { Pattern, World }
 
 test "siblings are listed once each, with every path and why it's full or half" {
@@ -40,6 +42,47 @@ test "two half paths through two ancestors don't make a full cousin" {
   expect listed(session.answer("cousin[full] of Ann")).is_empty()
 }
 
+test "a half cousin on both sides is half by each, and never full" with scenarios {
+  tree = """
+    Gus: male
+    Gwen: female
+    Hazel: female
+    Otto: male
+    Pia: female
+    Rosa: female
+    Cora: female, child of Gus and Gwen
+    Edith: female, child of Gus and Hazel
+    Dan: male, child of Otto and Pia
+    Hugh: male, child of Otto and Rosa
+    Ann: female, child of Cora and Dan
+    Leo: male, child of Edith and Hugh
+    """
+
+  terms = "sibling = parent.child\ncousin = parent.sibling.child\n"
+  questions = """
+    cousin[full] of Ann
+    cousin except cousin[half] of Ann
+    parent[female].sibling.child of Ann
+    parent[male].sibling.child of Ann
+    self or sibling of Ann
+    """
+
+  expect run_on(tree, terms, questions) == CommandResult {
+    stdout: """
+      cousin[full] of Ann: nobody
+      cousin except cousin[half] of Ann: nobody
+      parent[female].sibling.child of Ann: 1 person
+        Leo (half)
+          Ann > mother Cora > father Gus > daughter Edith > son Leo  [Cora and Edith are half siblings]
+      parent[male].sibling.child of Ann: 1 person
+        Leo (half)
+          Ann > father Dan > father Otto > son Hugh > son Leo  [Dan and Hugh are half siblings]
+      self or sibling of Ann: nobody
+
+      """,
+  }
+}
+
 test "two paths to the same ancestor, after cousins marry, don't make a full second cousin" {
   // Ann's parents, M and F, are cousins. Their parents and Z are half siblings through G.
   var session =
@@ -65,6 +108,46 @@ test "a cousin may be full on one side and half on the other" {
   var session = session_with("G + A: M Aunt\nH + C: F\nH + D: Uncle\nM + F: Ann\nAunt + Uncle: Bob")
   expect listed(session.answer("cousin of Ann")) == ["Bob (full and half)"]
   expect listed(session.answer("cousin[half] of Ann")) == ["Bob (half)"]
+}
+
+test "a path that branches twice has a note for each, and is only full if both are" with scenarios {
+  tree = """
+    Cora: female
+    Dan: male
+    Pia: female
+    Otto: male
+    Sam: male
+    Ann: female, child of Cora and Dan
+    Bob: male, child of Cora and Dan, married to Eve
+    Eve: female, child of Pia and Otto
+    Fay: female, child of Pia and Otto
+    Hal: male, child of Pia and Sam
+    Ivy: female, child of Pia and ?
+    """
+
+  terms = "mother = parent[female]\nsib = mother.child\n"
+  questions = """
+    sib.spouse.sib of Ann
+    sib.mother of Ann
+    mother except sib.mother of Ann
+    """
+
+  expect run_on(tree, terms, questions) == CommandResult {
+    stdout: """
+      sib.spouse.sib of Ann: 3 people
+        Fay (full)
+          Ann > mother Cora > son Bob > wife Eve > mother Pia > daughter Fay  [Ann and Bob are full siblings]  [Eve and Fay are full siblings]
+        Hal (half)
+          Ann > mother Cora > son Bob > wife Eve > mother Pia > son Hal  [Ann and Bob are full siblings]  [Eve and Hal are half siblings]
+        Ivy (uncertain)
+          Ann > mother Cora > son Bob > wife Eve > mother Pia > daughter Ivy  [Ann and Bob are full siblings]  [Eve and Ivy may be full or half siblings]
+      sib.mother of Ann: nobody
+      mother except sib.mother of Ann: 1 person
+        Cora
+          Ann > mother Cora
+
+      """,
+  }
 }
 
 test "distant cousins are the model's, in a tree where cousins marry" (seed: u32) {

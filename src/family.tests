@@ -125,6 +125,14 @@ test "a tree with a cycle is rejected before anything is answered" with scenario
   })
 }
 
+test "a cycle is rejected though the first person only descends from it" with scenarios {
+  tree = "Zed: child of Ann\nAnn: child of Bob\nBob: child of Cy and ?\nCy: child of Ann\n"
+  expect run_on(tree, options: "-q people") == CommandResult {
+    exit_code: 1,
+    stderr: "kin: f.tree:2: Ann is their own ancestor: Ann is a child of Bob, who is a child of Cy, who is a child of Ann\n",
+  }
+}
+
 test "each mistake is reported with its line" {
   expect mistake_in("Ada\nADA") == "2: ADA is already on line 1"
   expect mistake_in("A: child of B") == "1: nobody in the tree is named B"

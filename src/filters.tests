@@ -1,10 +1,57 @@
 // Which paths each filter keeps. The degree filters are in degrees.tests and closest.tests.
 import random
-import server/scenarios
+import server/scenarios { CommandResult }
 import ./families { twice_married_dan }
 import ./helpers { expect_relatives_as_in_model, in_each_place, listed, session_in, session_over }
 import ./main { run_on }
 import ./model { Pattern, World }
+
+test "an unknown sex or birth year passes no filter, and a twin is neither older nor younger"
+    with scenarios {
+  tree = """
+    Cora: female
+    Dan: male, married to Cora and Rosa
+    Rosa: female
+    Ann: female, born 1970, child of Cora and Dan
+    Eve: female, born 1970, child of Cora and Dan
+    Bob: male, born 1965, child of Cora and Dan
+    Kit: child of Cora and Dan
+    """
+
+  terms = "sib = parent[female].child\n"
+  questions = """
+    sib[same-sex] of Ann
+    sib[opposite-sex] of Ann
+    sib[older] of Ann
+    sib[younger] of Ann
+    sib[same-sex] or sib[opposite-sex] or sib[older] of Kit
+    sib except sib[female] except sib[male] of Ann
+    parent.spouse except parent of Ann
+    """
+
+  expect run_on(tree, terms, questions) == CommandResult {
+    stdout: """
+      sib[same-sex] of Ann: 1 person
+        Eve (full)
+          Ann > mother Cora > daughter Eve  [Ann and Eve are full siblings]
+      sib[opposite-sex] of Ann: 1 person
+        Bob (full)
+          Ann > mother Cora > son Bob  [Ann and Bob are full siblings]
+      sib[older] of Ann: 1 person
+        Bob (full)
+          Ann > mother Cora > son Bob  [Ann and Bob are full siblings]
+      sib[younger] of Ann: nobody
+      sib[same-sex] or sib[opposite-sex] or sib[older] of Kit: nobody
+      sib except sib[female] except sib[male] of Ann: 1 person
+        Kit (full)
+          Ann > mother Cora > child Kit  [Ann and Kit are full siblings]
+      parent.spouse except parent of Ann: 1 person
+        Rosa
+          Ann > father Dan > wife Rosa
+
+      """,
+  }
+}
 
 test "one person may be in two generations, and each filter sees just what those before it kept" {
   var session = session_over(

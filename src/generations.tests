@@ -271,6 +271,45 @@ test "someone in two generations is under one heading, with their usual label an
     """
 }
 
+test "a filter that drops someone's shortest path changes their heading and label" with scenarios {
+  tree = """
+    Gus: male
+    Gwen: female
+    Cora: female, child of Gus and Gwen
+    Edith: female, child of Gus and Gwen
+    Kate: female, child of Edith
+    Dan: male
+    Ann: female, child of Cora and Dan
+    Bob: male, child of Kate and Dan
+    """
+
+  terms = "kin = parent+[male].child+\n"
+  questions = """
+    kin of Ann
+    kin[generation -1] of Ann
+    """
+
+  expect run_on(tree, terms, questions, "--by-generation") == CommandResult {
+    stdout: """
+      kin of Ann: 3 people
+        generation 1: 1 person
+          Edith (full)
+            Ann > mother Cora > father Gus > daughter Edith  [Cora and Edith are full siblings]
+        generation 0: 2 people
+          Kate (full)
+            Ann > mother Cora > father Gus > daughter Edith > daughter Kate  [Cora and Edith are full siblings]
+          Bob (half)
+            Ann > father Dan > son Bob  [Ann and Bob are half siblings]
+            Ann > mother Cora > father Gus > daughter Edith > daughter Kate > son Bob  [Cora and Edith are full siblings]
+      kin[generation -1] of Ann: 1 person
+        generation -1: 1 person
+          Bob (full)
+            Ann > mother Cora > father Gus > daughter Edith > daughter Kate > son Bob  [Cora and Edith are full siblings]
+
+      """,
+  }
+}
+
 // Reaches most people by several paths, which often differ in their generation.
 fn draw_wide_pattern(edit rng: random.Rng) -> Pattern {
   any_move: Pattern = :either(:move("parent"), :either(:move("child"), :move("spouse")))

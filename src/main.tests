@@ -74,6 +74,74 @@ test "nothing is answered after quit" with scenarios {
   })
 }
 
+const mothers_line = "Gwen: female\nCora: female, child of Gwen\nAnn: female, child of Cora\n"
+
+test "typed definitions follow those of the files, and can't replace one" with scenarios {
+  with_files(
+    [
+      ("f.tree", mothers_line),
+      ("a.kin", "mother = parent[female]  # by birth\n"),
+      ("b.kin", "granny = mother.mother\n"),
+    ],
+    () => {
+      questions = """
+        kid = child
+        mother = child
+        terms
+        between Ann and Cora
+        granny of Ann
+        quit
+        kid of Gwen
+        """
+
+      expect run_command("f.tree a.kin b.kin", input: questions) == CommandResult {
+        exit_code: 1,
+        stdout: """
+          mother = parent[female]
+          granny = mother.mother
+          kid = child
+          what Cora is to Ann: 1 term
+            mother
+              Ann > mother Cora
+          what Ann is to Cora: 1 term
+            kid
+              Cora > daughter Ann
+          granny of Ann: 1 person
+            Gwen
+              Ann > mother Cora > mother Gwen
+
+          """,
+        stderr: "kin: line 2: \"mother\" is already defined\n",
+      }
+    },
+  )
+}
+
+test "each --ask is read a line at a time, until any line says quit" with scenarios {
+  options = "-q 'kid = child # hers\nkid of Gwen' --ask 'between Ann and ann\nkid of Cora' "
+    + "-q 'quit\nkid of Ann' -q people"
+  expect run_on(mothers_line, input: "parent of Ann\n", options: options) == CommandResult {
+    exit_code: 1,
+    stdout: """
+      kid of Gwen: 1 person
+        Cora
+          Gwen > daughter Cora
+      kid of Cora: 1 person
+        Ann
+          Cora > daughter Ann
+
+      """,
+    stderr: "kin: question 2: expected two different people\n",
+  }
+}
+
+test "nothing is answered if a file of terms is missing" with scenarios {
+  with_files([("f.tree", mothers_line)], () => {
+    expect run_command("f.tree missing.kin -q people")
+      == CommandResult { exit_code: 2, stderr: "kin: \"missing.kin\": no such file or folder\n" }
+  })
+}
+
 test "input that can't be read, or a wrong command line, exits with 2" with scenarios {
   with_tool(() => {
     expect run_command(each("x", "tree x"))
