@@ -1,14 +1,15 @@
 // Works out whom an expression may reach, and by way of whom, without building any paths. When
-// relatives marry, paths far outnumber people, so the search looks here before it builds any.
+// relatives marry, paths far outnumber people, so the search looks here before it builds any. A
+// repetition's routes are kept as a Course, from repetition_routes.stet.
 //
 // This never misses anyone, but may include people whom no path turns out to reach. It doesn't know
 // about `except`, degrees, generations, or that a path can't pass through someone twice.
 import ./budget { Budget, entry_cost, list_cost, part_cost }
-import ./course { Course, misses_no_stop }
 import ./expressions { Expressions, NodeId }
 import ./kin_path { KinPath }
 import ./meaning { describes }
-import ./repetition { Arrival, Repetition, described_paths_are_made }
+import ./repetition_routes { Course, misses_no_stop }
+import ./repetition_turns { Arrival, Repetition, described_paths_are_made }
 import ./spans { Counts }
 import ./tree { Id, Tree }
 

@@ -1,13 +1,23 @@
-// Finds all the paths between two people that an expression describes.
-part repeating
+// Finds all the paths between two people that an expression describes. It's the last of three
+// layers. Most expressions are worked out once from their parts, but a repetition uses its part
+// again and again, so each layer has a second file for that.
+//
+//     layer                             most expressions  a repetition
+//     which paths are right             meaning.stet      repetition_turns.stet
+//     whom they may reach, and by whom  routes.stet       repetition_routes.stet
+//     building them                     search.stet       repetition_search.stet
+//
+// The routes are worked out first, so that the search only builds paths that lead toward the person
+// who's wanted. Both are proved against the first layer.
+part repetition_search
 
 import ./budget { Budget, list_cost, part_cost }
-import ./course { is_listed }
 import ./expressions { Expressions, NodeId }
 import ./filters { Filter, shortest_of }
 import ./kin_path { KinPath }
 import ./meaning { Turns, describes, is_joined, is_one_step }
-import ./repetition {
+import ./repetition_routes { is_listed }
+import ./repetition_turns {
   Arrival, Repetition, Stop, described_paths_are_made, last_turn, next_is_made, start_is_made,
 }
 import ./routes { Routes }

@@ -1,5 +1,7 @@
-// Finds a repetition's paths, by following its course a turn at a time. It only visits the stops on
-// the way to the person who's wanted, and keeps their paths for whoever is wanted next.
+// The part of the search that builds a repetition's paths. It follows the course from
+// repetition_routes.stet a turn at a time, and search.stet finds each single turn's paths as it
+// would any other expression's. It only visits the stops on the way to the person who's wanted, and
+// keeps their paths for whoever is wanted next.
 part of search
 
 spec fn are_paths_to(

@@ -1,9 +1,13 @@
-// Whom a repetition may reach from one person, and by way of whom. Like the other routes, this
-// never misses anyone, and builds no paths. It may run in a circle, as for `spouse+`.
+// A repetition's routes, called its course: the stops that it may reach from one person, and which
+// lead to which. routes.stet extends a course as it explores the repeated part, and
+// repetition_search.stet then builds paths along it.
+//
+// Like the other routes, this never misses anyone, and builds no paths. It may run in a circle, as
+// for `spouse+`.
 import ./budget { Budget, list_cost, stop_cost }
 import ./expressions { Expressions }
 import ./meaning { Turns }
-import ./repetition { Arrival, Repetition, Stop, last_turn }
+import ./repetition_turns { Arrival, Repetition, Stop, last_turn }
 import ./spans { Counts }
 import ./tree { Id, Tree }
 

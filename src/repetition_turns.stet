@@ -1,5 +1,6 @@
-// Where a repetition has got to after each turn, and why following it a turn at a time finds just
-// the paths that writing it out would.
+// Describes a repetition a turn at a time, where a turn is one use of the repeated part. Its lemmas
+// show that this gives just the paths that writing it out would, as meaning.stet does.
+// repetition_routes.stet and repetition_search.stet both rest on them (see the top of search.stet).
 import ./expressions { Expressions, NodeId }
 import ./kin_path { KinPath }
 import ./meaning { Turns, describes, is_as_written_out, is_joined, repeats }
@@ -12,6 +13,7 @@ pub data Repetition { inner: NodeId, counts: Counts, from: Id }
 // A person whom a repetition may have reached, and its tally by then (see `Counts.next`).
 pub data Stop { tally: Int, person: Id }
 
+// A stop, and one path by which the repetition comes to it.
 pub data Arrival { stop: Stop, path: KinPath }
 
 pub fn Repetition.start(self) -> Stop { Stop { tally: 0, person: @from } }
