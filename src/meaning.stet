@@ -52,7 +52,8 @@ pub spec fn describes(expressions: Expressions, id: NodeId, path: KinPath, tree:
   }
 }
 
-// A number of turns, however large.
+// A number of turns, however large. `any count: Int` would only cover 64 bits, so there might be no
+// "one more turn". An Int in a spec type has no limit, and so claims say `any turns: Turns`.
 pub spec data Turns { count: Int }
 
 // Whether `path` is one of those of `self.A.A…`, with the expression `id` written out `count`

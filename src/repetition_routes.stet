@@ -13,12 +13,12 @@ import ./tree { Id, Tree }
 
 pub type Course {
   pub readonly counts: Counts,
-  pub readonly before: Map<Stop, List<Stop>>,  // each stop, and those that lead straight to it
-  pub readonly pending: List<Stop>,            // the stops whose ways on aren't listed yet
-  pub readonly finishes: Map<Id, List<Stop>>,  // the stops at which the repetition may end
+  pub readonly before: Map<Stop, List<Stop>>,    // each stop, and those that lead straight to it
+  pub readonly pending: List<Stop>,              // the stops whose ways on aren't listed yet
+  pub readonly last_stops: Map<Id, List<Stop>>,  // the stops at which the repetition may end
 }
   claim every person: Id, stop: Stop {
-    (@finishes.get(person) is some(stops) and stops.has(stop))
+    (@last_stops.get(person) is some(stops) and stops.has(stop))
       == (@before.has(stop) and stop.person == person and stop.tally >= @counts.low)
   }
   claim every stop: Stop, next: Stop {
@@ -58,7 +58,7 @@ pub fn Course.new(counts: Counts, start: Stop, edit budget: Budget) -> Course {
   }
 
   budget.spend(stop_cost)
-  var course = Course { counts, before: Map(), pending: [], finishes: Map() }
+  var course = Course { counts, before: Map(), pending: [], last_stops: Map() }
   course.add(start, edit budget)
   course
 }
@@ -113,7 +113,7 @@ fn Course.add(edit self, stop: Stop, edit budget: Budget) {
   budget.spend(stop_cost)
   @before[stop] = []
   if @counts.next(stop.tally) is not none { @pending.push(stop) }
-  if stop.tally >= @counts.low { @finishes.get_or_insert(stop.person, []).push(stop) }
+  if stop.tally >= @counts.low { @last_stops.get_or_insert(stop.person, []).push(stop) }
 }
 
 fn Course.link(edit self, stop: Stop, next: Stop) {

@@ -31,7 +31,7 @@ fn turn(repetition: Repetition, from: Stop, to: Stop) -> Goal {
 // Returns the stops on the way to `to` whose paths haven't been found yet.
 fn Search.new_stops(self, repetition: Repetition, to: Id) -> Set<Stop> {
   course = @routes.course(repetition)
-  var stops = Set<Stop>(), pending = copy course.finishes[to]
+  var stops = Set<Stop>(), pending = copy course.last_stops[to]
   while pending.pop() is some(stop) {
     if stops.has(stop) or @arrived.has((repetition, stop)) { continue }
     stops.add(stop)
@@ -52,7 +52,7 @@ fn Search.repeated(edit self, goal: Goal, inner: NodeId, counts: Counts) -> Set<
 
   repetition = Repetition { inner, counts, from: goal.from }
   @arrive_at(repetition, @new_stops(repetition, goal.to))
-  paths = @finished(repetition, goal.to)
+  paths = @paths_ending_at(repetition, goal.to)
   prove every path: KinPath {
     paths.has(path) == goal.is_met_by(path, @routes.expressions, @routes.tree)
   } by {
@@ -66,29 +66,29 @@ fn Search.repeated(edit self, goal: Goal, inner: NodeId, counts: Counts) -> Set<
 fn Search.arrive_at(edit self, repetition: Repetition, stops: Set<Stop>) {
   claim @is_over(old @routes.expressions, old @routes.tree)
 
-  var found = @paths_to_each(repetition, stops)
+  var gathered = @paths_to_each(repetition, stops)
   for stop in stops {
     invariant every arrival: Arrival {
       if _rest.has(arrival.stop) {
-        holds(found, arrival) == repetition.makes(arrival, @routes.expressions, @routes.tree)
+        holds(gathered, arrival) == repetition.makes(arrival, @routes.expressions, @routes.tree)
       }
     }
 
-    paths = found.swap_remove(stop) else Set()
+    paths = gathered.swap_remove(stop) else Set()
     @arrived[(repetition, stop)] = paths
   }
 }
 
-// Gathers the paths of the stops at which the repetition may end at `to`.
-fn Search.finished(edit self, repetition: Repetition, to: Id) -> Set<KinPath> {
+// Returns the paths of the stops at which the repetition may end at `to`.
+fn Search.paths_ending_at(edit self, repetition: Repetition, to: Id) -> Set<KinPath> {
   claim @is_over(old @routes.expressions, old @routes.tree)
   claim if succeeds {
     every path: KinPath {
-      result.has(path) == repetition.finishes(path, to, @routes.expressions, @routes.tree)
+      result.has(path) == repetition.may_end_at(to, path, @routes.expressions, @routes.tree)
     }
   }
 
-  stops = copy @routes.course(repetition).finishes[to]
+  stops = copy @routes.course(repetition).last_stops[to]
   var paths = Set<KinPath>()
   for at, next in stops {
     invariant @is_over(old @routes.expressions, old @routes.tree)
@@ -121,10 +121,11 @@ fn Search.collect(edit self, repetition: Repetition, stop: Stop) -> Set<KinPath>
   @arrived[key]
 }
 
-spec fn holds(found: Map<Stop, Set<KinPath>>, arrival: Arrival) -> Bool {
-  found.get(arrival.stop) is some(paths) and paths.has(arrival.path)
+spec fn holds(gathered: Map<Stop, Set<KinPath>>, arrival: Arrival) -> Bool {
+  gathered.get(arrival.stop) is some(paths) and paths.has(arrival.path)
 }
 
+// Gathers every path to each of `stops`, by taking one more turn from each path that it comes to.
 // This ends even if the course runs in a circle, since a tree has only so many paths, and none is
 // followed twice from the same stop.
 fn Search.paths_to_each(
@@ -142,54 +143,54 @@ fn Search.paths_to_each(
   }
 
   onward = @ways_into(repetition, stops)
-  var pending = @first_arrivals(repetition, stops, onward), found = Map<Stop, Set<KinPath>>()
+  var pending = @first_arrivals(repetition, stops, onward), gathered = Map<Stop, Set<KinPath>>()
   spec firsts = pending
   while pending.pop() is some(next) {
     invariant @is_over(old @routes.expressions, old @routes.tree)
     invariant every arrival: Arrival {
-      if pending.has(arrival) or holds(found, arrival) {
+      if pending.has(arrival) or holds(gathered, arrival) {
         repetition.makes(arrival, @routes.expressions, @routes.tree)
       }
     }
 
     invariant every arrival: Arrival {
-      if firsts.has(arrival) { pending.has(arrival) or holds(found, arrival) }
+      if firsts.has(arrival) { pending.has(arrival) or holds(gathered, arrival) }
     }
 
     invariant every earlier: Arrival, later: Arrival {
-      if holds(found, earlier)
+      if holds(gathered, earlier)
           and stops.has(later.stop)
           and repetition.is_turn(earlier, later, @routes.expressions, @routes.tree) {
-        pending.has(later) or holds(found, later)
+        pending.has(later) or holds(gathered, later)
       }
     }
 
-    if found.get(next.stop) is some(paths) and paths.has(next.path) { continue }
+    if gathered.get(next.stop) is some(paths) and paths.has(next.path) { continue }
     @take_turn(edit pending, repetition, next, onward)
-    keep(edit found, next)
+    keep(edit gathered, next)
   }
 
   prove every arrival: Arrival, turns: Turns {
     if stops.has(arrival.stop)
         and repetition.makes_in(turns.count, arrival, @routes.expressions, @routes.tree) {
-      holds(found, arrival)
+      holds(gathered, arrival)
     }
   } by {
-    is_found(
-      found, firsts, stops, repetition, turns.count, arrival, @routes.expressions, @routes.tree,
+    is_gathered(
+      gathered, firsts, stops, repetition, turns.count, arrival, @routes.expressions, @routes.tree,
     )
   }
 
-  found
+  gathered
 }
 
-fn keep(edit found: Map<Stop, Set<KinPath>>, take arrival: Arrival) {
+fn keep(edit gathered: Map<Stop, Set<KinPath>>, take arrival: Arrival) {
   claim every other: Arrival {
-    holds(found, other) == (holds(old found, other) or other == old arrival)
+    holds(gathered, other) == (holds(old gathered, other) or other == old arrival)
   }
 
   Arrival { stop, path } = take arrival
-  found.get_or_insert(stop, Set()).put(path)
+  gathered.get_or_insert(stop, Set()).put(path)
 }
 
 fn Search.ways_into(self, repetition: Repetition, stops: Set<Stop>) -> Map<Stop, List<Stop>> {
@@ -397,7 +398,7 @@ fn Search.take_turn(
       }
     }
 
-    rests = @found[turn(repetition, earlier.stop, stop)]
+    rests = @solved[turn(repetition, earlier.stop, stop)]
     tries = max(rests.size, 1)  // Even a turn that has no paths costs one try.
     @budget.spend(tries * (list_cost + earlier.path.steps.size) + step_count(rests))
     pending.append(@turns_to(repetition, earlier, stop))
@@ -419,13 +420,13 @@ fn Search.turns_to(self, repetition: Repetition, earlier: Arrival, stop: Stop) -
     next_is_made(repetition, earlier, later, @routes.expressions, @routes.tree)
   }
 
-  joined(earlier.path, @found[turn(repetition, earlier.stop, stop)])
+  joined(earlier.path, @solved[turn(repetition, earlier.stop, stop)])
     .map(path => Arrival { stop, path })
 }
 
-// If `found` has each way into `stops`, and each turn between them, it has every path to them.
-proof fn is_found(
-  found: Map<Stop, Set<KinPath>>,
+// If `gathered` has each way into `stops`, and each turn between them, it has every path to them.
+proof fn is_gathered(
+  gathered: Map<Stop, Set<KinPath>>,
   firsts: [Arrival],
   stops: Set<Stop>,
   repetition: Repetition,
@@ -436,19 +437,19 @@ proof fn is_found(
 ) {
   require has_ways_in(firsts, stops, repetition, expressions, tree)
   require every first: Arrival {
-    if firsts.has(first) { holds(found, first) }
+    if firsts.has(first) { holds(gathered, first) }
   }
 
   require every earlier: Arrival, later: Arrival {
-    if holds(found, earlier)
+    if holds(gathered, earlier)
         and stops.has(later.stop)
         and repetition.is_turn(earlier, later, expressions, tree) {
-      holds(found, later)
+      holds(gathered, later)
     }
   }
 
   require stops.has(arrival.stop), repetition.makes_in(count, arrival, expressions, tree)
-  claim holds(found, arrival)
+  claim holds(gathered, arrival)
   decreases count
 
   last_turn(repetition, count, arrival, expressions, tree)
@@ -456,11 +457,11 @@ proof fn is_found(
   prove every earlier: Arrival {
     if repetition.makes_in(count - 1, earlier, expressions, tree)
         and repetition.is_turn(earlier, arrival, expressions, tree) {
-      holds(found, arrival)
+      holds(gathered, arrival)
     }
   } by {
     if stops.has(earlier.stop) {
-      is_found(found, firsts, stops, repetition, count - 1, earlier, expressions, tree)
+      is_gathered(gathered, firsts, stops, repetition, count - 1, earlier, expressions, tree)
     }
   }
 }

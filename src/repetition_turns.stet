@@ -83,7 +83,8 @@ pub proof fn next_is_made(
 
   prove every turns: Turns {
     if repetition.makes_in(turns.count, earlier, expressions, tree) {
-      repetition.makes_in(Turns { count: turns.count + 1 }.count, later, expressions, tree)
+      one_more = Turns { count: turns.count + 1 }  // This is the `turns` that `makes` asks for.
+      repetition.makes_in(one_more.count, later, expressions, tree)
     }
   }
 }
@@ -129,14 +130,14 @@ pub proof fn described_paths_are_made(
 ) {
   require expressions.nodes.get(node) == :repeated(repetition.inner, repetition.counts)
   claim (path.start() == repetition.from and describes(expressions, node, path, tree))
-    == repetition.finishes(path, path.end(), expressions, tree)
+    == repetition.may_end_at(path.end(), path, expressions, tree)
 
   is_as_written_out(expressions, node, repetition.inner, repetition.counts, path, tree)
   prove every turns: Turns {
     if path.start() == repetition.from
         and repetition.counts.has(turns.count)
         and repeats(expressions, repetition.inner, turns.count, path, tree) {
-      repetition.finishes(path, path.end(), expressions, tree)
+      repetition.may_end_at(path.end(), path, expressions, tree)
     }
   } by {
     tally = if repetition.counts.high is none { Int(repetition.counts.low) } else { turns.count }
@@ -147,10 +148,10 @@ pub proof fn described_paths_are_made(
 }
 
 // The repetition may end at `to`, by that path.
-pub spec fn Repetition.finishes(
+pub spec fn Repetition.may_end_at(
   self,
-  path: KinPath,
   to: Id,
+  path: KinPath,
   expressions: Expressions,
   tree: Tree,
 ) -> Bool {

@@ -22,10 +22,10 @@ data Reach { ends: Set<Id>, via: Map<Id, List<Id>> = Map() }
 pub type Routes {
   pub readonly tree: read Tree,
   pub readonly expressions: read Expressions,
-  found: Map<Origin, Reach>,
+  explored: Map<Origin, Reach>,
   courses: Map<Repetition, Course>,
 }
-  claim every origin, reach in @found { covers(reach, origin, @expressions, @tree) }
+  claim every origin, reach in @explored { covers(reach, origin, @expressions, @tree) }
   claim every repetition, course in @courses { course.follows(repetition, @expressions, @tree) }
 
 spec fn covers(reach: Reach, origin: Origin, expressions: Expressions, tree: Tree) -> Bool {
@@ -64,7 +64,7 @@ pub spec fn are_parts(
 }
 
 pub fn Routes.new(tree: Tree, expressions: Expressions) -> Routes {
-  Routes { tree, expressions, found: Map(), courses: Map() }
+  Routes { tree, expressions, explored: Map(), courses: Map() }
 }
 
 // Works out the routes of an expression and of its parts, which the methods below then look up.
@@ -74,17 +74,17 @@ pub fn Routes.explore(edit self, node: NodeId, from: Id, edit budget: Budget) {
   // This is a stack and not a recursion, since terms can be built on each other to any depth.
   var pending: List<Origin> = [Origin { node, from }]
   while pending.pop() is some(origin) {
-    if @found.has(origin) { continue }
+    if @explored.has(origin) { continue }
     if @expressions.nodes[origin.node] is :repeated(inner, counts) {
       @extend_course(Repetition { inner, counts, from: origin.from }, edit budget)
     }
 
-    missing = @needs(origin).filter(needed => not @found.has(needed))
+    missing = @needs(origin).filter(needed => not @explored.has(needed))
     if missing.is_empty() {
       budget.spend(part_cost + entry_cost * @route_count(origin))
       reach = @solve(origin)
       budget.spend(list_cost * reach.via.size)  // This can wait, as the tree's size limits it.
-      @found[origin] = reach
+      @explored[origin] = reach
     } else {
       budget.spend(entry_cost * missing.size)
       pending.push(origin)
@@ -103,7 +103,7 @@ fn Routes.extend_course(edit self, repetition: Repetition, edit budget: Budget) 
   while course.pending.last() is some(stop) {
     invariant course.follows(repetition, @expressions, @tree)
 
-    if not @found.has(Origin { node: repetition.inner, from: stop.person }) { break }
+    if not @explored.has(Origin { node: repetition.inner, from: stop.person }) { break }
     course.go_on(stop, @ends(repetition.inner, stop.person), edit budget)
   }
 
@@ -130,7 +130,7 @@ pub fn Routes.ends(self, node: NodeId, from: Id) -> read Set<Id> {
     }
   }
 
-  @found[Origin { node, from }].ends
+  @explored[Origin { node, from }].ends
 }
 
 // Returns everyone at whom the two parts of a sequence may meet, on the way to one of its ends.
@@ -143,7 +143,7 @@ pub fn Routes.middles(self, node: NodeId, from: Id, to: Id) -> [Id] {
     }
   }
 
-  @found[Origin { node, from }].via[to]
+  @explored[Origin { node, from }].via[to]
 }
 
 // Returns the origins that `solve` reads. Those for the second part of a sequence are only known
@@ -159,7 +159,7 @@ fn Routes.needs(self, origin: Origin) -> List<Origin> {
     ]
     :sequence(left, right) => {
       first = Origin { node: left, from }
-      reach = @found.get(first) else return [first]
+      reach = @explored.get(first) else return [first]
       reach.ends.map(middle => Origin { node: right, from: middle })
     }
     :repeated(inner, counts) => {
@@ -175,8 +175,8 @@ fn Routes.route_count(self, origin: Origin) -> Int {
     :stay => 1
     :step(step) => @tree.neighbors(origin.from, step).size
     :repeated(inner, counts) =>
-      @course(Repetition { inner, counts, from: origin.from }).finishes.size
-    else => @needs(origin).sum(needed => @found[needed].ends.size)
+      @course(Repetition { inner, counts, from: origin.from }).last_stops.size
+    else => @needs(origin).sum(needed => @explored[needed].ends.size)
   }
 }
 
@@ -203,7 +203,7 @@ fn Routes.repeated(self, origin: Origin, inner: NodeId, counts: Counts) -> Reach
   claim covers(result, origin, @expressions, @tree)
 
   repetition = Repetition { inner, counts, from: origin.from }
-  ends = Set.of(@course(repetition).finishes.keys())
+  ends = Set.of(@course(repetition).last_stops.keys())
   prove every path: KinPath {
     if path.start() == origin.from and describes(@expressions, origin.node, path, @tree) {
       ends.has(path.end())

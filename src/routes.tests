@@ -16,7 +16,7 @@ test "finished or refused, no more routes are held than were paid for" (seed: u3
     limit = 10.pow(rng.between(1, 6))
     var routes = Routes(people.tree, terms.expressions), budget = Budget(limit)
     routes.explore(root, from, edit budget) catch e { expect e.message.contains("too many paths") }
-    held = routes.found.values()
+    held = routes.explored.values()
       .sum(reach => 1 + reach.ends.size + reach.via.values().sum(middles => middles.size))
     stops =
       routes.courses.values().sum(course => course.before.values().sum(earlier => 1 + earlier.size))

@@ -31,11 +31,11 @@ data Goal { node: NodeId, from: Id, to: Id }
 // methods fail with a Mistake once they'd go over the budget that they share.
 pub type Search {
   pub readonly routes: Routes,
-  found: Map<Goal, Set<KinPath>>,
-  arrived: Map<(Repetition, Stop), Set<KinPath>>,
+  solved: Map<Goal, Set<KinPath>>,
+  arrived: Map<(Repetition, Stop), Set<KinPath>>,  // the paths to a repetition's stops
   budget: Budget,
 }
-  claim every goal, paths in @found { solves(paths, goal, @routes.expressions, @routes.tree) }
+  claim every goal, paths in @solved { solves(paths, goal, @routes.expressions, @routes.tree) }
   claim every key, paths in @arrived {
     are_paths_to(paths, key.0, key.1, @routes.expressions, @routes.tree)
   }
@@ -49,7 +49,7 @@ spec fn Goal.is_met_by(self, path: KinPath, expressions: Expressions, tree: Tree
 }
 
 pub fn Search.new(tree: Tree, expressions: Expressions, limit: Int) -> Search {
-  Search { routes: Routes(tree, expressions), found: Map(), arrived: Map(), budget: Budget(limit) }
+  Search { routes: Routes(tree, expressions), solved: Map(), arrived: Map(), budget: Budget(limit) }
 }
 
 pub spec fn Search.is_over(self, expressions: Expressions, tree: Tree) -> Bool {
@@ -95,18 +95,18 @@ pub fn Search.paths(edit self, node: NodeId, from: Id, to: Id) -> List<KinPath> 
   // This is a stack and not a recursion, since terms can be built on each other to any depth.
   var pending: List<Goal> = [Goal { node, from, to }]
   while pending.pop() is some(goal) {
-    if @found.has(goal) { continue }
-    missing = @needs(goal).filter(needed => not @found.has(needed))
+    if @solved.has(goal) { continue }
+    missing = @needs(goal).filter(needed => not @solved.has(needed))
     if missing.is_empty() {
       @budget.spend(part_cost + @cost(goal))
-      @found[goal] = @solve(goal)
+      @solved[goal] = @solve(goal)
     } else {
       pending.push(goal)
       pending.append(missing)
     }
   }
 
-  paths = @found[Goal { node, from, to }]
+  paths = @solved[Goal { node, from, to }]
   @budget.spend(cost_of_copying(paths))
   paths.keys()
 }
@@ -131,7 +131,7 @@ fn Search.needs(self, goal: Goal) -> List<Goal> {
 
 // The second goal is only needed once the first is known to have a path.
 fn Search.next_of(self, first: Goal, second: Goal) -> Goal {
-  if @found.get(first) is some(paths) and not paths.is_empty() { second } else { first }
+  if @solved.get(first) is some(paths) and not paths.is_empty() { second } else { first }
 }
 
 // Returns the cost of all the paths that `solve` will look at, whether or not it keeps them.
@@ -140,13 +140,14 @@ fn Search.cost(self, goal: Goal) -> Int {
   match @routes.expressions.nodes[goal.node] {
     :stay => list_cost
     :step(_) => list_cost + 1
-    :filtered(inner, _) | :except(inner, _) => cost_of_copying(@found[Goal { ..goal, node: inner }])
-    :either(left, right) => cost_of_copying(@found[Goal { ..goal, node: left }])
-      + cost_of_copying(@found[Goal { ..goal, node: right }])
+    :filtered(inner, _) | :except(inner, _) =>
+      cost_of_copying(@solved[Goal { ..goal, node: inner }])
+    :either(left, right) => cost_of_copying(@solved[Goal { ..goal, node: left }])
+      + cost_of_copying(@solved[Goal { ..goal, node: right }])
     :sequence(left, right) => @routes.middles(goal.node, goal.from, goal.to).sum(middle => {
-      firsts = @found[Goal { ..goal, node: left, to: middle }]
+      firsts = @solved[Goal { ..goal, node: left, to: middle }]
       if firsts.is_empty() { return 0 }
-      cost_of_joining(firsts, @found[Goal { ..goal, node: right, from: middle }])
+      cost_of_joining(firsts, @solved[Goal { ..goal, node: right, from: middle }])
     })
     :repeated(_, _) => 0  // This can't be known beforehand, so it's paid a turn at a time.
   }
@@ -177,12 +178,12 @@ fn Search.solve(edit self, goal: Goal) -> Set<KinPath> {
     :sequence(left, right) => @in_sequence(goal, left, right)
     :repeated(inner, counts) => @repeated(goal, inner, counts)
     :either(left, right) =>
-      @found[Goal { ..goal, node: left }].union(@found[Goal { ..goal, node: right }])
+      @solved[Goal { ..goal, node: left }].union(@solved[Goal { ..goal, node: right }])
 
     // Exclusion removes a person, so another path can't bring back someone who's excluded.
     :except(left, right) => {
-      paths = @found[Goal { ..goal, node: left }]
-      if paths.is_empty() or @found[Goal { ..goal, node: right }].is_empty() {
+      paths = @solved[Goal { ..goal, node: left }]
+      if paths.is_empty() or @solved[Goal { ..goal, node: right }].is_empty() {
         paths
       } else {
         Set()
@@ -239,9 +240,9 @@ spec fn Search.is_joined_at(self, path: KinPath, beginning: Goal, node: NodeId, 
 fn Search.continued(self, beginning: Goal, node: NodeId, to: Id) -> Set<KinPath> {
   claim every path: KinPath { result.has(path) == @is_joined_at(path, beginning, node, to) }
 
-  firsts = @found[beginning]
+  firsts = @solved[beginning]
   if firsts.is_empty() { return Set() }
-  rests = @found[Goal { node, from: beginning.to, to }]
+  rests = @solved[Goal { node, from: beginning.to, to }]
   if rests.is_empty() { return Set() }  // This cost nothing, so it mustn't visit each first.
 
   var paths = Set<KinPath>()
@@ -283,7 +284,7 @@ fn Search.filtered(self, goal: Goal, inner: NodeId, filter: Filter) -> Set<KinPa
   require @routes.expressions.nodes[goal.node] == :filtered(inner, filter)
   claim solves(result, goal, @routes.expressions, @routes.tree)
 
-  paths = @found[Goal { ..goal, node: inner }]
+  paths = @solved[Goal { ..goal, node: inner }]
   if filter is :shortest { return shortest_of(paths) }
 
   proof closest_are_among(paths, goal, inner, filter, @routes.expressions, @routes.tree)

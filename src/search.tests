@@ -119,7 +119,7 @@ test "finished or refused, no more steps are held than were paid for" (seed: u32
     }
   }
 
-  for _, paths in search.found { held += paths.keys() }
+  for _, paths in search.solved { held += paths.keys() }
   for _, paths in search.arrived { held += paths.keys() }
-  expect search.found.size + held.sum(path => path.steps.size) <= search.budget.spent <= limit
+  expect search.solved.size + held.sum(path => path.steps.size) <= search.budget.spent <= limit
 }
