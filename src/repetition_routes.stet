@@ -7,6 +7,7 @@
 import ./budget { Budget, list_cost, stop_cost }
 import ./expressions { Expressions }
 import ./meaning { Turns }
+import ./multimap { is_listed, list_under_each }
 import ./repetition_turns { Arrival, Repetition, Stop, last_turn }
 import ./spans { Counts }
 import ./tree { Id, Tree }
@@ -24,10 +25,6 @@ pub type Course {
   claim every stop: Stop, next: Stop {
     if is_listed(@before, next, stop) { @counts.next(stop.tally) == next.tally }
   }
-
-pub spec fn is_listed(lists: Map<Stop, List<Stop>>, under: Stop, stop: Stop) -> Bool {
-  lists.get(under) is some(stops) and stops.has(stop)
-}
 
 // The course has the repetition's start, and each turn from a stop that isn't pending.
 pub spec fn Course.follows(
@@ -141,22 +138,6 @@ pub fn Course.ways_into(self, stops: Set<Stop>) -> Map<Stop, List<Stop>> {
   }
 
   onward
-}
-
-fn list_under_each(edit onward: Map<Stop, List<Stop>>, stops: [Stop], next: Stop) {
-  claim every from: Stop, to: Stop {
-    is_listed(onward, from, to)
-      == (is_listed(old onward, from, to) or (to == next and stops.has(from)))
-  }
-
-  for at, stop in stops {
-    invariant every from: Stop, to: Stop {
-      is_listed(onward, from, to)
-        == (is_listed(old onward, from, to) or (to == next and stops[..at].has(from)))
-    }
-
-    onward.get_or_insert(stop, []).push(next)
-  }
 }
 
 // Once nothing is pending, a course has every stop that its repetition really makes.

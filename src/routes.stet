@@ -8,6 +8,7 @@ import ./budget { Budget, entry_cost, list_cost, part_cost }
 import ./expressions { Expressions, NodeId }
 import ./kin_path { KinPath }
 import ./meaning { describes }
+import ./multimap { is_listed, list_under_each }
 import ./repetition_routes { Course, misses_no_stop }
 import ./repetition_turns { Arrival, Repetition, described_paths_are_made }
 import ./spans { Counts }
@@ -43,10 +44,6 @@ spec fn covers(reach: Reach, origin: Origin, expressions: Expressions, tree: Tre
 
 spec fn Reach.goes_via(self, middle: Id, end: Id) -> Bool {
   @ends.has(end) and is_listed(@via, end, middle)
-}
-
-spec fn is_listed(via: Map<Id, List<Id>>, end: Id, middle: Id) -> Bool {
-  via.get(end) is some(middles) and middles.has(middle)
 }
 
 // `node` is a sequence, and its two parts describe `first` and `rest`, which meet.
@@ -231,24 +228,8 @@ fn Routes.continued(self, middles: [Id], node: NodeId) -> Reach {
       }
     }
 
-    list_under_each(edit via, @ends(node, middle), middle)
+    list_under_each(edit via, @ends(node, middle).keys(), middle)
   }
 
   Reach { ends: Set.of(via.keys()), via }
-}
-
-fn list_under_each(edit via: Map<Id, List<Id>>, ends: Set<Id>, middle: Id) {
-  claim every end in ends { is_listed(via, end, middle) }
-  claim every end: Id, other: Id {
-    if is_listed(old via, end, other) { is_listed(via, end, other) }
-  }
-
-  for next in ends {
-    invariant every end in ends { _rest.has(end) or is_listed(via, end, middle) }
-    invariant every end: Id, other: Id {
-      if is_listed(old via, end, other) { is_listed(via, end, other) }
-    }
-
-    via.get_or_insert(next, []).push(middle)
-  }
 }

@@ -16,7 +16,7 @@ import ./expressions { Expressions, NodeId }
 import ./filters { Filter, shortest_of }
 import ./kin_path { KinPath }
 import ./meaning { Turns, describes, is_joined, is_one_step }
-import ./repetition_routes { is_listed }
+import ./multimap { is_listed }
 import ./repetition_turns {
   Arrival, Repetition, Stop, described_paths_are_made, last_turn, next_is_made, start_is_made,
 }
