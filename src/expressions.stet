@@ -1,7 +1,7 @@
 // Parsed expressions. They share one list of nodes, so reusing a term only takes its node's id.
 import ./filters { Filter }
 import ./kin_path { KinPath }
-import ./meaning { Turns, describes, is_as_written_out, is_joined, repeats }
+import ./meaning { Turns, describes, has_degree, is_as_written_out, is_joined, repeats }
 import ./spans { Counts }
 import ./tree { Step, Tree }
 
@@ -56,10 +56,12 @@ fn Expressions.may_branch(self, id: NodeId) -> Bool {
 pub fn Expressions.can_filter(self, id: NodeId, filter: Filter) -> Bool {
   // Nothing is refused that could find a path, in any tree.
   claim every path: KinPath, tree: Tree {
-    if describes(self, id, path, tree) and filter.accepts(path, tree) { result }
+    if describes(self, id, path, tree) {
+      result or (filter is :degree(degree) and not has_degree(path, degree, tree))
+    }
   }
 
-  filter.degree() is none or @may_branch(id)
+  filter is not :degree(_) or @may_branch(id)
 }
 
 // What an expression's paths may look like.

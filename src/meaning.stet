@@ -1,7 +1,8 @@
 // What an expression means. The search is proved to agree with this.
 import ./expressions { Expressions, NodeId }
-import ./kin_path { KinPath }
-import ./spans { Counts }
+import ./filters { PeopleFilter }
+import ./kin_path { Degree, KinPath }
+import ./spans { Counts, Span }
 import ./tree { Id, Step, Tree }
 
 // Whether `path` is one of those that the expression `id` describes.
@@ -12,26 +13,28 @@ pub spec fn describes(expressions: Expressions, id: NodeId, path: KinPath, tree:
   match expressions.nodes[id] {
     :stay => path.steps.size == 0
     :step(step) => is_one_step(path, step, tree)
+    :filtered(inner, :people(filter)) => describes(expressions, inner, path, tree)
+      and is_true_of(filter, path.start(), path.end(), tree)
+    :filtered(inner, :generation(span)) =>
+      describes(expressions, inner, path, tree) and is_in_generations(path, span)
+
+    // A degree also has to be that of a closest path between the same two people.
+    :filtered(inner, :degree(degree)) => describes(expressions, inner, path, tree)
+      and has_degree(path, degree, tree)
+      and any closest: KinPath {
+        describes(expressions, inner, closest, tree)
+          and has_same_ends(closest, path)
+          and has_degree(closest, degree, tree)
+          and every other: KinPath {
+            if describes(expressions, inner, other, tree) and has_same_ends(other, path) {
+              not other.is_closer_than(closest)
+            }
+          }
+      }
     :filtered(inner, :shortest) => describes(expressions, inner, path, tree)
       and every other: KinPath {
         if describes(expressions, inner, other, tree) and has_same_ends(other, path) {
           path.steps.size <= other.steps.size
-        }
-      }
-
-    // A degree also has to be that of a closest path between the same two people.
-    :filtered(inner, filter) => describes(expressions, inner, path, tree)
-      and filter.accepts(path, tree)
-      and if filter is :full | :half | :uncertain {
-        any closest: KinPath {
-          describes(expressions, inner, closest, tree)
-            and has_same_ends(closest, path)
-            and filter.accepts_degree(closest, tree)
-            and every other: KinPath {
-              if describes(expressions, inner, other, tree) and has_same_ends(other, path) {
-                not other.is_closer_than(closest)
-              }
-            }
         }
       }
     :either(left, right) =>
@@ -89,6 +92,44 @@ pub spec fn is_joined(path: KinPath, first: KinPath, rest: KinPath) -> Bool {
     and path.steps == first.steps + rest.steps
 }
 
+// The filter is true of the person `to`, as seen from the person `from`.
+pub spec fn is_true_of(filter: PeopleFilter, from: Id, to: Id, tree: Tree) -> Bool {
+  if from >= tree.people.size or to >= tree.people.size { return false }
+  first = tree.people[from]
+  last = tree.people[to]
+  are_sexes_known = first.sex is not none and last.sex is not none
+  match filter {
+    :female => last.sex is some(:female)
+    :male => last.sex is some(:male)
+    :same_sex => are_sexes_known and first.sex == last.sex
+    :opposite_sex => are_sexes_known and first.sex != last.sex
+    :older => first.born is some(year) and last.born is some(earlier) and earlier < year
+    :younger => first.born is some(year) and last.born is some(later) and later > year
+  }
+}
+
+pub spec fn is_in_generations(path: KinPath, span: Span) -> Bool {
+  up = path.steps.count(step => step == :parent)
+  down = path.steps.count(step => step == :child)
+  (if span.low is some(low) { up >= down + low })
+    and (if span.high is some(high) { up <= down + high })
+}
+
+pub spec fn has_degree(path: KinPath, degree: Degree, tree: Tree) -> Bool {
+  match degree {
+    :full => path.is_full(tree)
+    :half => path.is_half(tree)
+    :uncertain => path.is_uncertain(tree)
+  }
+}
+
+// One of the closest of these paths has the degree.
+pub spec fn closest_has_degree(paths: Set<KinPath>, degree: Degree, tree: Tree) -> Bool {
+  any closest in paths {
+    has_degree(closest, degree, tree) and every other in paths { not other.is_closer_than(closest) }
+  }
+}
+
 // No degree filter keeps a parent or a child whom its expression reaches in one step.
 pub proof fn degrees_drop_parents_and_children(
   expressions: Expressions,
@@ -98,8 +139,7 @@ pub proof fn degrees_drop_parents_and_children(
   path: KinPath,
   tree: Tree,
 ) {
-  require expressions.nodes.get(id) is some(:filtered(node, :full | :half | :uncertain))
-    and node == inner
+  require expressions.nodes.get(id) is some(:filtered(node, :degree(_))) and node == inner
   require describes(expressions, inner, direct, tree)
   require direct.steps == [:parent] or direct.steps == [:child]
   claim if has_same_ends(direct, path) { not describes(expressions, id, path, tree) }

@@ -184,14 +184,17 @@ fn Routes.solve(self, origin: Origin) -> Reach {
   match @expressions.nodes[origin.node] {
     :stay => Reach { ends: Set.of([from]) }
     :step(step) => Reach { ends: Set.of(@tree.neighbors(from, step)) }
-    :filtered(inner, :shortest) => Reach { ends: @ends(inner, from) }
-    :filtered(inner, filter) => Reach {
-      ends: @ends(inner, from).filter(to => filter.allows_ends(from, to, @tree)),
+    :filtered(inner, :people(filter)) => Reach {
+      ends: @ends(inner, from).filter(to => filter.keeps(from, to, @tree)),
     }
     :sequence(left, right) => @continued(@ends(left, from).keys(), right)
     :either(left, right) => Reach { ends: @ends(left, from).union(@ends(right, from)) }
-    :except(left, _) => Reach { ends: @ends(left, from) }
     :repeated(inner, counts) => @repeated(origin, inner, counts)
+
+    // Only the paths can show whom these drop.
+    :filtered(inner, :generation(_) | :degree(_) | :shortest) | :except(inner, _) => Reach {
+      ends: @ends(inner, from),
+    }
   }
 }
 

@@ -13,9 +13,9 @@ part repetition_search
 
 import ./budget { Budget, list_cost, part_cost }
 import ./expressions { Expressions, NodeId }
-import ./filters { Filter, shortest_of }
-import ./kin_path { KinPath }
-import ./meaning { Turns, describes, is_joined, is_one_step }
+import ./filters { Filter, keep_degree, keep_generations, keep_shortest }
+import ./kin_path { Degree, KinPath }
+import ./meaning { Turns, closest_has_degree, describes, has_degree, is_joined, is_one_step }
 import ./multimap { is_listed }
 import ./repetition_turns {
   Arrival, Repetition, Stop, described_paths_are_made, last_turn, next_is_made, start_is_made,
@@ -285,43 +285,32 @@ fn Search.filtered(self, goal: Goal, inner: NodeId, filter: Filter) -> Set<KinPa
   claim solves(result, goal, @routes.expressions, @routes.tree)
 
   paths = @solved[Goal { ..goal, node: inner }]
-  if filter is :shortest { return shortest_of(paths) }
-
-  proof closest_are_among(paths, goal, inner, filter, @routes.expressions, @routes.tree)
-  if filter.allows_closest(paths, @routes.tree) { @passing(paths, filter) } else { Set() }
+  match filter {
+    :people(test) => if test.keeps(goal.from, goal.to, @routes.tree) { paths } else { Set() }
+    :generation(span) => keep_generations(paths, span)
+    :degree(degree) => {
+      proof closest_are_among(paths, goal, inner, degree, @routes.expressions, @routes.tree)
+      keep_degree(paths, degree, @routes.tree)
+    }
+    :shortest => keep_shortest(paths)
+  }
 }
 
-// A filter can be judged on just the paths between the same two people.
+// A degree can be judged on just the paths between the same two people.
 proof fn closest_are_among(
   paths: Set<KinPath>,
   goal: Goal,
   inner: NodeId,
-  filter: Filter,
+  degree: Degree,
   expressions: Expressions,
   tree: Tree,
 ) {
-  require expressions.nodes.get(goal.node) == :filtered(inner, filter), filter is not :shortest
+  require expressions.nodes.get(goal.node) == :filtered(inner, :degree(degree))
   require solves(paths, Goal { ..goal, node: inner }, expressions, tree)
   claim every path: KinPath {
     goal.is_met_by(path, expressions, tree)
-      == (paths.has(path) and filter.accepts(path, tree) and filter.accepts_closest(paths, tree))
+      == (paths.has(path)
+        and has_degree(path, degree, tree)
+        and closest_has_degree(paths, degree, tree))
   }
-}
-
-fn Search.passing(self, paths: Set<KinPath>, filter: Filter) -> Set<KinPath> {
-  claim every path: KinPath {
-    result.has(path) == (paths.has(path) and filter.accepts(path, @routes.tree))
-  }
-
-  var passed = Set<KinPath>()
-  for next in paths {
-    invariant every path: KinPath {
-      passed.has(path)
-        == (paths.has(path) and not _rest.has(path) and filter.accepts(path, @routes.tree))
-    }
-
-    if filter.passes(next, @routes.tree) { passed.add(next) }
-  }
-
-  passed
 }
