@@ -2,13 +2,12 @@
 //
 //     Cora Reed: female, born 1950, child of Ada and Ben, married to Dan
 import unicode
+import ./names { is_unknown, key_of, parse_name, split_names, visible }
 import ./source { LineMistake, Mistake }
 import ./tokens { is_word_part }
 import ./tree { Id, Parents, Person, Sex, Tree }
 
 pub type Family { pub readonly tree: Tree, ids: Map<Text, Id> }
-
-const unknown_parent = "?"
 
 // Fails with a LineMistake.
 pub fn parse(text: Str) -> Family {
@@ -49,62 +48,6 @@ pub fn Family.find(self, name: Str) -> Id { find_in(@ids, name) }
 fn find_in(ids: Map<Text, Id>, written: Str) -> Id {
   name = parse_name(written)
   ids.get(key_of(name)) else fail Mistake { message: "nobody in the tree is named {name}" }
-}
-
-// I is the capital of ı in Turkish, and of i elsewhere. A name doesn't say which language it's in,
-// so I, i, İ and ı are all one letter.
-fn key_of(name: Str) -> Text {
-  key = unicode.name_key(visible(name))
-  if not key.chars.any(c => c == 'ı' or c == dot_above) { return key }
-  unicode.name_key(without_dots_on_i(key.replace("ı", "i")))
-}
-
-const dot_above = '\u{307}'
-
-// In lower case, İ is an i and a dot above.
-fn without_dots_on_i(text: Str) -> Text {
-  var kept = "", is_on_i = false
-  for c in unicode.nfd(text).chars {
-    if not (is_on_i and c == dot_above) { kept.push_char(c) }
-    is_on_i = c == 'i' or (is_on_i and goes_before_dot(c))
-  }
-
-  kept
-}
-
-// Whether it's an accent that Unicode puts between a letter and its dot, such as one underneath.
-fn goes_before_dot(c: Char) -> Bool { unicode.nfd("{dot_above}{c}").chars.first() != dot_above }
-
-// Leaves out the characters that don't count when names are matched, and any word of nothing else.
-fn visible(text: Str) -> Text {
-  if text.is_ascii() { return text }
-  unicode.words(unicode.split_where(text, is_invisible).join("")).join(" ")
-}
-
-fn is_invisible(c: Char) -> Bool {
-  c is '\u{ad}' | '\u{200b}' | '\u{200c}' | '\u{200d}' | '\u{2060}' | '\u{feff}'
-}
-
-// Returns the name with one space between its words.
-fn parse_name(written: Str) -> Text {
-  words = unicode.words(written)
-  name = words.join(" ")
-  seen = visible(name)
-  if seen.is_empty() or seen == unknown_parent { fail Mistake { message: "expected a name" } }
-  if name.chars.any(c => c.is_unsafe_to_print()) {
-    fail Mistake { message: "a name can't have a control character in it" }
-  }
-
-  if name.has(',') or words.has("and") {
-    fail Mistake { message: "\"{name}\" isn't a name, since it has a comma or the word \"and\"" }
-  }
-
-  name
-}
-
-// Splits "Ada and Ben Reed" into its names.
-pub fn split_names(written: Str) -> List<Text> {
-  unicode.words(written).split_where(word => word == "and").map(words => words.join(" "))
 }
 
 data Entry { person: Person, spouses: List<Id> }
@@ -157,7 +100,7 @@ fn parse_parents(written: Str, ids: Map<Text, Id>) -> Parents {
     fail Mistake { message: "nobody can have more than two parents" }
   }
 
-  known = names.filter(name => visible(name) != unknown_parent).map(name => find_in(ids, name))
+  known = names.filter(name => not is_unknown(name)).map(name => find_in(ids, name))
   Parents.of(known) else fail Mistake { message: "the two parents are the same person" }
 }
 

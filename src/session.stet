@@ -4,6 +4,7 @@ import ./answers { are_links, are_relatives }
 import ./budget { max_steps }
 import ./family { Family }
 import ./generations { are_rows }
+import ./names { split_names }
 import ./report
 import ./source { Mistake }
 import ./terms { Terms }
@@ -116,7 +117,7 @@ fn Session.list_relatives(edit self, expression: Str, name: Str) -> Text {
 // Most terms only go one way, so this answers for both people.
 fn Session.list_links(self, names: Str) -> Text {
   claim if succeeds {
-    family.split_names(names) is [one, another]
+    split_names(names) is [one, another]
       and @family.find(one) returns a
       and @family.find(another) returns b
       and a != b
@@ -125,7 +126,7 @@ fn Session.list_links(self, names: Str) -> Text {
       and result == forward + backward
   }
 
-  [first_name, second_name] = family.split_names(names)
+  [first_name, second_name] = split_names(names)
     else fail Mistake { message: "expected two names, as in \"between Ann and Bob\"" }
 
   first = @family.find(first_name)
