@@ -50,6 +50,45 @@ fn find_in(ids: Map<Text, Id>, written: Str) -> Id {
   ids.get(key_of(name)) else fail Mistake { message: "nobody in the tree is named {name}" }
 }
 
+// Each fact that may follow a name: the words that begin it, and what has to follow those, if
+// anything.
+table Fact   | words: Str   | takes: Str? {
+  female     | "female"     | none
+  male       | "male"       | none
+  born       | "born"       | "YEAR"
+  child_of   | "child of"   | "NAMES"
+  married_to | "married to" | "NAMES"
+}
+
+// Takes a fact with one space between its words. Returns which it is, and what follows its own
+// words.
+fn split_fact(text: Str) -> (Fact, Str) {
+  for fact in Fact.all {
+    rest = text.strip_prefix(fact.words) else continue
+    if fact.takes is none and rest.is_empty() { return (fact, rest) }
+    if fact.takes is not none and rest.strip_prefix(" ") is some(value) { return (fact, value) }
+  }
+
+  forms = Fact.all.map(fact => if fact.takes is some(value) {
+    "{fact.words} {value}"
+  } else {
+    "{fact.words}"
+  })
+
+  last = forms.size - 1
+  fail Mistake { message: "expected {forms[..last].join(", ")} or {forms[last]}, not \"{text}\"" }
+}
+
+const spaced_fact_words: List<Text> = Fact.all.map(fact => " {fact.words} ")
+
+// Whether the text has the words that begin a fact. Punctuation ends a word too, since it may have
+// been typed in place of a colon.
+fn has_fact_words(text: Str) -> Bool {
+  words = unicode.split_where(text, c => not is_word_part(c)).filter(word => not word.is_empty())
+  spaced = " {words.join(" ")} "
+  spaced_fact_words.any(fact => spaced.contains(fact))
+}
+
 data Entry { person: Person, spouses: List<Id> }
 
 fn parse_entry(statement: Str, id: Id, ids: Map<Text, Id>) -> Entry {
@@ -57,37 +96,29 @@ fn parse_entry(statement: Str, id: Id, ids: Map<Text, Id>) -> Entry {
   name = parse_name(written_name)
   var sex: Sex? = none, born: Int? = none, parents: Parents? = none, spouses = List<Id>()
   for written in (facts else "").split(',') {
-    fact = unicode.words(written).join(" ")
-    if fact.is_empty() { continue }
+    text = unicode.words(written).join(" ")
+    if text.is_empty() { continue }
 
-    if Sex.from_name(fact) is some(given) {
-      if sex is not none { fail given_twice(name, "sex") }
-      sex = given
-    } else if fact.strip_prefix("born ") is some(year) {
-      if born is not none { fail given_twice(name, "birth year") }
-      born = year.to_int() else fail Mistake { message: "\"{year}\" isn't a year" }
-    } else if fact.strip_prefix("child of ") is some(names) {
-      if parents is not none { fail given_twice(name, "\"child of\"") }
-      parents = parse_parents(names, ids)
-    } else if fact.strip_prefix("married to ") is some(names) {
-      for spouse in split_names(names) { spouses.push(find_in(ids, spouse)) }
-    } else {
-      fail Mistake {
-        message: "expected female, male, born YEAR, child of NAMES or married to NAMES, not \"{fact}\"",
+    (fact, value) = split_fact(text)
+    match fact {
+      :female | :male => {
+        if sex is not none { fail given_twice(name, "sex") }
+        sex = if fact == :female { :female } else { :male }
       }
+      :born => {
+        if born is not none { fail given_twice(name, "birth year") }
+        born = value.to_int() else fail Mistake { message: "\"{value}\" isn't a year" }
+      }
+      :child_of => {
+        if parents is not none { fail given_twice(name, "\"child of\"") }
+        parents = parse_parents(value, ids)
+      }
+      :married_to => for spouse in split_names(value) { spouses.push(find_in(ids, spouse)) }
     }
   }
 
   if spouses.has(id) { fail Mistake { message: "{name} can't be their own spouse" } }
   Entry { person: Person { name, sex, born, parents: parents else [] }, spouses }
-}
-
-// Whether the text has the words that begin one of the facts above. Punctuation ends a word too,
-// since it may have been typed in place of a colon.
-fn has_fact_words(text: Str) -> Bool {
-  words = unicode.split_where(text, c => not is_word_part(c)).filter(word => not word.is_empty())
-  spaced = " {words.join(" ")} "
-  [" female ", " male ", " born ", " child of ", " married to "].any(fact => spaced.contains(fact))
 }
 
 fn given_twice(name: Str, fact: Str) -> Mistake {

@@ -91,6 +91,12 @@ test "each mistake is reported with its line" {
   expect mistake_in("A\u{1b}[2J") == "1: a name can't have a control character in it"
 }
 
+test "a fact is its words alone, or its words, a space and what it takes" {
+  wrong = each("born", "born1900", "child of", "married toA", "females", "male A", "Female")
+  expect mistake_in("A\nB: {wrong}")
+    == "2: expected female, male, born YEAR, child of NAMES or married to NAMES, not \"{wrong}\""
+}
+
 pub const missing_colon = "put a colon after the name, as in \"Ivy: female, child of Cora\""
 
 test "a forgotten colon is a mistake, and doesn't turn a child into a name" {
