@@ -10,7 +10,7 @@ import terminal
 import extra/prompt
 import ./family
 import ./session { Session, is_quit }
-import ./source { LineMistake }
+import ./source { LineMistake, Mistake }
 import ./terms { Terms }
 
 // Answers questions about the family tree in TREE, using the kinship terms that the TERMS files
@@ -49,24 +49,19 @@ fn main() -> u8 {
   if is_answered { 0 } else { 1 }
 }
 
-// Returns whether every question was answered. A wrong one doesn't stop those after it.
+// Returns whether every question was answered, apart from those typed at the prompt.
 fn run(options: Options) -> Bool {
-  var session = load(options)
-  if options.questions.is_empty() {
-    if not Terminal.is_terminal(:input) { return answer_input(edit session) }
-    converse(edit session) catch terminal.NoTerminal {} { return answer_input(edit session) }
-    return true
+  var dialogue = Dialogue { session: load(options) }
+  if not options.questions.is_empty() {
+    dialogue.read_options(options.questions)
+  } else if Terminal.is_terminal(:input) {
+    // Some terminals can't edit lines, so they're read as a pipe would be.
+    dialogue.read_prompt() catch terminal.NoTerminal {} { dialogue.read_input() }
+  } else {
+    dialogue.read_input()
   }
 
-  var is_answered = true
-  for index, asked in options.questions {
-    for line in source.lines(asked) {
-      if is_quit(line) { return is_answered }
-      if not answer(edit session, line, "kin: question {index + 1}: ") { is_answered = false }
-    }
-  }
-
-  is_answered
+  dialogue.is_all_answered
 }
 
 fn load(options: Options) -> Session {
@@ -84,45 +79,75 @@ fn load(options: Options) -> Session {
   Session(people, terms, options.by_generation)
 }
 
-fn answer_input(edit session: Session) -> Bool {
-  var input = io.stdin(), line_number = 0, is_answered = true
-  while input.read_line() is some(bytes) {
-    text = bytes.utf8() else fail io.Error { path: input.name, reason: :not_utf8 }
-    for line in source.lines(text) {  // `read_line` only stops at an LF.
-      line_number += 1
-      if is_quit(line) { return is_answered }
-      if not answer(edit session, line, "kin: line {line_number}: ") { is_answered = false }
-    }
-  }
+// Where some questions came from. The -q options are counted from 1.
+type Origin = option(Int) | input | prompt
 
-  is_answered
+// A session, and how its questions have gone so far.
+data Dialogue {
+  session: Session,
+  input_lines: Int = 0,  // how many lines of standard input have been read
+  is_all_answered: Bool = true,
+  has_quit: Bool = false,
+}
+
+fn Dialogue.read_options(edit self, questions: [Text]) {
+  for index, text in questions {
+    @answer_lines(text, :option(index + 1))
+    if @has_quit { return }
+  }
+}
+
+fn Dialogue.read_input(edit self) {
+  var input = io.stdin()
+  while not @has_quit and input.read_line() is some(bytes) {
+    text = bytes.utf8() else fail io.Error { path: input.name, reason: :not_utf8 }
+    @answer_lines(text, :input)
+  }
 }
 
 // Asks for questions at a prompt that has line editing and a history.
-fn converse(edit session: Session) {
+fn Dialogue.read_prompt(edit self) {
   print_message("Type a question such as \"parent of NAME\", or \"help\".")
   var editor = prompt.Input.new("> ", [])
-  loop {
+  while not @has_quit {
     match terminal.prompt(screen => with screen_io.ScreenIo = screen { editor.read() }) {
-      :text(typed) => for line in source.lines(typed) {  // A paste can have several.
-        if is_quit(line) { return }
-        _ = answer(edit session, line, "")
-      }
+      :text(typed) => @answer_lines(typed, :prompt)
       :interrupted => {}
       :eof => return
     }
   }
 }
 
-// Prints the answer, or else the mistake after `prefix`, and returns whether it was answered.
-fn answer(edit session: Session, question: Str, prefix: Str) -> Bool {
-  text = session.answer(question) catch mistake {
-    print_message("{prefix}{mistake.message}")
-    return false
+// Answers each line until one says "quit". A wrong one doesn't stop those after it. Text from any
+// origin may have several lines, since a paste can, and `read_line` only stops at an LF.
+fn Dialogue.answer_lines(edit self, text: Str, origin: Origin) {
+  for line in source.lines(text) {
+    if origin is :input { @input_lines += 1 }
+    if is_quit(line) {
+      @has_quit = true
+      return
+    }
+
+    answer = @session.answer(line) catch mistake {
+      @report(mistake, origin)
+      continue
+    }
+
+    for printed in answer.lines() { Console.print(printed) }
+  }
+}
+
+// A mistake at the prompt can just be typed again, so it has no place and doesn't count as a
+// failure.
+fn Dialogue.report(edit self, mistake: Mistake, origin: Origin) {
+  place = match origin {
+    :option(number) => "kin: question {number}: "
+    :input => "kin: line {@input_lines}: "
+    :prompt => ""
   }
 
-  for line in text.lines() { Console.print(line) }
-  true
+  print_message("{place}{mistake.message}")
+  if origin is not :prompt { @is_all_answered = false }
 }
 
 fn print_message(message: Str) { io.print_error(source.printable(message)) }
