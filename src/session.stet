@@ -5,10 +5,11 @@ import ./budget { max_steps }
 import ./family { Family }
 import ./generations { are_rows }
 import ./names { split_names }
+import ./relatives { Relative }
 import ./report
 import ./source { Mistake }
 import ./terms { Terms }
-import ./tree { Id }
+import ./tree { Id, Tree }
 
 // Each search may take `limit` steps.
 pub type Session { family: Family, terms: Terms, limit: Int, is_by_generation: Bool }
@@ -80,27 +81,17 @@ pub fn Session.answer(edit self, line: Str) -> Text {
 
 fn Session.list_relatives(edit self, expression: Str, name: Str) -> Text {
   // What's returned is the wording of the right answer, for this expression and this name.
-  claim if succeeds and not old @is_by_generation {
-    last Terms.parse(_, written) returned node
-      and written == expression
-      and @family.find(name) returns person
-      and last report.list_relatives(_, listed, shown) returned text
-      and identical(shown, @family.tree)
-      and result == text
-      and are_relatives(listed, person, node, @terms.expressions, @family.tree)
-  }
-
-  // By generation, it's the wording of that same answer's rows.
-  claim if succeeds and old @is_by_generation {
+  claim if succeeds {
     last Terms.parse(_, written) returned node
       and written == expression
       and @family.find(name) returns person
       and last answers.relatives_of returned listed
-      and last report.list_rows(_, rows, shown) returned text
-      and identical(shown, @family.tree)
-      and result == text
       and are_relatives(listed, person, node, @terms.expressions, @family.tree)
-      and are_rows(rows, listed)
+      and if old @is_by_generation {
+        is_worded_in_rows(result, listed, @family.tree)
+      } else {
+        is_worded_as_list(result, listed, @family.tree)
+      }
   }
 
   root = @terms.parse(expression)
@@ -112,6 +103,22 @@ fn Session.list_relatives(edit self, expression: Str, name: Str) -> Text {
   } else {
     report.list_relatives(question, found, @family.tree)
   }
+}
+
+// `text` is what the report made of these relatives.
+spec fn is_worded_as_list(text: Text, relatives: [Relative], tree: Tree) -> Bool {
+  last report.list_relatives(_, listed, shown) returned worded
+    and listed == relatives
+    and identical(shown, tree)
+    and text == worded
+}
+
+// `text` is what the report made of these relatives' rows.
+spec fn is_worded_in_rows(text: Text, relatives: [Relative], tree: Tree) -> Bool {
+  last report.list_rows(_, rows, shown) returned worded
+    and are_rows(rows, relatives)
+    and identical(shown, tree)
+    and text == worded
 }
 
 // Most terms only go one way, so this answers for both people.
