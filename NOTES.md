@@ -28,8 +28,6 @@
   A name prints as it's written on its own line.
 - When looking for a forgotten colon, a word is made of the same characters as a term's name. So
   `Bob;male` and `Bob (male)` need a colon, and `First-born` doesn't.
-- Everyone who is named as a parent or a spouse needs their own line. Leaving a parent out is the same
-  as writing `?`.
 - A person has at most two parents, of any sex. Birth years aren't checked against the parents'.
 - A marriage only has to be written on one of the two lines. Having a child together doesn't make one.
   Anyone may have several spouses, but can't be their own.

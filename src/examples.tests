@@ -1,5 +1,6 @@
-// Runs main on the files in examples/. omaha.tests tries the Omaha terms more thoroughly.
-import server/scenarios { run_command }
+// Runs main on the files in examples/, and on README.md's first example. omaha.tests tries the
+// Omaha terms more thoroughly.
+import server/scenarios { CommandResult, run_command }
 import ./helpers { listed }
 import ./main { with_files }
 
@@ -73,5 +74,25 @@ test "A.B leaves out whom it could only reach by passing through someone twice" 
       == "Ivy (half), Ann (half), Bob (half), Kate (half), Leo (half)"
     expect ask_reeds("english.kin", "sibling or grandparent.grandchild of Ann")
       == "Ivy (uncertain), Bob (full), Kate (full), Leo (full), Max (half)"
+  })
+}
+
+const readme: [u8] = embed "../README.md"
+
+test "the first example in README.md runs as shown" with scenarios {
+  text = readme.utf8() else panic("README.md is text")
+  [_, _build, _, tree, _, terms, _, asked, _, printed, ..] =
+    text.split_text("```\n") else panic("the example has five blocks")
+
+  files = [tree, terms].map(block => {
+    (command, rest) = block.cut('\n')
+    (
+      command.trim_prefix("cat > ").trim_suffix(" <<'END'"),
+      (rest else "").trim_suffix("END\n").bytes,
+    )
+  })
+
+  with_files(files, () => {
+    expect run_command(asked.trim_prefix("tmp/main ").trim()) == CommandResult { stdout: printed }
   })
 }
