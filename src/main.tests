@@ -76,7 +76,8 @@ test "nothing is answered after quit" with scenarios {
 
 const mothers_line = "Gwen: female\nCora: female, child of Gwen\nAnn: female, child of Cora\n"
 
-test "typed definitions follow those of the files, and can't replace one" with scenarios {
+test "a definition on standard input follows the files' terms, and can't replace one"
+    with scenarios {
   with_files(
     [
       ("f.tree", mothers_line),
